@@ -1,0 +1,30 @@
+// spoken-bus --port PORT
+//
+// A broker between a speech recognizer and the tools that it controls. README.md has the protocol.
+
+import cli
+import net
+import tasks
+import server/listener
+import ./bus { Shared }
+import ./talk
+
+data Options is cli.Cli {
+  port: net.Port,  // where clients on this machine connect
+}
+
+// The exit code is 2 for a bad option, and 1 for any other failure.
+fn main() {
+  options = cli.read<Options>("spoken-bus")
+  with Shared = bus.new() {
+    has_listened = listener.serve(
+      "127.0.0.1",
+      options.port,
+      talk.options,
+      port => Console.line("listening on 127.0.0.1:{port}"),
+      connection => talk.handle_connection(edit connection),
+      talk.send_goodbye,
+    )
+    if not has_listened { tasks.quit(1) }
+  }
+}

@@ -1,0 +1,24 @@
+// The messages between a client and the broker. Each is a JSON object on a line of its own.
+import json { Json }
+
+pub type Label = Text where 1 <= it.size <= 64
+pub type Role = tool | observer | recognizer
+
+pub data Hello { role: Role, name: Label }
+
+pub type Request = hello(Hello)
+pub Request is Json { tag = :member("type") }
+
+pub type ErrorCode = bad_request | name_taken | not_allowed | over_limit
+
+// Why a request was turned down. Such a request changes nothing.
+pub data Error { code: ErrorCode, message: Text }
+
+pub type Message = ok | error(Error)
+pub Message is Json { tag = :member("type") }
+
+pub fn parse_request(line: [u8]) -> Request fails Error {
+  json.decode_strict<Request>(line) catch e { fail Error { code: :bad_request, message: "{e}" } }
+}
+
+pub fn Message.line(self) -> Text { json.encode(self) + "\n" }
