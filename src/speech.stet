@@ -1,0 +1,79 @@
+// Spoken words, and the English numbers among them.
+import unicode
+
+pub const max_number = 999_999_999
+
+const below_twenty: List<Text> = [
+  "zero", "one", "two", "three", "four", "five", "six", "seven", "eight", "nine", "ten", "eleven",
+  "twelve", "thirteen", "fourteen", "fifteen", "sixteen", "seventeen", "eighteen", "nineteen",
+]
+
+const tens: List<Text> = [
+  "twenty", "thirty", "forty", "fifty", "sixty", "seventy", "eighty", "ninety",
+]
+
+data Scale { word: Text, value: Int }
+
+const all_scales: List<Scale> = [
+  Scale { word: "million", value: 1_000_000 },
+  Scale { word: "thousand", value: 1000 },
+  Scale { word: "hundred", value: 100 },
+]
+
+// Splits text into words that can be compared with `==`, whatever their case.
+pub fn words(text: Str) -> List<Text> { unicode.words(text).map(word => unicode.name_key(word)) }
+
+// A number, and the position after its last word.
+pub data Number { value: Int, end: Size }
+
+// Returns every number that begins at `start`. "twenty one" gives both 20 and 21, since "one" might
+// begin the next command.
+pub fn numbers_at(spoken: [Text], start: Size) -> List<Number> {
+  word = spoken.get(start) else return []
+  if word == "zero" { return [Number { value: 0, end: start + 1 }] }
+  if word.parse_digits(10) is some(value) and value <= max_number {
+    return [Number { value, end: start + 1 }]
+  }
+
+  positive_numbers_at(spoken, start, all_scales)
+}
+
+// Finds the numbers that use only these scales, which are in falling order.
+fn positive_numbers_at(spoken: [Text], start: Size, scales: [Scale]) -> List<Number> {
+  scale = scales.first() else return below_hundred_at(spoken, start)
+  var found = List<Number>()
+  for count in positive_numbers_at(spoken, start, scales[1..]) {
+    found.push(count)
+
+    // "twelve hundred" is a number, but "twelve hundred thousand" isn't.
+    if spoken.get(count.end) != scale.word or count.value >= 1000 { continue }
+    round = Number { value: count.value * scale.value, end: count.end + 1 }
+    found.push(round)
+
+    rest_start = if spoken.get(round.end) == "and" { round.end + 1 } else { round.end }
+    for rest in positive_numbers_at(spoken, rest_start, scales[1..]) {
+      if rest.value < scale.value {
+        found.push(Number { value: round.value + rest.value, end: rest.end })
+      }
+    }
+  }
+
+  found
+}
+
+fn below_hundred_at(spoken: [Text], start: Size) -> List<Number> {
+  word = spoken.get(start) else return []
+  if below_twenty.find(word) is some(value) and value > 0 {
+    return [Number { value, end: start + 1 }]
+  }
+
+  round = 20 + 10 * (tens.find(word) else return [])
+  var found: List<Number> = [Number { value: round, end: start + 1 }]
+  if spoken.get(start + 1) is some(next)
+      and below_twenty.find(next) is some(unit)
+      and 1 <= unit <= 9 {
+    found.push(Number { value: round + unit, end: start + 2 })
+  }
+
+  found
+}

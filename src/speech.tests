@@ -1,0 +1,55 @@
+expect words("  Open\tREADME \u{a0}Cafe\u{301} ") == ["open", "readme", "café"]
+expect words(" ").is_empty()
+
+fn values(text: Str) -> List<Int> {
+  numbers_at(words(text), 0).map(number => number.value).sorted()
+}
+
+expect values("zero five") == [0]
+expect values("twenty one") == [20, 21]
+expect values("twenty zero") == [20]
+expect values("twenty ten") == [20]
+expect values("one two") == [1]
+expect values("one hundred and") == [1, 100]
+expect values("one hundred zero") == [1, 100]
+expect values("one hundred and five") == [1, 100, 105]
+expect values("twelve hundred thousand") == [12, 1200]
+expect values("one thousand twelve hundred") == [1, 1000, 1012]
+expect values("one thousand two thousand") == [1, 1000, 1002]
+expect values("42 hundred") == [42]
+expect values("999999999") == [999_999_999]
+
+test "other words aren't numbers" {
+  expect values(each("", "hundred", "and one", "-1", "+1", "1000000000", "99999999999999999999"))
+    .is_empty()
+}
+
+fn spell(number: Int, joiner: Str) -> Text {
+  for (size, name) in [(1_000_000, "million"), (1000, "thousand"), (100, "hundred")] {
+    if number < size { continue }
+    round = "{spell(number / size, joiner)} {name}"
+    return if number % size == 0 { round } else { round + joiner + spell(number % size, joiner) }
+  }
+
+  small = "zero one two three four five six seven eight nine ten eleven twelve thirteen fourteen "
+    + "fifteen sixteen seventeen eighteen nineteen"
+  if number < 20 { return small.words().list()[number] }
+  ten = "- - twenty thirty forty fifty sixty seventy eighty ninety".words().list()[number / 10]
+  if number % 10 == 0 { ten } else { "{ten} {spell(number % 10, joiner)}" }
+}
+
+fn reads_back(value: Int, joiner: Str) -> Bool {
+  spoken = words("line {spell(value, joiner)}")
+  numbers_at(spoken, 1).filter(number => number.end == spoken.size)
+    == [Number { value, end: spoken.size }]
+}
+
+type Speakable = Int where 0 <= it <= 999_999_999
+
+test "a number that's spelled out reads back in one way" (value: Speakable, says_and: Bool) {
+  expect reads_back(value, if says_and { " and " } else { " " })
+}
+
+test "so does every small number" {
+  for value in 0..2100 { expect reads_back(value, " ") }
+}
