@@ -1,0 +1,127 @@
+// The notation for a rule's phrases, such as `(go | jump) [to] line <line:number>`.
+import scan { ParseError, Scanner }
+import unicode
+import ./speech
+
+pub type Pattern =
+  | word(Text)
+  | number(slot: Text, low: Int, high: Int)
+  | name(slot: Text, list: Text)
+  | sequence(List<Pattern>)
+  | choice(List<Pattern>)
+
+const nothing: Pattern = :sequence([])
+const label_letters = ascii_set_where(c => c is 'a'..='z' | 'A'..='Z' | '0'..='9' | '_' | '-')
+const digits = ascii_set("0123456789")
+
+// Every phrase of the result has at least one word, and fills no slot twice.
+pub fn parse(text: Str) -> Pattern fails ParseError {
+  var input = scan.new(text)
+  pattern = parse_choice(edit input) catch TooDeep(_) {
+    fail input.error("the brackets are nested too deeply")
+  }
+
+  input.expect_end()
+  if pattern.can_be_silent() { fail input.error_at(0, "a phrase needs at least one word") }
+  pattern
+}
+
+fn parse_choice(edit input: Scanner) -> Pattern {
+  max_depth 32
+
+  var options: List<Pattern> = [parse_sequence(edit input)]
+  while input.eat_token("|") { options.push(parse_sequence(edit input)) }
+  if options.size == 1 { options.remove(0) } else { :choice(options) }
+}
+
+fn parse_sequence(edit input: Scanner) -> Pattern {
+  var parts = List<Pattern>(), filled = Set<Text>()
+  loop {
+    _ = input.eat_chars_while(c => c.is_space())
+    if not parts.is_empty() and input.peek() is none | some('|' | ')' | ']') { break }
+
+    start = input.offset()
+    part = parse_part(edit input)
+    for slot in part.slots() {
+      if not filled.add(slot) {
+        fail input.error_at(start, "the slot {slot} is filled twice")
+      }
+    }
+
+    parts.push(part)
+  }
+
+  if parts.size == 1 { parts.remove(0) } else { :sequence(parts) }
+}
+
+fn parse_part(edit input: Scanner) -> Pattern {
+  if input.eat("(") {
+    group = parse_choice(edit input)
+    input.expect_token(")")
+    return group
+  }
+
+  if input.eat("[") {
+    optional = parse_choice(edit input)
+    input.expect_token("]")
+    return :choice([optional, nothing])
+  }
+
+  if input.eat("<") {
+    slot = parse_slot(edit input)
+    input.expect_token(">")
+    return slot
+  }
+
+  word = input.eat_chars_while(
+    c => not c.is_space() and c is not '(' | ')' | '[' | ']' | '<' | '>' | '|'
+  )
+  if word.is_empty() { fail input.error("expected a word, a slot or a bracket") }
+  :word(unicode.name_key(word))
+}
+
+// Reads `count:number`, `count:1..99` or `file:@files`.
+fn parse_slot(edit input: Scanner) -> Pattern {
+  slot = parse_label(edit input, "slot")
+  input.expect_token(":")
+  if input.eat_token("@") { return :name(slot, parse_label(edit input, "list")) }
+  if input.eat_keyword("number", label_letters) { return :number(slot, 0, speech.max_number) }
+
+  start = input.offset()
+  low = input.eat_word(digits).to_int()
+    else fail input.error_at(start, "expected number, LOW..HIGH or @LIST")
+  input.expect_token("..")
+  if input.eat_word(digits).to_int() is some(high) and low <= high <= speech.max_number {
+    return :number(slot, low, high)
+  }
+
+  fail input.error_at(start, "expected a range from low to high, within 0..{speech.max_number}")
+}
+
+fn parse_label(edit input: Scanner, kind: Str) -> Text {
+  label = input.eat_word(label_letters)
+  if not (1 <= label.size <= 64) {
+    fail input.error("expected a {kind}'s name, of up to 64 letters")
+  }
+
+  label
+}
+
+fn Pattern.can_be_silent(self) -> Bool {
+  match self {
+    :word(_) | :number(_, _, _) | :name(_, _) => false
+    :sequence(parts) => parts.all(part => part.can_be_silent())
+    :choice(options) => options.any(option => option.can_be_silent())
+  }
+}
+
+fn Pattern.slots(self) -> Set<Text> {
+  var slots = Set<Text>()
+  match self {
+    :word(_) => {}
+    :number(slot, _, _) | :name(slot, _) => slots.add(slot)
+    :sequence(inner) | :choice(inner) => for pattern in inner { slots.add_all(pattern.slots()) }
+  }
+
+  slots
+}
