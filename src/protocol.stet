@@ -2,14 +2,21 @@
 import json { Json }
 
 pub type Label = Text where 1 <= it.size <= 64
+pub type ShortText = Text where it.size <= 4096
 pub type Role = tool | observer | recognizer
 
 pub data Hello { role: Role, name: Label }
 
+// A rule that `needs_focus` can win only while its tool has the focus.
+pub data RuleSource { name: Label, pattern: Text, needs_focus: Bool = false }
+
+// An entry in a list. Saying `say` fills a slot with `value`, or with `say` if there's no value.
+pub data NameSource { say: ShortText, value: ShortText? = none }
+
 pub type Request = hello(Hello)
 pub Request is Json { tag = :member("type") }
 
-pub type ErrorCode = bad_request | name_taken | not_allowed | over_limit
+pub type ErrorCode = bad_request | bad_grammar | name_taken | not_allowed | over_limit
 
 // Why a request was turned down. Such a request changes nothing.
 pub data Error { code: ErrorCode, message: Text }
