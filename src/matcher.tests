@@ -1,0 +1,53 @@
+import ./samples { grammar_of }
+
+// Describes each parse by its rule, its slots and how many words it takes.
+fn matches(rules: [Str], text: Str, has_focus: Bool = true) -> List<Text> {
+  grammar = grammar_of(rules, ["main", "main test = tests", "notes = a", "notes = b"])
+  var budget = Budget()
+  parses_at(grammar, has_focus, speech.words(text), 0, edit budget).map(parse => {
+    slots = parse.slots.map(slot => match slot.value {
+      :number(number) => " {slot.name}={number}"
+      :name(name) => " {slot.name}={name}"
+    })
+
+    "{parse.rule}{slots.join("")} /{parse.end}"
+  })
+}
+
+expect matches(["go = go [to] line <n:number>"], "Go to line five") == ["go n=5 /4"]
+expect matches(["go = go [to] line <n:number>"], "go line 12 save") == ["go n=12 /3"]
+expect matches(["go = go [to] line <n:number>"], "go to line").is_empty()
+
+expect matches(["up = up [<n:1..21>]"], "up twenty one") == ["up n=20 /2", "up n=21 /3", "up /1"]
+
+expect matches(["up = up <n:1..20>"], "up twenty one") == ["up n=20 /2"]
+expect matches(["up = up <n:1..20>"], "up zero").is_empty()
+
+expect matches(["open = open <f:@names>"], "open main test")
+  == ["open f=main /2", "open f=tests /3"]
+
+expect matches(["open = open <f:@names>"], "open notes") == ["open f=a /2", "open f=b /2"]
+
+expect matches(["open = open <f:@unset>"], "open main").is_empty()
+expect matches(["a! = stop", "b = stop"], "stop") == ["a /1", "b /1"]
+expect matches(["a! = stop", "b = stop"], "stop", has_focus: false) == ["b /1"]
+expect matches(["a = stop", "b = stop", "c = stop"], "stop") == ["a /1", "b /1"]
+
+test "two ways to match a rule are one parse if they fill the slots alike" {
+  expect matches(["go = [now] [now] (go | go)"], "now go") == ["go /2"]
+  swapped = "at = <x:number> <y:number> | <y:number> <x:number>"
+  expect matches([swapped], "one one").size == 1
+  expect matches([swapped], "one two").size == 2
+}
+
+fn optional_numbers(count: Size) -> Text { List.filled_by(count, i => "[<n{i}:number>]").join(" ") }
+
+test "a rule with millions of parses is found to be ambiguous" {
+  found = matches(["many = go {optional_numbers(30)} stop"], "go {"one ".repeat(15)} stop")
+  expect found.size == 2
+}
+
+test "a grammar that takes too much work is stopped" {
+  rules = List.filled_by(200, i => "rule{i} = {optional_numbers(50)} stop")
+  expect matches(rules.map(rule => rule[..]), "one ".repeat(50)) fails OverBudget {}
+}
