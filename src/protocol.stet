@@ -21,6 +21,21 @@ pub type ErrorCode = bad_request | bad_grammar | name_taken | not_allowed | over
 // Why a request was turned down. Such a request changes nothing.
 pub data Error { code: ErrorCode, message: Text }
 
+pub type Value = number(Int) | name(Text)
+pub Value is Json { tag = :untagged }
+
+// One parsed phrase. `place` is how many commands come before it in the utterance.
+pub data Command { place: Size, tool: Text, rule: Text, words: List<Text>, slots: Map<Text, Value> }
+
+// `understood` is the most words, from the start, that make whole commands.
+pub data Unmatched { understood: Size }
+pub data Ambiguous { readings: List<List<Command>> }
+pub data Culprit { tool: Text }
+
+// Why no tool acts on an utterance.
+pub type Rejection = unmatched(Unmatched) | ambiguous(Ambiguous) | too_complex(Culprit)
+pub Rejection is Json { tag = :member("reason") }
+
 pub type Message = ok | error(Error)
 pub Message is Json { tag = :member("type") }
 

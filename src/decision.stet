@@ -1,0 +1,88 @@
+// Decides what an utterance means. It's given the tools that can act, and never sees an observer.
+import ./chain { Phrase }
+import ./grammar { Grammar }
+import ./matcher { Budget, Parse }
+import ./protocol { Ambiguous, Command, Culprit, Rejection, Unmatched, Value }
+
+// Everything that has a say in which parse wins. The focus may name a tool that isn't connected.
+pub data Contenders { tools: Map<Text, Frozen<Grammar>> = Map(), focus: Text? = none }
+
+data Candidate { phrase: Phrase, tool: Str, parse: Parse }
+
+pub spec fn uses_all_words(commands: [Command], spoken: [Text]) -> Bool {
+  commands.flat_map(command => command.words) == spoken
+}
+
+pub fn Contenders.decide(self, spoken: [Text]) -> List<Command> fails Rejection {
+  // The commands use all of the words, once each and in order.
+  claim if succeeds { uses_all_words(result, spoken) }
+
+  // There are no commands unless one reading beat all the others.
+  claim if succeeds { chain.choose returned :chosen(_) }
+
+  candidates = @candidates(spoken)
+  match chain.choose(candidates.map(candidate => candidate.phrase), spoken.size) {
+    :chosen(reading) => commands_of(reading, candidates, spoken)
+    :tied(first, second) => fail Rejection.ambiguous(Ambiguous {
+      readings: [commands_of(first, candidates, spoken), commands_of(second, candidates, spoken)],
+    })
+    :unmatched(understood) => fail Rejection.unmatched(Unmatched { understood })
+  }
+}
+
+// If one grammar runs out of budget, the whole utterance fails, since that tool might have won.
+fn Contenders.candidates(self, spoken: [Text]) -> List<Candidate> fails Rejection {
+  from self
+
+  var candidates = List<Candidate>()
+  for tool, grammar in @tools {
+    is_focused = @focus == tool
+    var budget = Budget()
+    for start in 0..spoken.size {
+      parses = matcher.parses_at(grammar.value, is_focused, spoken, start, edit budget) catch _ {
+        fail Rejection.too_complex(Culprit { tool })
+      }
+
+      for parse in take parses {
+        candidates.push(Candidate {
+          phrase: Phrase { start, end: parse.end, is_focused },
+          tool,
+          parse,
+        })
+      }
+    }
+  }
+
+  candidates
+}
+
+fn commands_of(reading: [Size], candidates: [Candidate], spoken: [Text]) -> List<Command> {
+  spec phrases = candidates.map(candidate => candidate.phrase)
+  proved require chain.covers(phrases, reading, spoken.size)
+  claim uses_all_words(result, spoken)
+
+  place = reading.size - 1
+  Candidate { phrase, tool, parse } = candidates[reading.last() else return []]
+  var commands = commands_of(reading[..place], candidates, spoken[..phrase.start])
+  commands.push(Command {
+    place,
+    tool,
+    rule: parse.rule,
+    words: spoken[phrase.start..phrase.end],
+    slots: slots_of(parse),
+  })
+
+  commands
+}
+
+fn slots_of(parse: Parse) -> Map<Text, Value> {
+  var slots = Map<Text, Value>()
+  for slot in parse.slots {
+    slots[slot.name] = match slot.value {
+      :number(number) => :number(number)
+      :name(name) => :name(name)
+    }
+  }
+
+  slots
+}

@@ -1,0 +1,78 @@
+import ./samples { grammar_of }
+import ./speech
+
+fn desk(focus: Text?) -> Contenders {
+  var contenders = Contenders { focus }
+  editor = [
+    "save = save [file]",
+    "go = [go to] line <n:number>",
+    "close = close",
+    "cut! = cut",
+    "open = open <f:@names>",
+  ]
+  contenders.tools["editor"] = Frozen.of(grammar_of(editor, ["main", "notes = a", "notes = b"]))
+  contenders.tools["shell"] =
+    Frozen.of(grammar_of(["test = run tests", "close = close [pane]", "up = <n:1..9> up"]))
+  contenders
+}
+
+fn describe(commands: [Command]) -> Text {
+  commands.map(command => "{command.tool}: {command.words.join(" ")}").join(", ")
+}
+
+fn heard(text: Str, focus: Text? = none) -> Text {
+  describe(desk(focus).decide(speech.words(text))) catch rejection {
+    match rejection {
+      :unmatched(unmatched) => "unmatched after {unmatched.understood}"
+      :ambiguous(ambiguous) => ambiguous.readings.map(reading => describe(reading)).join(" OR ")
+      else => panic("these grammars are small")
+    }
+  }
+}
+
+test "a chain is split among the tools" {
+  expect heard("save file run tests line five")
+    == "editor: save file, shell: run tests, editor: line five"
+}
+
+test "a number gives up its last word if the next command needs it" {
+  expect heard("line twenty one") == "editor: line twenty one"
+  expect heard("line twenty one up", focus: "editor") == "editor: line twenty, shell: one up"
+}
+
+test "one stray word rejects the whole utterance" {
+  expect heard("um save") == "unmatched after 0"
+  expect heard("save file um run tests") == "unmatched after 2"
+  expect heard("save run") == "unmatched after 1"
+}
+
+test "only the focus settles a phrase that two tools share" {
+  expect heard("close", focus: "editor") == "editor: close"
+  expect heard("close", focus: "shell") == "shell: close"
+  expect heard("close") == "editor: close OR shell: close"
+  expect heard("close", focus: "browser") == "editor: close OR shell: close"
+}
+
+test "the focused tool doesn't get words that would strand others" {
+  expect heard("close pane", focus: "editor") == "shell: close pane"
+}
+
+test "the focus doesn't settle a tool's own ambiguity" {
+  expect heard("open notes", focus: "editor") == "editor: open notes OR editor: open notes"
+}
+
+test "a rule that needs the focus never fires in the background" {
+  expect heard("cut", focus: "editor") == "editor: cut"
+  expect heard("cut", focus: "shell") == "unmatched after 0"
+  expect heard("cut") == "unmatched after 0"
+}
+
+test "a grammar that takes too much work stops the utterance, and is named" {
+  var contenders = desk(none)
+  optional = "[<a:number>] " + "[save] ".repeat(100)
+  rules = List.filled_by(100, i => "rule{i} = {optional} stop")
+  contenders.tools["hog"] = Frozen.of(grammar_of(rules.map(rule => rule[..])))
+  expect contenders.decide(speech.words("save ".repeat(20))) fails :too_complex(Culprit {
+    tool: "hog",
+  })
+}
