@@ -1,39 +1,54 @@
-// The state that all connections share. Each request is one change to a draft of it, so a request
-// that fails changes nothing.
-import shared_state { SharedState }
-import ./protocol { Error, Hello }
+// The state that all connections share. Each request is one change to a draft of it, so an
+// utterance's commands go into all of their outboxes or into none.
+import format
+import shared_state { SharedState, Tx, Visitor }
+import ./decision { Contenders }
+import ./grammar { Grammar }
+import ./names { Names }
+import ./outboxes { Client, Outboxes }
+import ./protocol { Batch, Command, Error, Hello, Message, Rejected, Request }
+import ./speech
 
 // Each role has places of its own, so that observers can't keep a tool out.
 const max_per_role = 64
-
-// Only a tool is known by its name, so no other client can take that name from it.
-pub type Client = tool(Text) | observer(Int) | recognizer(Int)
+const max_words = 100
 
 pub shared port Shared = SharedState<Bus>
 
-pub type Bus { tools: Set<Text> = Set(), observers: Set<Int> = Set(), clients_joined: Int = 0 }
+pub type Bus {
+  contenders: Contenders = Contenders {},
+  observers: Map<Int, Frozen<Grammar>> = Map(),
+  outboxes: Outboxes = Outboxes(),
+  clients_joined: Int = 0,
+  utterances_heard: Int = 0,
+}
 
-pub fn new() -> SharedState<Bus> { shared_state.new(Bus {}) }
+fn Bus.visit_tables(edit self, edit visitor: Visitor) { @outboxes.visit(edit visitor) }
+
+pub fn new() -> SharedState<Bus> { shared_state.new(Bus {}, Bus.visit_tables) }
 
 pub fn Bus.join(edit self, hello: Hello) -> Client fails Error {
   @clients_joined += 1
-  match hello.role {
+  client: Client = match hello.role {
     :tool => {
-      if @tools.has(hello.name) {
+      if @contenders.tools.has(hello.name) {
         fail Error { code: :name_taken, message: "a tool named {hello.name} is already connected" }
       }
 
-      check_room(@tools.size, "tools")
-      @tools.add(hello.name)
+      check_room(@contenders.tools.size, "tools")
+      @contenders.tools[hello.name] = Frozen.of(Grammar())
       :tool(hello.name)
     }
     :observer => {
       check_room(@observers.size, "observers")
-      @observers.add(@clients_joined)
+      @observers[@clients_joined] = Frozen.of(Grammar())
       :observer(@clients_joined)
     }
     :recognizer => :recognizer(@clients_joined)
   }
+
+  @outboxes.open(client)
+  client
 }
 
 fn check_room(connected: Size, kind: Str) fails Error {
@@ -43,9 +58,95 @@ fn check_room(connected: Size, kind: Str) fails Error {
 }
 
 pub fn Bus.leave(edit self, client: Client) {
+  @outboxes.close(client)
   match client {
-    :tool(name) => @tools.swap_remove(name)
+    :tool(name) => @contenders.tools.swap_remove(name)
     :observer(id) => @observers.swap_remove(id)
     :recognizer(_) => {}
+  }
+}
+
+pub fn Bus.has_output(self, client: Client) -> Bool { @outboxes.has_output(client) }
+
+pub fn Bus.take_output(edit self, client: Client) -> Text { @outboxes.take_output(client) }
+
+// Carries out a request from a client that has joined, and returns the reply.
+pub fn Bus.handle(edit self, edit tx: Tx, client: Client, request: Request) -> Message fails Error {
+  match request {
+    :hello(_) => fail not_allowed("you have already said hello")
+    :subscribe(subscription) =>
+      @edit_grammar(client, grammar => grammar.set_rules(subscription.rules))
+    :list(update) =>
+      @edit_grammar(client, grammar => grammar.set_list(update.list, Names(update.names)))
+    :say(say) => {
+      if client is not :recognizer(_) { fail not_allowed("only a recognizer can say words") }
+      return @hear(edit tx, utterance_words(say.words))
+    }
+  }
+
+  :ok
+}
+
+fn not_allowed(message: Str) -> Error { Error { code: :not_allowed, message } }
+
+fn Bus.edit_grammar(edit self, client: Client, change: fn(edit Grammar) fails Error) fails Error {
+  match client {
+    :tool(name) => @contenders.tools[name].edit_value(change)
+    :observer(id) => @observers[id].edit_value(change)
+    :recognizer(_) => fail not_allowed("a recognizer has no grammar")
+  }
+}
+
+fn utterance_words(text: Str) -> List<Text> fails Error {
+  words = speech.words(text)
+  if words.is_empty() {
+    fail Error { code: :bad_request, message: "an utterance needs a word" }
+  }
+
+  if words.size > max_words {
+    fail Error { code: :over_limit, message: "an utterance can have at most {max_words} words" }
+  }
+
+  words
+}
+
+fn Bus.hear(edit self, edit tx: Tx, words: [Text]) -> Message {
+  claim if result is :accepted(batch) { decision.uses_all_words(batch.commands, words) }
+
+  // An accepted utterance is handed out once, and any other isn't handed out at all.
+  claim if result is :accepted(batch) {
+    Bus.hand_out(batch: batch) called
+  } else {
+    Bus.hand_out never called
+  }
+
+  claim Bus.hand_out.calls.size <= 1
+
+  @utterances_heard += 1
+  utterance = @utterances_heard
+  commands = @contenders.decide(words) catch rejection {
+    return :rejected(Rejected { utterance, words, why: format.Flat(rejection) })
+  }
+
+  batch = Batch { utterance, commands }
+  @hand_out(edit tx, batch)
+  :accepted(batch)
+}
+
+// Each tool gets one message, so a broken connection can't leave it with half of its share.
+fn Bus.hand_out(edit self, edit tx: Tx, batch: Batch) {
+  // A tool is told to act on all of its own commands, in order, and on no others.
+  claim before Outboxes.post(_, _, client, message) {
+    client is :tool(tool)
+      and message is :act(share)
+      and share.commands == batch.commands.filter(command => command.tool == tool)
+  }
+
+  // Every tool that has a command is told, and none is told twice.
+  claim every command in batch.commands { Outboxes.post(client: :tool(command.tool)) called }
+  claim before Outboxes.post(_, _, told, _) { Outboxes.post(client: told) never called }
+
+  for tool, commands in batch.commands.group_by(command => command.tool) {
+    @outboxes.post(edit tx, :tool(tool), :act(Batch { utterance: batch.utterance, commands }))
   }
 }

@@ -60,6 +60,7 @@ fn commands_of(reading: [Size], candidates: [Candidate], spoken: [Text]) -> List
   spec phrases = candidates.map(candidate => candidate.phrase)
   proved require chain.covers(phrases, reading, spoken.size)
   claim uses_all_words(result, spoken)
+  claim terminates
 
   place = reading.size - 1
   Candidate { phrase, tool, parse } = candidates[reading.last() else return []]

@@ -2,6 +2,8 @@
 import json
 import tasks
 import server/scenarios { checkpoint, close, send_sigterm, wait, write_bytes }
+import ./protocol { Message, Request, Say, SetList, SetRules }
+import ./samples
 
 with scenarios
 
@@ -21,6 +23,56 @@ fn hello(role: Str, name: Str) -> Text {
 fn join(role: Str, name: Str) { expect send(name, hello(role, name)) == ok }
 
 fn error_code(reply: [u8]) -> Text { json.parse(reply).at("code").text() }
+
+fn receive(connection: Str) -> Text { write_bytes(connection, "", 1s).bytes().utf8_lossy() }
+
+fn ask(connection: Str, request: Request) -> Text { send(connection, json.encode(request)) }
+
+fn subscription(rules: [Str]) -> Request {
+  :subscribe(SetRules { rules: samples.rule_sources(rules) })
+}
+
+fn file_list(names: [Str]) -> Request {
+  :list(SetList { list: "files", names: samples.name_sources(names) })
+}
+
+// Shortens each message to its type and its commands or its reason, as in "act 0:editor.save".
+fn summary(lines: Str) -> List<Text> {
+  lines.lines().map(line => {
+    message = json.parse(line)
+    kind = message.at("type").text()
+    match json.decode<Message>(line) {
+      :ok => "ok"
+      :error(error) => "error {error.code.name}"
+      :rejected(_) => "rejected {message.at("reason").text()}"
+      :accepted(batch) | :act(batch) => {
+        commands = batch.commands.map(command => " {command.place}:{command.tool}.{command.rule}")
+        kind + commands.join("")
+      }
+    }
+  })
+}
+
+fn say(words: Str) -> List<Text> { summary(ask("mic", :say(Say { words }))) }
+
+fn received(connection: Str) -> List<Text> { summary(receive(connection)) }
+
+// Runs a scenario with a recognizer, an editor and a shell, and no focus.
+fn with_desk(scenario: fn()) {
+  with_broker(() => {
+    join("recognizer", "mic")
+    join("tool", "editor")
+    join("tool", "shell")
+    editor = [
+      "save = save [file]",
+      "close = close",
+      "open = open <file:@files> [line <line:number>]",
+    ]
+    expect ask("editor", subscription(editor)) == ok
+    expect ask("shell", subscription(["test = run tests", "close = close"])) == ok
+    scenario()
+  })
+}
 
 test "a tool keeps its name while it's connected, however long it's silent" {
   with_broker(() => {
@@ -74,5 +126,106 @@ test "a shutdown doesn't wait for an idle client" {
     expect since.exit_codes() == [0]
     elapsed_ms = checkpoint().at - since.at
     expect elapsed_ms < 1000
+  })
+}
+
+test "a tool receives its phrase already parsed" {
+  with_desk(() => {
+    list = `{"type":"list","list":"files","names":[{"say":"read me","value":"README.md"}]}`
+    expect send("editor", list) == ok
+    batch = `"utterance":1,"commands":[{"place":0,"tool":"editor","rule":"open",`
+      + `"words":["open","read","me","line","forty","two"],"slots":{"file":"README.md","line":42}}]}`
+      + "\n"
+    expect send("mic", `{"type":"say","words":"Open read me line forty two"}`)
+      == `{"type":"accepted",` + batch
+    expect receive("editor") == `{"type":"act",` + batch
+    expect receive("shell") == ""
+  })
+}
+
+test "each tool gets its share of a chain in one message" {
+  with_desk(() => {
+    expect say("save file run tests save") == ["accepted 0:editor.save 1:shell.test 2:editor.save"]
+    expect received("editor") == ["act 0:editor.save 2:editor.save"]
+    expect received("shell") == ["act 1:shell.test"]
+  })
+}
+
+test "no tool hears of an utterance that's partly unmatched or ambiguous" {
+  with_desk(() => {
+    expect ask("mic", :say(Say { words: "save um" }))
+      == `{"type":"rejected","reason":"unmatched","utterance":1,"words":["save","um"],"understood":1}`
+        + "\n"
+    expect say("save run tests close") == ["rejected ambiguous"]
+    expect receive("editor") == "" and receive("shell") == ""
+  })
+}
+
+test "a changed list or grammar holds from the next utterance" {
+  with_desk(() => {
+    expect say("open main") == ["rejected unmatched"]
+    expect ask("editor", file_list(["main"])) == ok
+    expect say("open main") == ["accepted 0:editor.open"]
+    expect summary(ask("editor", file_list(["notes"]))) == ["act 0:editor.open", "ok"]
+    expect say("open main") == ["rejected unmatched"]
+
+    expect ask("editor", subscription(["show = show <file:@files>"])) == ok
+    expect summary(ask("editor", subscription(["save = save", "bad = ["]))) == ["error bad_grammar"]
+    expect say("save") == ["rejected unmatched"]
+    expect say("show notes") == ["accepted 0:editor.show"]
+  })
+}
+
+test "a name that's removed as it's spoken never arrives after the ok" {
+  with_desk(() => {
+    expect ask("editor", file_list(["main"])) == ok
+    (verdict, to_editor) = simulate(
+      only: [],
+      () => tasks.all(() => say("open main"), () => summary(ask("editor", file_list([])))),
+    )
+    was_in_time = verdict == ["accepted 0:editor.open"]
+    expect was_in_time or verdict == ["rejected unmatched"]
+    expected: List<Text> = if was_in_time { ["act 0:editor.open", "ok"] } else { ["ok"] }
+    expect to_editor + received("editor") == expected
+  })
+}
+
+test "utterances that arrive at once reach every tool once, in the same order" {
+  with_desk(() => {
+    for i in 0..3 { join("recognizer", "mic{i}") }
+    _ = simulate(only: [], () => tasks.map_index(3, i => ask("mic{i}", :say(Say {
+      words: "save run tests",
+    }))))
+
+    for tool in ["editor", "shell"] {
+      expect receive(tool).lines().map(line => json.parse(line).at("utterance").int()) == [1, 2, 3]
+    }
+  })
+}
+
+test "a tool's grammar goes when it disconnects" {
+  with_desk(() => {
+    close("shell")
+    wait(1s)
+    expect say("save run tests") == ["rejected unmatched"]
+    expect say("close") == ["accepted 0:editor.close"]
+  })
+}
+
+test "an utterance has from 1 to 100 words" {
+  with_desk(() => {
+    expect say(" ") == ["error bad_request"]
+    expect say("save ".repeat(101)) == ["error over_limit"]
+    expect receive("editor") == ""
+    expect say("save ".repeat(100))[0].ends_with(" 99:editor.save")
+  })
+}
+
+test "a client says hello first, and keeps to its role" {
+  with_desk(() => {
+    expect summary(ask("stranger", :say(Say { words: "save" }))) == ["error not_allowed"]
+    expect summary(ask("shell", :say(Say { words: "save" }))) == ["error not_allowed"]
+    expect summary(ask("mic", subscription(["save = save"]))) == ["error not_allowed"]
+    expect receive("editor") == ""
   })
 }

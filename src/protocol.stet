@@ -1,4 +1,5 @@
 // The messages between a client and the broker. Each is a JSON object on a line of its own.
+import format
 import json { Json }
 
 pub type Label = Text where 1 <= it.size <= 64
@@ -13,7 +14,11 @@ pub data RuleSource { name: Label, pattern: Text, needs_focus: Bool = false }
 // An entry in a list. Saying `say` fills a slot with `value`, or with `say` if there's no value.
 pub data NameSource { say: ShortText, value: ShortText? = none }
 
-pub type Request = hello(Hello)
+pub data SetRules { rules: List<RuleSource> }
+pub data SetList { list: Label, names: List<NameSource> }
+pub data Say { words: ShortText }
+
+pub type Request = hello(Hello) | subscribe(SetRules) | list(SetList) | say(Say)
 pub Request is Json { tag = :member("type") }
 
 pub type ErrorCode = bad_request | bad_grammar | name_taken | not_allowed | over_limit
@@ -36,7 +41,11 @@ pub data Culprit { tool: Text }
 pub type Rejection = unmatched(Unmatched) | ambiguous(Ambiguous) | too_complex(Culprit)
 pub Rejection is Json { tag = :member("reason") }
 
-pub type Message = ok | error(Error)
+// Some or all of one utterance's commands, in the order that they were spoken.
+pub data Batch { utterance: Int, commands: List<Command> }
+pub data Rejected { utterance: Int, words: List<Text>, why: format.Flat<Rejection> }
+
+pub type Message = ok | error(Error) | accepted(Batch) | rejected(Rejected) | act(Batch)
 pub Message is Json { tag = :member("type") }
 
 pub fn parse_request(line: [u8]) -> Request fails Error {

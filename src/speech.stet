@@ -40,6 +40,8 @@ pub fn numbers_at(spoken: [Text], start: Size) -> List<Number> {
 
 // Finds the numbers that use only these scales, which are in falling order.
 fn positive_numbers_at(spoken: [Text], start: Size, scales: [Scale]) -> List<Number> {
+  claim terminates
+
   scale = scales.first() else return below_hundred_at(spoken, start)
   var found = List<Number>()
   for count in positive_numbers_at(spoken, start, scales[1..]) {

@@ -1,9 +1,12 @@
-// Handles one connection: it reads the client's hello, and then answers each request.
+// Handles one connection: it reads the client's hello, and then takes turns between its
+// requests and its outbox.
 import net
 import shared_state
+import server/config
 import server/listener
-import ./bus { Client, Shared }
-import ./protocol { Error, Message }
+import ./bus { Shared }
+import ./outboxes { Client }
+import ./protocol { Error, Message, Request }
 
 const max_hello_size = 4096
 const max_line_size = 1 << 20
@@ -23,26 +26,65 @@ fn leave(client: Client) {
 
 fn join(line: [u8]) -> Member fails Error {
   :hello(hello) = protocol.parse_request(line)
+    else fail Error { code: :not_allowed, message: "say hello first" }
   Member { client: shared_state.change(Shared, (state, _) => state.join(hello)) }
 }
 
 pub fn handle_connection(edit connection: listener.Connection) {
   connection.mark_idle()
   first_line = connection.read_line(max_hello_size)
-  _member = join(first_line) catch e { return connection.send(Message.error(e).line()) }
+  member = join(first_line) catch e { return connection.send(Message.error(e).line()) }
   connection.send(Message.ok.line())
 
   // A client may be silent all day, though not in the middle of a line.
   connection.read_timeout = connection.idle_timeout
   connection.idle_timeout = forever
+  serve(edit connection, member.client)
+}
+
+fn serve(edit connection: listener.Connection, client: Client) {
   loop {
+    send_outbox(edit connection, client)
     connection.mark_idle()
-    line = connection.read_line(max_line_size)
+    line = connection.read_line_or(
+      max_line_size,
+      client.output_added(),
+      () => shared_state.read(Shared, state => state.has_output(client)),
+    ) else continue
 
     // A bad line closes the connection, since the client may be speaking some other protocol.
-    _ = protocol.parse_request(line) catch e { return connection.send(Message.error(e).line()) }
-    error = Error { code: :not_allowed, message: "you have already said hello" }
-    connection.send(Message.error(error).line())
+    request = protocol.parse_request(line) catch e {
+      return send_reply(edit connection, client, :error(e))
+    }
+
+    reply = run_request(client, request) catch e { :error(e) }
+    send_reply(edit connection, client, reply)
+  }
+}
+
+fn run_request(client: Client, request: Request) -> Message fails Error {
+  adds_data = match request {
+    :subscribe(subscription) => not subscription.rules.is_empty()
+    :list(update) => not update.names.is_empty()
+    else => false
+  }
+
+  if adds_data and not config.has_memory_for_growth() {
+    fail Error { code: :over_limit, message: "the broker is short of memory" }
+  }
+
+  shared_state.change(Shared, (state, tx) => state.handle(edit tx, client, request))
+}
+
+// What's waiting goes first, so a command from an old grammar never follows the new one's "ok".
+fn send_reply(edit connection: listener.Connection, client: Client, reply: Message) {
+  send_outbox(edit connection, client)
+  connection.send(reply.line())
+}
+
+fn send_outbox(edit connection: listener.Connection, client: Client) {
+  if shared_state.read(Shared, state => state.has_output(client)) {
+    connection.send(shared_state.change(Shared, (state, _) => state.take_output(client)))
   }
 }
 
