@@ -28,6 +28,9 @@ fn Bus.visit_tables(edit self, edit visitor: Visitor) { @outboxes.visit(edit vis
 pub fn new() -> SharedState<Bus> { shared_state.new(Bus {}, Bus.visit_tables) }
 
 pub fn Bus.join(edit self, hello: Hello) -> Client fails Error {
+  claim if hello.role is :observer { identical(@contenders, old @contenders) }
+  claim if succeeds { (result is :observer(_)) == (hello.role is :observer) }
+
   @clients_joined += 1
   client: Client = match hello.role {
     :tool => {
@@ -58,6 +61,8 @@ fn check_room(connected: Size, kind: Str) fails Error {
 }
 
 pub fn Bus.leave(edit self, client: Client) {
+  claim if client is :observer(_) { identical(@contenders, old @contenders) }
+
   @outboxes.close(client)
   match client {
     :tool(name) => @contenders.tools.swap_remove(name)
@@ -72,12 +77,22 @@ pub fn Bus.take_output(edit self, client: Client) -> Text { @outboxes.take_outpu
 
 // Carries out a request from a client that has joined, and returns the reply.
 pub fn Bus.handle(edit self, edit tx: Tx, client: Client, request: Request) -> Message fails Error {
+  // Nothing that an observer sends changes what decides a parse, or makes a tool act.
+  claim if client is :observer(_) { identical(@contenders, old @contenders) }
+  claim if client is :observer(_) { Outboxes.post never called }
+
   match request {
     :hello(_) => fail not_allowed("you have already said hello")
     :subscribe(subscription) =>
       @edit_grammar(client, grammar => grammar.set_rules(subscription.rules))
     :list(update) =>
       @edit_grammar(client, grammar => grammar.set_list(update.list, Names(update.names)))
+    :focus(_) | :blur(_) if client is :observer(_) =>
+      fail not_allowed("an observer can't move the focus")
+    :focus(focus) => @contenders.focus = focus.tool
+
+    // A tool's blur may arrive after the next tool's focus, and mustn't undo it.
+    :blur(blur) => if @contenders.focus == blur.tool { @contenders.focus = none }
     :say(say) => {
       if client is not :recognizer(_) { fail not_allowed("only a recognizer can say words") }
       return @hear(edit tx, utterance_words(say.words))

@@ -2,7 +2,7 @@
 import json
 import tasks
 import server/scenarios { checkpoint, close, send_sigterm, wait, write_bytes }
-import ./protocol { Message, Request, Say, SetList, SetRules }
+import ./protocol { Focus, Message, Request, Say, SetList, SetRules }
 import ./samples
 
 with scenarios
@@ -227,5 +227,56 @@ test "a client says hello first, and keeps to its role" {
     expect summary(ask("shell", :say(Say { words: "save" }))) == ["error not_allowed"]
     expect summary(ask("mic", subscription(["save = save"]))) == ["error not_allowed"]
     expect receive("editor") == ""
+  })
+}
+
+test "the focused tool gets a phrase that two tools share, and the other keeps its own" {
+  with_desk(() => {
+    expect send("mic", `{"type":"focus","tool":"editor"}`) == ok
+    expect say("close run tests") == ["accepted 0:editor.close 1:shell.test"]
+    expect ask("mic", :focus(Focus { tool: "shell" })) == ok
+    expect say("save close") == ["accepted 0:editor.save 1:shell.close"]
+    expect send("mic", `{"type":"blur","tool":"shell"}`) == ok
+    expect say("close") == ["rejected ambiguous"]
+  })
+}
+
+test "one tool's blur and the next one's focus can arrive in either order" {
+  with_desk(() => {
+    expect ask("editor", :focus(Focus { tool: "editor" })) == ok
+    replies = simulate(
+      only: [],
+      () => tasks.all(
+        () => ask("shell", :focus(Focus { tool: "shell" })),
+        () => ask("editor", :blur(Focus { tool: "editor" })),
+      ),
+    )
+    expect replies == (ok, ok)
+    expect say("close") == ["accepted 0:shell.close"]
+  })
+}
+
+test "a tool that restarts still has the focus" {
+  with_desk(() => {
+    expect ask("shell", :focus(Focus { tool: "shell" })) == ok
+    close("shell")
+    join("tool", "shell")
+    expect ask("shell", subscription(["close = close"])) == ok
+    expect say("close") == ["accepted 0:shell.close"]
+  })
+}
+
+test "an observer can't speak, move the focus, or add a parse" {
+  with_desk(() => {
+    join("observer", "log")
+    expect summary(ask("log", :focus(Focus { tool: "editor" }))) == ["error not_allowed"]
+    expect summary(ask("log", :blur(Focus { tool: "editor" }))) == ["error not_allowed"]
+    expect summary(ask("log", :say(Say { words: "save" }))) == ["error not_allowed"]
+
+    expect ask("log", subscription(["any = save | close | dance"])) == ok
+    expect ask("mic", :focus(Focus { tool: "log" })) == ok
+    expect say("save") == ["accepted 0:editor.save"]
+    expect say("close") == ["rejected ambiguous"]
+    expect say("dance") == ["rejected unmatched"]
   })
 }

@@ -16,9 +16,17 @@ pub data NameSource { say: ShortText, value: ShortText? = none }
 
 pub data SetRules { rules: List<RuleSource> }
 pub data SetList { list: Label, names: List<NameSource> }
+pub data Focus { tool: Label }
 pub data Say { words: ShortText }
 
-pub type Request = hello(Hello) | subscribe(SetRules) | list(SetList) | say(Say)
+pub type Request =
+  | hello(Hello)
+  | subscribe(SetRules)
+  | list(SetList)
+  | focus(Focus)
+  | blur(Focus)
+  | say(Say)
+
 pub Request is Json { tag = :member("type") }
 
 pub type ErrorCode = bad_request | bad_grammar | name_taken | not_allowed | over_limit
