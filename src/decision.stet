@@ -64,6 +64,8 @@ fn commands_of(reading: [Size], candidates: [Candidate], spoken: [Text]) -> List
 
   place = reading.size - 1
   Candidate { phrase, tool, parse } = candidates[reading.last() else return []]
+
+  // allow(deep-input): a reading has at most one phrase for each word of the utterance
   var commands = commands_of(reading[..place], candidates, spoken[..phrase.start])
   commands.push(Command {
     place,

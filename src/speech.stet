@@ -44,6 +44,8 @@ fn positive_numbers_at(spoken: [Text], start: Size, scales: [Scale]) -> List<Num
 
   scale = scales.first() else return below_hundred_at(spoken, start)
   var found = List<Number>()
+
+  // allow(deep-input): there are only three scales
   for count in positive_numbers_at(spoken, start, scales[1..]) {
     found.push(count)
 
