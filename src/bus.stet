@@ -4,6 +4,7 @@ import format
 import shared_state { SharedState, Tx, Visitor }
 import ./decision { Contenders }
 import ./grammar { Grammar }
+import ./matcher { Budget }
 import ./names { Names }
 import ./outboxes { Client, Outboxes }
 import ./protocol { Batch, Command, Error, Hello, Message, Rejected, Request }
@@ -80,6 +81,7 @@ pub fn Bus.handle(edit self, edit tx: Tx, client: Client, request: Request) -> M
   // Nothing that an observer sends changes what decides a parse, or makes a tool act.
   claim if client is :observer(_) { identical(@contenders, old @contenders) }
   claim if client is :observer(_) { Outboxes.post never called }
+  claim if succeeds { result is not :act(_) }
 
   match request {
     :hello(_) => fail not_allowed("you have already said hello")
@@ -140,11 +142,15 @@ fn Bus.hear(edit self, edit tx: Tx, words: [Text]) -> Message {
   @utterances_heard += 1
   utterance = @utterances_heard
   commands = @contenders.decide(words) catch rejection {
-    return :rejected(Rejected { utterance, words, why: format.Flat(rejection) })
+    report = Message.rejected(Rejected { utterance, words, why: format.Flat(rejection) })
+    @tell_observers_of_everything(edit tx, report)
+    return report
   }
 
   batch = Batch { utterance, commands }
   @hand_out(edit tx, batch)
+  @send_copies(edit tx, batch)
+  @tell_observers_of_everything(edit tx, :heard(batch))
   :accepted(batch)
 }
 
@@ -163,5 +169,38 @@ fn Bus.hand_out(edit self, edit tx: Tx, batch: Batch) {
 
   for tool, commands in batch.commands.group_by(command => command.tool) {
     @outboxes.post(edit tx, :tool(tool), :act(Batch { utterance: batch.utterance, commands }))
+  }
+}
+
+fn Bus.send_copies(edit self, edit tx: Tx, batch: Batch) {
+  subscribers = @contenders.tools.map((name, grammar) => (Client.tool(name), grammar))
+    + @observers.map((id, grammar) => (Client.observer(id), grammar))
+  for (client, grammar) in subscribers {
+    commands = copies_for(client, grammar.value, batch.commands) catch _ {
+      @outboxes.count_missed(edit tx, client)
+      continue
+    }
+
+    if not commands.is_empty() {
+      @outboxes.inform(edit tx, client, :heard(Batch { utterance: batch.utterance, commands }))
+    }
+  }
+}
+
+// A client is interested in other tools' commands whose words are one of its own phrases.
+fn copies_for(client: Client, grammar: Grammar, commands: [Command]) -> List<Command> {
+  var budget = Budget()
+  commands.filter(
+    command => client != :tool(command.tool)
+      and matcher.has_phrase(grammar, command.words, edit budget)
+  )
+}
+
+// An observer with no rules is interested in every utterance, even a rejected one.
+fn Bus.tell_observers_of_everything(edit self, edit tx: Tx, message: Message) {
+  proved require message is not :act(_)
+
+  for id, grammar in @observers {
+    if grammar.rules.is_empty() { @outboxes.inform(edit tx, :observer(id), message) }
   }
 }

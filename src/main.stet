@@ -6,8 +6,13 @@ import cli
 import net
 import tasks
 import server/listener
-import ./bus { Shared }
+import ./bus { Bus, Shared }
+import ./outboxes { Outboxes }
 import ./talk
+
+// An "act" reaches an outbox only by way of Bus.hear and Bus.hand_out, so their claims cover it.
+claim never uses Outboxes.post except [Bus.hand_out, Outboxes.inform]
+claim never uses Bus.hand_out except [Bus.hear]
 
 data Options is cli.Cli {
   port: net.Port,  // where clients on this machine connect

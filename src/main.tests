@@ -45,7 +45,8 @@ fn summary(lines: Str) -> List<Text> {
       :ok => "ok"
       :error(error) => "error {error.code.name}"
       :rejected(_) => "rejected {message.at("reason").text()}"
-      :accepted(batch) | :act(batch) => {
+      :missed(missed) => "missed {missed.count}"
+      :accepted(batch) | :act(batch) | :heard(batch) => {
         commands = batch.commands.map(command => " {command.place}:{command.tool}.{command.rule}")
         kind + commands.join("")
       }
@@ -278,5 +279,54 @@ test "an observer can't speak, move the focus, or add a parse" {
     expect say("save") == ["accepted 0:editor.save"]
     expect say("close") == ["rejected ambiguous"]
     expect say("dance") == ["rejected unmatched"]
+  })
+}
+
+test "a tool that loses a phrase gets a copy of the winner's parse" {
+  with_desk(() => {
+    expect ask("shell", subscription(["test = run tests", each("quit = close", "quit! = close")]))
+      == ok
+    expect ask("mic", :focus(Focus { tool: "editor" })) == ok
+    expect say("save close run tests") == ["accepted 0:editor.save 1:editor.close 2:shell.test"]
+    expect received("editor") == ["act 0:editor.save 1:editor.close"]
+    expect received("shell") == ["act 2:shell.test", "heard 1:editor.close"]
+  })
+}
+
+test "an observer gets the commands that are whole phrases of its grammar" {
+  with_desk(() => {
+    join("observer", "log")
+    expect ask("log", subscription(["any = save | run tests | file run"])) == ok
+    _ = say("save file run tests save")
+    _ = say("save file")
+    _ = say("save um")
+    expect received("log") == ["heard 1:shell.test 2:editor.save"]
+  })
+}
+
+test "an observer with no rules gets every utterance, and both readings of an ambiguous one" {
+  with_desk(() => {
+    join("observer", "display")
+    _ = say("save run tests")
+    expect received("display") == ["heard 0:editor.save 1:shell.test"]
+
+    report = ask("mic", :say(Say { words: "close" }))
+    expect receive("display") == report
+    expect report
+      == `{"type":"rejected","reason":"ambiguous","utterance":2,"words":["close"],"readings":[`
+        + `[{"place":0,"tool":"editor","rule":"close","words":["close"],"slots":{}}],`
+        + `[{"place":0,"tool":"shell","rule":"close","words":["close"],"slots":{}}]]}`
+        + "\n"
+  })
+}
+
+test "an observer whose grammar takes too much work only loses its own copy" {
+  with_desk(() => {
+    join("observer", "hog")
+    rules = List.filled_by(20, i => "rule{i} = {"[save] ".repeat(100)} stop")
+    expect ask("hog", subscription(rules.map(rule => rule[..]))) == ok
+    expect say("save ".repeat(50))[0].starts_with("accepted ")
+    expect received("editor")[0].ends_with(" 49:editor.save")
+    expect received("hog") == ["missed 1"]
   })
 }

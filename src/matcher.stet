@@ -49,6 +49,11 @@ pub fn parses_at(
   found
 }
 
+// Returns true if one of the rules matches exactly these words, whether or not it needs the focus.
+pub fn has_phrase(grammar: Grammar, words: [Text], edit budget: Budget) -> Bool fails OverBudget {
+  parses_at(grammar, true, words, 0, edit budget).any(parse => parse.end == words.size)
+}
+
 // Extends each parse in every way that `pattern` matches the words after it.
 fn advance(
   pattern: Pattern,

@@ -2,7 +2,7 @@
 // so a slow one delays nobody else.
 import shared_state { Table, Tx, Visitor }
 import tasks
-import ./protocol { Message }
+import ./protocol { Message, Missed }
 
 const any_output_added = tasks.Notify.new()
 
@@ -11,7 +11,7 @@ pub type Client = tool(Text) | observer(Int) | recognizer(Int)
 
 pub fn Client.output_added(self) -> tasks.Notify { any_output_added.derive_from_text("{self}") }
 
-data Outbox { lines: Text = "" }
+data Outbox { lines: Text = "", missed: Int = 0 }
 
 pub type Outboxes { by_client: Table<Client, Outbox> }
 
@@ -28,10 +28,21 @@ pub fn Outboxes.post(edit self, edit tx: Tx, client: Client, message: Message) {
   tx.wake_all(client.output_added())
 }
 
-pub fn Outboxes.has_output(self, client: Client) -> Bool {
-  not @by_client.at(client).lines.is_empty()
+// Posts a message that's only for the client's information.
+pub fn Outboxes.inform(edit self, edit tx: Tx, client: Client, message: Message) {
+  proved require message is not :act(_)
+
+  @post(edit tx, client, message)
 }
 
+pub fn Outboxes.count_missed(edit self, edit tx: Tx, client: Client) {
+  @by_client.at_to_edit(client).missed += 1
+  tx.wake_all(client.output_added())
+}
+
+pub fn Outboxes.has_output(self, client: Client) -> Bool { @by_client.at(client) != Outbox {} }
+
 pub fn Outboxes.take_output(edit self, client: Client) -> Text {
-  replace(edit @by_client.at_to_edit(client), Outbox {}).lines
+  Outbox { lines, missed } = replace(edit @by_client.at_to_edit(client), Outbox {})
+  if missed == 0 { lines } else { lines + Message.missed(Missed { count: missed }).line() }
 }

@@ -53,7 +53,18 @@ pub Rejection is Json { tag = :member("reason") }
 pub data Batch { utterance: Int, commands: List<Command> }
 pub data Rejected { utterance: Int, words: List<Text>, why: format.Flat<Rejection> }
 
-pub type Message = ok | error(Error) | accepted(Batch) | rejected(Rejected) | act(Batch)
+// How many `heard` and `rejected` messages couldn't be sent to this client.
+pub data Missed { count: Int }
+
+pub type Message =
+  | ok
+  | error(Error)
+  | accepted(Batch)
+  | rejected(Rejected)
+  | act(Batch)
+  | heard(Batch)
+  | missed(Missed)
+
 pub Message is Json { tag = :member("type") }
 
 pub fn parse_request(line: [u8]) -> Request fails Error {
