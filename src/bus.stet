@@ -7,7 +7,7 @@ import ./grammar { Grammar }
 import ./matcher { Budget }
 import ./names { Names }
 import ./outboxes { Client, Outboxes }
-import ./protocol { Batch, Command, Error, Hello, Message, Rejected, Request }
+import ./protocol { Batch, Command, Culprit, Error, Hello, Message, Rejected, Rejection, Request }
 import ./speech
 
 // Each role has places of its own, so that observers can't keep a tool out.
@@ -130,6 +130,13 @@ fn utterance_words(text: Str) -> List<Text> fails Error {
 fn Bus.hear(edit self, edit tx: Tx, words: [Text]) -> Message {
   claim if result is :accepted(batch) { decision.uses_all_words(batch.commands, words) }
 
+  // What's accepted is what the tools and the focus alone decided.
+  claim if result is :accepted(batch) {
+    any Contenders.decide(asked, spoken) returned decided {
+      identical(asked, old @contenders) and spoken == words and decided == batch.commands
+    }
+  }
+
   // An accepted utterance is handed out once, and any other isn't handed out at all.
   claim if result is :accepted(batch) {
     Bus.hand_out(batch: batch) called
@@ -141,7 +148,7 @@ fn Bus.hear(edit self, edit tx: Tx, words: [Text]) -> Message {
 
   @utterances_heard += 1
   utterance = @utterances_heard
-  commands = @contenders.decide(words) catch rejection {
+  commands = @deliverable_commands(words) catch rejection {
     report = Message.rejected(Rejected { utterance, words, why: format.Flat(rejection) })
     @tell_observers_of_everything(edit tx, report)
     return report
@@ -152,6 +159,18 @@ fn Bus.hear(edit self, edit tx: Tx, words: [Text]) -> Message {
   @send_copies(edit tx, batch)
   @tell_observers_of_everything(edit tx, :heard(batch))
   :accepted(batch)
+}
+
+// If one tool can't take its share, the others mustn't act on theirs.
+fn Bus.deliverable_commands(self, words: [Text]) -> List<Command> fails Rejection {
+  commands = @contenders.decide(words)
+  for command in commands {
+    if @outboxes.is_behind(:tool(command.tool)) {
+      fail Rejection.tool_behind(Culprit { tool: command.tool })
+    }
+  }
+
+  commands
 }
 
 // Each tool gets one message, so a broken connection can't leave it with half of its share.

@@ -330,3 +330,36 @@ test "an observer whose grammar takes too much work only loses its own copy" {
     expect received("hog") == ["missed 1"]
   })
 }
+
+// Gives the editor a name with a long value, and returns an utterance whose commands take 200 KB.
+fn bulky_utterance() -> Text {
+  expect ask("editor", file_list(["main = {"x".repeat(4000)}"])) == ok
+  "open main ".repeat(50)
+}
+
+test "no tool acts on an utterance that a stalled tool has a share in" {
+  with_desk(() => {
+    bulky = bulky_utterance()
+    for _ in 0..3 { expect say(bulky)[0].starts_with("accepted ") }
+    expect say("run tests save") == ["rejected tool_behind"]
+    expect receive("shell") == ""
+    expect say("close") == ["rejected ambiguous"]
+    expect say("run tests") == ["accepted 0:shell.test"]
+
+    expect received("editor").size == 3
+    expect say("save") == ["accepted 0:editor.save"]
+  })
+}
+
+test "a stalled observer holds nothing up, and learns how much it missed" {
+  with_desk(() => {
+    join("observer", "log")
+    bulky = bulky_utterance()
+    for _ in 0..5 {
+      expect say(bulky)[0].starts_with("accepted ")
+      expect received("editor").size == 1
+    }
+
+    expect received("log") is [_, _, _, "missed 2"]
+  })
+}

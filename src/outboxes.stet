@@ -4,6 +4,7 @@ import shared_state { Table, Tx, Visitor }
 import tasks
 import ./protocol { Message, Missed }
 
+const max_backlog = 256 << 10  // A client with this many bytes waiting is behind.
 const any_output_added = tasks.Notify.new()
 
 // Only a tool is known by its name, so no other client can take that name from it.
@@ -23,16 +24,21 @@ pub fn Outboxes.open(edit self, client: Client) { @by_client.put(client, Outbox 
 
 pub fn Outboxes.close(edit self, client: Client) { @by_client.remove(client) }
 
+pub fn Outboxes.is_behind(self, client: Client) -> Bool {
+  @by_client.at(client).lines.size >= max_backlog
+}
+
+// This never drops a message, so ask `is_behind` first.
 pub fn Outboxes.post(edit self, edit tx: Tx, client: Client, message: Message) {
   @by_client.at_to_edit(client).lines.add(message.line())
   tx.wake_all(client.output_added())
 }
 
-// Posts a message that's only for the client's information.
+// Posts a message that's only for the client's information, unless the client is behind.
 pub fn Outboxes.inform(edit self, edit tx: Tx, client: Client, message: Message) {
   proved require message is not :act(_)
 
-  @post(edit tx, client, message)
+  if @is_behind(client) { @count_missed(edit tx, client) } else { @post(edit tx, client, message) }
 }
 
 pub fn Outboxes.count_missed(edit self, edit tx: Tx, client: Client) {

@@ -46,7 +46,12 @@ pub data Ambiguous { readings: List<List<Command>> }
 pub data Culprit { tool: Text }
 
 // Why no tool acts on an utterance.
-pub type Rejection = unmatched(Unmatched) | ambiguous(Ambiguous) | too_complex(Culprit)
+pub type Rejection =
+  | unmatched(Unmatched)
+  | ambiguous(Ambiguous)
+  | too_complex(Culprit)
+  | tool_behind(Culprit)
+
 pub Rejection is Json { tag = :member("reason") }
 
 // Some or all of one utterance's commands, in the order that they were spoken.
