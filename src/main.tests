@@ -363,3 +363,22 @@ test "a stalled observer holds nothing up, and learns how much it missed" {
     expect received("log") is [_, _, _, "missed 2"]
   })
 }
+
+test "an utterance that races a shutdown goes to all of the right tools, or to none" {
+  with_desk(() => {
+    expect ask("mic", :focus(Focus { tool: "editor" })) == ok
+    burst = (json.encode(Request.say(Say { words: "close run tests" })) + "\n").repeat(3)
+    (replies, _) = simulate(
+      only: [],
+      () => tasks.all(
+        () => write_bytes("mic", burst, 1s).bytes().utf8_lossy(),
+        () => send_sigterm(),
+      ),
+    )
+    verdicts = summary(replies)
+    expect verdicts.all(verdict => verdict == "accepted 0:editor.close 1:shell.test")
+    for tool in ["editor", "shell"] {
+      expect received(tool).count(message => message.starts_with("act ")) == verdicts.size
+    }
+  })
+}

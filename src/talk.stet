@@ -39,7 +39,10 @@ pub fn handle_connection(edit connection: listener.Connection) {
   // A client may be silent all day, though not in the middle of a line.
   connection.read_timeout = connection.idle_timeout
   connection.idle_timeout = forever
-  serve(edit connection, member.client)
+  serve(edit connection, member.client) catch :draining {
+    // Other tools may already have their shares of an utterance that's still in this outbox.
+    send_outbox(edit connection, member.client)
+  }
 }
 
 fn serve(edit connection: listener.Connection, client: Client) {
@@ -51,6 +54,9 @@ fn serve(edit connection: listener.Connection, client: Client) {
       client.output_added(),
       () => shared_state.read(Shared, state => state.has_output(client)),
     ) else continue
+
+    // Tools are leaving, so an utterance could now go to the wrong one.
+    if listener.is_draining() { fail listener.EndReason.draining }
 
     // A bad line closes the connection, since the client may be speaking some other protocol.
     request = protocol.parse_request(line) catch e {
