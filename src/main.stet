@@ -1,10 +1,13 @@
 // spoken-bus --port PORT
 //
 // A broker between a speech recognizer and the tools that it controls. README.md has the protocol.
+// If TOKENS is set, to ROLE:TOKEN pairs with commas between them, each client needs a token.
 
 import cli
 import net
+import settings
 import tasks
+import server/config
 import server/listener
 import ./bus { Bus, Shared }
 import ./outboxes { Outboxes }
@@ -21,13 +24,14 @@ data Options is cli.Cli {
 // The exit code is 2 for a bad option, and 1 for any other failure.
 fn main() {
   options = cli.read<Options>("spoken-bus")
+  tokens = if settings.has("TOKENS") { config.tokens_from_env("TOKENS") } else { none }
   with Shared = bus.new() {
     has_listened = listener.serve(
       "127.0.0.1",
       options.port,
       talk.options,
       port => Console.line("listening on 127.0.0.1:{port}"),
-      connection => talk.handle_connection(edit connection),
+      connection => talk.handle_connection(edit connection, tokens),
       talk.send_goodbye,
     )
     if not has_listened { tasks.quit(1) }

@@ -2,7 +2,7 @@
 import json
 import tasks
 import server/scenarios { checkpoint, close, send_sigterm, wait, write_bytes }
-import ./protocol { Focus, Message, Request, Say, SetList, SetRules }
+import ./protocol { Focus, Hello, Message, Request, Role, Say, SetList, SetRules }
 import ./samples
 
 with scenarios
@@ -381,4 +381,20 @@ test "an utterance that races a shutdown goes to all of the right tools, or to n
       expect received(tool).count(message => message.starts_with("act ")) == verdicts.size
     }
   })
+}
+
+test "with TOKENS set, a client needs a token for its own role" {
+  tokens = "TOKENS=recognizer:for-the-microphone,observer:for-the-observers"
+  scenarios.run(main, settings: ["--port", "8090", tokens], () => {
+    for token in ["", "a-guess-at-the-token", "for-the-observers"] {
+      expect summary(sign_in(:recognizer, token)) == ["error not_allowed"]
+    }
+
+    expect sign_in(:recognizer, "for-the-microphone") == ok
+    expect sign_in(:observer, "for-the-observers") == ok
+  })
+}
+
+fn sign_in(role: Role, token: Str) -> Text {
+  ask("{role.name} {token}", :hello(Hello { role, name: "client", token }))
 }

@@ -6,7 +6,7 @@ pub type Label = Text where 1 <= it.size <= 64
 pub type ShortText = Text where it.size <= 4096
 pub type Role = tool | observer | recognizer
 
-pub data Hello { role: Role, name: Label }
+pub data Hello { role: Role, name: Label, token: Text = "" }
 
 // A rule that `needs_focus` can win only while its tool has the focus.
 pub data RuleSource { name: Label, pattern: Text, needs_focus: Bool = false }

@@ -2,11 +2,12 @@
 // requests and its outbox.
 import net
 import shared_state
+import server/auth_throttle
 import server/config
 import server/listener
 import ./bus { Shared }
 import ./outboxes { Client }
-import ./protocol { Error, Message, Request }
+import ./protocol { Error, Hello, Message, Request }
 
 const max_hello_size = 4096
 const max_line_size = 1 << 20
@@ -24,16 +25,31 @@ fn leave(client: Client) {
   shared_state.change(Shared, (state, _) => state.leave(client))
 }
 
-fn join(line: [u8]) -> Member fails Error {
+fn join(socket: net.Conn, line: [u8], tokens: config.Tokens?) -> Member fails Error {
   :hello(hello) = protocol.parse_request(line)
     else fail Error { code: :not_allowed, message: "say hello first" }
+  if tokens is some(required) { check_token(socket, hello, required) }
   Member { client: shared_state.change(Shared, (state, _) => state.join(hello)) }
 }
 
-pub fn handle_connection(edit connection: listener.Connection) {
+// A token's name is the one role that it admits, so an observer's can't be used to act or speak.
+fn check_token(socket: net.Conn, hello: Hello, tokens: config.Tokens) fails Error {
+  message = match auth_throttle.verify_token_text(socket, hello.token, tokens) {
+    :valid(role) if role == hello.role.name => return
+    :valid(_) | :invalid => "that isn't a token for this role"
+    :try_later => "too many wrong tokens, so try again later"
+  }
+
+  fail Error { code: :not_allowed, message }
+}
+
+pub fn handle_connection(edit connection: listener.Connection, tokens: config.Tokens?) {
   connection.mark_idle()
   first_line = connection.read_line(max_hello_size)
-  member = join(first_line) catch e { return connection.send(Message.error(e).line()) }
+  member = join(connection.socket, first_line, tokens) catch e {
+    return connection.send(Message.error(e).line())
+  }
+
   connection.send(Message.ok.line())
 
   // A client may be silent all day, though not in the middle of a line.
