@@ -1,0 +1,130 @@
+#!/usr/bin/env python3
+"""Runs the built broker over real sockets, with the largest input that each limit allows."""
+import json
+import os
+import socket
+import subprocess
+import time
+from concurrent.futures import ThreadPoolExecutor
+
+PORT = int(os.environ["PORT"])
+MAX_LINE = 1 << 20
+
+
+class Client:
+    def __init__(self, role, name):
+        self.socket = socket.create_connection(("127.0.0.1", PORT), timeout=60)
+        self.lines = self.socket.makefile("rb")
+        self.do(type="hello", role=role, name=name)
+
+    def receive(self):
+        return json.loads(self.lines.readline())
+
+    def ask(self, **request):
+        self.socket.sendall(json.dumps(request, separators=(",", ":")).encode() + b"\n")
+        return self.receive()
+
+    def do(self, **request):
+        reply = self.ask(**request)
+        assert reply == {"type": "ok"}, reply
+
+    def subscribe(self, patterns):
+        rules = [{"name": f"rule{i}", "pattern": pattern} for i, pattern in enumerate(patterns)]
+        self.do(type="subscribe", rules=rules)
+        return self
+
+    def timed_say(self, words):
+        started = time.monotonic()
+        reply = self.ask(type="say", words=words)
+        print(f"  {reply['type']} in {1000 * (time.monotonic() - started):.1f} ms")
+        return reply
+
+
+def largest_grammar_and_list(mic):
+    editor = Client("tool", "editor")
+    editor.subscribe([f"verb{i} [the] <file:@files> [line <n:number>]" for i in range(1000)])
+    editor.do(type="list", list="files", names=[{"say": f"f {i}"} for i in range(50_000)])
+    reply = mic.timed_say("verb999 f 49999 line five " * 20)
+    assert [c["slots"] for c in reply["commands"]] == [{"file": "f 49999", "n": 5}] * 20
+    assert editor.receive() == {**reply, "type": "act"}
+
+
+def most_tools_and_observers(mic):
+    tools = [Client("tool", f"tool{t}").subscribe([f"t{t}r{r} [now]" for r in range(1000)])
+             for t in range(64)]
+    observers = [Client("observer", "log") for _ in range(64)]
+    reply = mic.timed_say(" ".join(f"t{i % 64}r999" for i in range(100)))
+    assert len(reply["commands"]) == 100
+    for t, tool in enumerate(tools):
+        assert tool.receive() == {**reply, "type": "act", "commands": reply["commands"][t::64]}
+    for observer in observers:
+        assert observer.receive() == {**reply, "type": "heard"}
+
+
+def countless_readings(mic):
+    tools = [Client("tool", f"tool{t}").subscribe(["go" + " [go]" * 10]) for t in range(64)]
+    assert mic.timed_say("go " * 100)["reason"] == "ambiguous"
+    for tool in tools:
+        tool.subscribe([])  # An "act" would arrive ahead of this request's "ok".
+
+
+def costliest_grammars(mic):
+    """Every tool comes close to its budget, and every observer exceeds its own."""
+    costly = " ".join(f"[<n{i}:number>]" for i in range(6)) + " stop"
+    tools = [Client("tool", f"tool{t}").subscribe([costly] * 4) for t in range(64)]
+    tools[0].subscribe([costly] * 4 + ["one"])
+    observers = [Client("observer", "log").subscribe([costly] * 1000) for _ in range(64)]
+    assert len(mic.timed_say("one " * 100)["commands"]) == 100
+    for observer in observers:
+        assert observer.receive() == {"type": "missed", "count": 1}
+
+    tools[1].subscribe([costly] * 5)
+    reply = mic.timed_say("one " * 100)
+    assert (reply["reason"], reply["tool"]) == ("too_complex", "tool1")
+
+
+def longest_line(mic):
+    request = b'{"type":"focus","tool":"editor"}'
+    mic.socket.sendall(request.ljust(MAX_LINE) + b"\n")
+    assert mic.receive() == {"type": "ok"}
+    mic.socket.sendall(request.ljust(MAX_LINE + 1) + b"\n")
+    assert mic.receive()["code"] == "over_limit"
+
+
+def recognizers_at_once(_mic):
+    tools = [Client("tool", name).subscribe([f"{name} <n:number>"]) for name in ("left", "right")]
+
+    def speak(first):
+        mic = Client("recognizer", "mic")
+        for n in range(first, first + 500):
+            assert mic.ask(type="say", words=f"left {n} right {n}")["type"] == "accepted"
+
+    def listen(tool):
+        return [tool.receive()["commands"][0]["slots"]["n"] for _ in range(2000)]
+
+    with ThreadPoolExecutor(6) as pool:
+        heard = pool.map(listen, tools)
+        list(pool.map(speak, range(0, 2000, 500)))
+        left, right = heard
+    assert left == right and sorted(left) == list(range(2000))
+
+
+def run(check):
+    print(check.__name__)
+    command = [os.environ["PROGRAM"], "--port", str(PORT)]
+    with subprocess.Popen(command, stdout=subprocess.PIPE) as broker:
+        try:
+            assert broker.stdout.readline().startswith(b"listening on ")
+            check(Client("recognizer", "mic"))
+            broker.terminate()
+            assert broker.wait(10) == 0
+        finally:
+            broker.kill()
+
+
+run(largest_grammar_and_list)
+run(most_tools_and_observers)
+run(countless_readings)
+run(costliest_grammars)
+run(longest_line)
+run(recognizers_at_once)
