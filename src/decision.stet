@@ -13,12 +13,32 @@ pub spec fn uses_all_words(commands: [Command], spoken: [Text]) -> Bool {
   commands.flat_map(command => command.words) == spoken
 }
 
+spec fn follows(commands: [Command], reading: [Size], candidates: [Candidate]) -> Bool {
+  commands.size == reading.size and every place, command in commands {
+    candidates.get(reading[place]) is some(candidate)
+      and command.place == place
+      and command.tool == candidate.tool
+      and command.rule == candidate.parse.rule
+  }
+}
+
 pub fn Contenders.decide(self, spoken: [Text]) -> List<Command> fails Rejection {
   // The commands use all of the words, once each and in order.
   claim if succeeds { uses_all_words(result, spoken) }
 
-  // There are no commands unless one reading beat all the others.
-  claim if succeeds { chain.choose returned :chosen(_) }
+  // They're the one reading that beat all the others, out of every phrase that was found.
+  claim if succeeds {
+    any Contenders.candidates(_, _) returned found {
+      any chain.choose(phrases, word_count) returned :chosen(reading) {
+        phrases == found.map(candidate => candidate.phrase)
+          and word_count == spoken.size
+          and follows(result, reading, found)
+      }
+    }
+  }
+
+  // If there is such a reading, the utterance isn't rejected.
+  claim if fails { chain.choose never returned :chosen(_) }
 
   candidates = @candidates(spoken)
   match chain.choose(candidates.map(candidate => candidate.phrase), spoken.size) {
@@ -33,6 +53,9 @@ pub fn Contenders.decide(self, spoken: [Text]) -> List<Command> fails Rejection 
 // If one grammar runs out of budget, the whole utterance fails, since that tool might have won.
 fn Contenders.candidates(self, spoken: [Text]) -> List<Candidate> fails Rejection {
   from self
+  claim if succeeds {
+    every candidate in result { candidate.phrase.is_focused == (@focus == candidate.tool) }
+  }
 
   var candidates = List<Candidate>()
   for tool, grammar in @tools {
@@ -59,7 +82,7 @@ fn Contenders.candidates(self, spoken: [Text]) -> List<Candidate> fails Rejectio
 fn commands_of(reading: [Size], candidates: [Candidate], spoken: [Text]) -> List<Command> {
   spec phrases = candidates.map(candidate => candidate.phrase)
   proved require chain.covers(phrases, reading, spoken.size)
-  claim uses_all_words(result, spoken)
+  claim uses_all_words(result, spoken) and follows(result, reading, candidates)
   claim terminates
 
   place = reading.size - 1
