@@ -76,3 +76,10 @@ test "a grammar that takes too much work stops the utterance, and is named" {
     tool: "hog",
   })
 }
+
+test "a large grammar of counted commands is within the budget, on the longest utterance" {
+  var contenders = Contenders {}
+  rules = List.filled_by(500, i => "rule{i} = [<count:number>] verb{i}")
+  contenders.tools["editor"] = Frozen.of(grammar_of(rules.map(rule => rule[..])))
+  expect contenders.decide(speech.words("twenty five verb7 ".repeat(33) + "verb8")).size == 34
+}

@@ -323,7 +323,7 @@ test "an observer with no rules gets every utterance, and both readings of an am
 test "an observer whose grammar takes too much work only loses its own copy" {
   with_desk(() => {
     join("observer", "hog")
-    rules = List.filled_by(20, i => "rule{i} = {"[save] ".repeat(100)} stop")
+    rules = List.filled_by(80, i => "rule{i} = {"[save] ".repeat(100)} stop")
     expect ask("hog", subscription(rules.map(rule => rule[..]))) == ok
     expect say("save ".repeat(50))[0].starts_with("accepted ")
     expect received("editor")[0].ends_with(" 49:editor.save")

@@ -17,15 +17,16 @@ pub data Parse { rule: Str, slots: List<Slot>, end: Size }
 pub type Budget { steps_left: Int }
 pub data OverBudget {}
 
-pub fn Budget.new() -> Budget { Budget { steps_left: 1_000_000 } }
+pub fn Budget.new() -> Budget { Budget { steps_left: 4_000_000 } }
 
 fn Budget.spend(edit self, steps: Int) fails OverBudget {
   if steps > @steps_left { fail OverBudget {} }
   @steps_left -= steps
 }
 
-// A step is about the work of comparing two words. A search or an allocation costs this many.
-const heavy_step = 10
+// A step is about the work of comparing two words. These cost more.
+const allocation_steps = 10
+const search_steps = 50
 
 // Returns up to two different parses of each phrase that begins at `start`.
 pub fn parses_at(
@@ -74,7 +75,7 @@ fn advance(
     }
     :number(slot, low, high) => for parse in parses {
       numbers = speech.numbers_at(spoken, parse.end)
-      budget.spend(heavy_step * (numbers.size + 1))
+      budget.spend(allocation_steps * (numbers.size + 1))
       for number in numbers {
         if low <= number.value <= high {
           keep(edit longer, parse.filling(slot, :number(number.value), number.end), edit budget)
@@ -84,7 +85,7 @@ fn advance(
     :name(slot, list) => for parse in parses {
       names = grammar.lists.get(list) else break
       search = names.search(spoken, parse.end)
-      budget.spend(heavy_step * search.words_read)
+      budget.spend(search_steps * search.words_read)
       for name in search.found {
         keep(edit longer, parse.filling(slot, :name(name.value), name.end), edit budget)
       }
@@ -115,7 +116,7 @@ fn Parse.filling(self, slot: Str, value: SlotValue, end: Size) -> Parse {
 
 // Adds a parse unless it's already there, or two others end at the same word.
 fn keep(edit parses: List<Parse>, take parse: Parse, edit budget: Budget) fails OverBudget {
-  budget.spend(heavy_step + (parses.size + parse.slots.size) / 4)
+  budget.spend(allocation_steps + (parses.size + parse.slots.size) / 4)
   if parses.count(other => other.end == parse.end) >= 2 { return }
   if not parses.any(other => other.end == parse.end and other == parse) { parses.push(parse) }
 }

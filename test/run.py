@@ -71,14 +71,14 @@ def countless_readings(mic):
 def costliest_grammars(mic):
     """Every tool comes close to its budget, and every observer exceeds its own."""
     costly = " ".join(f"[<n{i}:number>]" for i in range(6)) + " stop"
-    tools = [Client("tool", f"tool{t}").subscribe([costly] * 4) for t in range(64)]
-    tools[0].subscribe([costly] * 4 + ["one"])
+    tools = [Client("tool", f"tool{t}").subscribe([costly] * 16) for t in range(64)]
+    tools[0].subscribe([costly] * 16 + ["one"])
     observers = [Client("observer", "log").subscribe([costly] * 1000) for _ in range(64)]
     assert len(mic.timed_say("one " * 100)["commands"]) == 100
     for observer in observers:
         assert observer.receive() == {"type": "missed", "count": 1}
 
-    tools[1].subscribe([costly] * 5)
+    tools[1].subscribe([costly] * 20)
     reply = mic.timed_say("one " * 100)
     assert (reply["reason"], reply["tool"]) == ("too_complex", "tool1")
 
