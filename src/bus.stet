@@ -81,6 +81,10 @@ pub fn Bus.handle(edit self, edit tx: Tx, client: Client, request: Request) -> M
   // Nothing that an observer sends changes what decides a parse, or makes a tool act.
   claim if client is :observer(_) { identical(@contenders, old @contenders) }
   claim if client is :observer(_) { Outboxes.post never called }
+
+  // A request is heard at most once, and the reply is that verdict. A reply is never an "act".
+  claim Bus.hear.calls.size <= 1
+  claim every Bus.hear(_, _, _) returned verdict { succeeds and result == verdict }
   claim if succeeds { result is not :act(_) }
 
   match request {
