@@ -20,3 +20,28 @@
 4. A tool that only observes never affects which parse wins, and is never told to act.
 5. Each command is given to exactly one tool to act on, once.
 6. A command means what its tool's grammar and lists said at the moment that I spoke.
+
+## Other rules that a user would notice
+- A whole utterance is parsed under the focus and lists that held when it arrived. A command that moves
+  the focus doesn't affect the words after it.
+- The focus is a name. It can name a tool that isn't connected, and it outlasts a tool's restart.
+- A tool's rules and lists go when it disconnects. Nothing is kept or sent again for it.
+- Two connected tools can't share a name. The names of observers and recognizers aren't used.
+- A client has one role. A program that both speaks and acts opens two connections.
+- Words are split at whitespace. Punctuation is part of a word, so "save." and "twenty-one" match only
+  themselves.
+- A list that was never set is empty, and `subscribe` keeps the lists.
+- Two rules that match the same words, or two values that are spoken alike, are ambiguous. Two ways to
+  match one rule aren't, if they fill its slots alike.
+- A pattern is refused if it can match no words at all, can fill a slot twice, or nests brackets over 31
+  deep. A client's rules need different names.
+- A copy has the winner's tool, rule and slots, not the receiver's. `needs_focus` doesn't stop a copy.
+- No command from an old grammar or list arrives after the `ok` for the new one.
+- A tool that's behind still competes for phrases, so its commands never go to another tool instead.
+- A line that isn't a request, such as one with an unknown field, closes the connection after an error.
+  So does a refused hello. Other errors leave it open.
+- A client may be silent forever after its hello. It's dropped after 60 s of silence before its hello
+  or in the middle of a line, or after 60 s of not reading what's being written to it.
+- The name of a client, rule, list or slot is at most 64 bytes. A hello, an utterance, and a name's
+  `say` and `value` are at most 4,096 bytes each.
+- At shutdown the broker takes no more requests, and sends what it had accepted.
