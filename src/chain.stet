@@ -74,11 +74,7 @@ fn best_of_each_prefix(phrases: [Phrase], word_count: Size) -> List<Best?> {
   claim result.size == word_count + 1 and is_settled(phrases, result)
 
   var bests: List<Best?> = [Best { score: 0, reading: [], tie: none }]
-  while bests.size <= word_count {
-    invariant 1 <= bests.size <= word_count + 1 and is_settled(phrases, bests)
-
-    bests.push(next_best(phrases, bests))
-  }
+  while bests.size <= word_count { bests.push(next_best(phrases, bests)) }
 
   bests
 }
@@ -93,13 +89,8 @@ fn next_best(phrases: [Phrase], bests: [Best?]) -> Best? {
 
   var best: Best? = none
   for index, phrase in phrases {
-    invariant is_sound(phrases, best, bests.size)
+    // The leader ends in an earlier phrase, so a challenger that ties it is a different reading.
     invariant if best is some(leader) { leader.reading.last() is some(last) and last < index }
-    invariant every tried in 0..index {
-      if phrases[tried].end == bests.size {
-        has_tried(best, bests[phrases[tried].start], phrases[tried], tried)
-      }
-    }
 
     if phrase.end == bests.size and bests[phrase.start] is some(prefix) {
       best = better(best, prefix.followed_by(phrases, index))
