@@ -23,6 +23,18 @@ pub type Bus {
   clients_joined: Int = 0,
   utterances_heard: Int = 0,
 }
+  // Each tool and observer has an outbox, and a newcomer never takes over someone else's.
+  claim every name: Text {
+    @outboxes.is_open(:tool(name)) == @contenders.tools.has(name)
+  }
+  claim every id: Int { @outboxes.is_open(:observer(id)) == @observers.has(id) }
+  claim every id: Int {
+    if id > @clients_joined {
+      not @observers.has(id) and not @outboxes.is_open(:recognizer(id))
+    }
+  }
+  // What's queued stays queued, in order, until its own client takes it or leaves.
+  claim every method except [leave, take_output] { @outboxes.extends(old @outboxes) }
 
 fn Bus.visit_tables(edit self, edit visitor: Visitor) { @outboxes.visit(edit visitor) }
 
@@ -63,6 +75,7 @@ fn check_room(connected: Size, kind: Str) fails Error {
 
 pub fn Bus.leave(edit self, client: Client) {
   claim if client is :observer(_) { identical(@contenders, old @contenders) }
+  claim @outboxes.is_same_except_for(old @outboxes, client)
 
   @outboxes.close(client)
   match client {
@@ -74,7 +87,15 @@ pub fn Bus.leave(edit self, client: Client) {
 
 pub fn Bus.has_output(self, client: Client) -> Bool { @outboxes.has_output(client) }
 
-pub fn Bus.take_output(edit self, client: Client) -> Text { @outboxes.take_output(client) }
+pub fn Bus.take_output(edit self, client: Client) -> Text {
+  // The client gets all that was waiting for it, and none of that is left to be sent again.
+  claim (old @outboxes).waiting(client).is_prefix_of(result.bytes)
+  claim any Outboxes.take_output(_, owner) returned lines { owner == client and lines == result }
+  claim @outboxes.waiting(client).is_empty()
+  claim @outboxes.is_same_except_for(old @outboxes, client)
+
+  @outboxes.take_output(client)
+}
 
 // Carries out a request from a client that has joined, and returns the reply.
 pub fn Bus.handle(edit self, edit tx: Tx, client: Client, request: Request) -> Message fails Error {

@@ -17,6 +17,10 @@ import ./talk
 claim never uses Outboxes.post except [Bus.hand_out, Outboxes.inform]
 claim never uses Bus.hand_out except [Bus.hear]
 
+// It leaves only by way of talk.send_outbox, or when its client does.
+claim never uses Outboxes.take_output except [talk.send_outbox]
+claim never uses Outboxes.close except [talk.leave]
+
 data Options is cli.Cli {
   port: net.Port,  // where clients on this machine connect
 }

@@ -15,21 +15,71 @@ pub fn Client.output_added(self) -> tasks.Notify { any_output_added.derive_from_
 data Outbox { lines: Text = "", missed: Int = 0 }
 
 pub type Outboxes { by_client: Table<Client, Outbox> }
+  // A line keeps its place until it's taken, or its client leaves.
+  claim every method except [close, take_output] { @extends(old self) }
+  claim every method except [open, close] {
+    every client: Client { @is_open(client) == (old self).is_open(client) }
+  }
 
-pub fn Outboxes.new() -> Outboxes { Outboxes { by_client: Table() } }
+pub spec fn Outboxes.is_open(self, client: Client) -> Bool { @by_client.has(client) }
 
-pub fn Outboxes.visit(edit self, edit visitor: Visitor) { @by_client.visit(edit visitor) }
+// The lines that a client has yet to be sent, oldest first.
+pub spec fn Outboxes.waiting(self, client: Client) -> [u8] {
+  outbox = @by_client.get(client) else return []
+  outbox.lines.bytes
+}
 
-pub fn Outboxes.open(edit self, client: Client) { @by_client.put(client, Outbox {}) }
+// Each outbox begins with all that it held earlier.
+pub spec fn Outboxes.extends(self, earlier: Outboxes) -> Bool {
+  every client: Client { earlier.waiting(client).is_prefix_of(@waiting(client)) }
+}
 
-pub fn Outboxes.close(edit self, client: Client) { @by_client.remove(client) }
+pub spec fn Outboxes.is_same_for(self, earlier: Outboxes, client: Client) -> Bool {
+  @by_client.get(client) == earlier.by_client.get(client)
+}
+
+pub spec fn Outboxes.is_same_except_for(self, earlier: Outboxes, client: Client) -> Bool {
+  every other: Client { other == client or @is_same_for(earlier, other) }
+}
+
+pub fn Outboxes.new() -> Outboxes {
+  claim every client: Client { not result.is_open(client) }
+
+  Outboxes { by_client: Table() }
+}
+
+pub fn Outboxes.visit(edit self, edit visitor: Visitor) {
+  claim every client: Client { @is_same_for(old self, client) }
+
+  @by_client.visit(edit visitor)
+}
+
+pub fn Outboxes.open(edit self, client: Client) {
+  proved require not @is_open(client)
+  claim @is_open(client) and @waiting(client).is_empty()
+  claim @is_same_except_for(old self, client)
+
+  @by_client.put(client, Outbox {})
+}
+
+pub fn Outboxes.close(edit self, client: Client) {
+  claim not @is_open(client)
+  claim @is_same_except_for(old self, client)
+
+  @by_client.remove(client)
+}
 
 pub fn Outboxes.is_behind(self, client: Client) -> Bool {
+  claim result == (@waiting(client).size >= 256 * 1024)
+
   @by_client.at(client).lines.size >= max_backlog
 }
 
 // This never drops a message, so ask `is_behind` first.
 pub fn Outboxes.post(edit self, edit tx: Tx, client: Client, message: Message) {
+  claim @waiting(client) == (old self).waiting(client) + message.line().bytes
+  claim @is_same_except_for(old self, client)
+
   @by_client.at_to_edit(client).lines.add(message.line())
   tx.wake_all(client.output_added())
 }
@@ -37,18 +87,36 @@ pub fn Outboxes.post(edit self, edit tx: Tx, client: Client, message: Message) {
 // Posts a message that's only for the client's information, unless the client is behind.
 pub fn Outboxes.inform(edit self, edit tx: Tx, client: Client, message: Message) {
   proved require message is not :act(_)
+  claim before Outboxes.post(_, _, _, posted) { posted is not :act(_) }
+  claim @is_same_except_for(old self, client)
 
   if @is_behind(client) { @count_missed(edit tx, client) } else { @post(edit tx, client, message) }
 }
 
 pub fn Outboxes.count_missed(edit self, edit tx: Tx, client: Client) {
+  claim @waiting(client) == (old self).waiting(client)
+  claim @is_same_except_for(old self, client)
+
   @by_client.at_to_edit(client).missed += 1
   tx.wake_all(client.output_added())
 }
 
-pub fn Outboxes.has_output(self, client: Client) -> Bool { @by_client.at(client) != Outbox {} }
+pub fn Outboxes.has_output(self, client: Client) -> Bool {
+  claim result or @waiting(client).is_empty()
+
+  @by_client.at(client) != Outbox {}
+}
 
 pub fn Outboxes.take_output(edit self, client: Client) -> Text {
+  // Each line is taken once, in order. Only a count of those that were missed may follow them.
+  spec queued = (old self).waiting(client)
+  claim result.bytes == queued or any count: Int {
+    result.bytes == queued + Message.missed(Missed { count }).line().bytes
+  }
+
+  claim @waiting(client).is_empty()
+  claim @is_same_except_for(old self, client)
+
   Outbox { lines, missed } = replace(edit @by_client.at_to_edit(client), Outbox {})
   if missed == 0 { lines } else { lines + Message.missed(Missed { count: missed }).line() }
 }

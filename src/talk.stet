@@ -5,7 +5,7 @@ import shared_state
 import server/auth_throttle
 import server/config
 import server/listener
-import ./bus { Shared }
+import ./bus { Bus, Shared }
 import ./outboxes { Client }
 import ./protocol { Error, Hello, Message, Request }
 
@@ -105,6 +105,14 @@ fn send_reply(edit connection: listener.Connection, client: Client, reply: Messa
 }
 
 fn send_outbox(edit connection: listener.Connection, client: Client) {
+  // What's taken is this client's own, and is all given to its connection, once.
+  claim before Bus.take_output(_, owner) { owner == client }
+  claim after shared_state.change<Bus, Text>(_, _) returned lines {
+    listener.Connection.send(_, lines.bytes) called
+  }
+
+  claim listener.Connection.send.calls.size <= 1
+
   if shared_state.read(Shared, state => state.has_output(client)) {
     connection.send(shared_state.change(Shared, (state, _) => state.take_output(client)))
   }

@@ -1,0 +1,24 @@
+import ./protocol { Error }
+
+fn message_of_size(size: Size) -> Message {
+  overhead = Message.error(Error { code: :over_limit, message: "" }).line().size
+  :error(Error { code: :over_limit, message: "x".repeat(size - overhead) })
+}
+
+test "copies are dropped from 256 KiB on, and each is reported once" {
+  var outboxes = Outboxes(), tx = Tx.for_test()
+  (client, size) = (Client.observer(1), each(262_143, 262_144))
+  backlog = message_of_size(size)
+  outboxes.open(client)
+  outboxes.post(edit tx, client, backlog)
+  for _ in 0..2 { outboxes.inform(edit tx, client, :ok) }
+
+  rest = if size == 262_143 {
+    `{"type":"ok"}` + "\n" + `{"type":"missed","count":1}` + "\n"
+  } else {
+    `{"type":"missed","count":2}` + "\n"
+  }
+
+  expect outboxes.take_output(client) == backlog.line() + rest
+  expect not outboxes.has_output(client)
+}
