@@ -40,9 +40,50 @@ fn Bus.visit_tables(edit self, edit visitor: Visitor) { @outboxes.visit(edit vis
 
 pub fn new() -> SharedState<Bus> { shared_state.new(Bus {}, Bus.visit_tables) }
 
+// These are all that an utterance's verdict depends on: the tools' grammars and outboxes, and the
+// focus.
+pub spec fn Bus.is_same_for_tools(self, earlier: Bus) -> Bool {
+  identical(@contenders, earlier.contenders)
+    and every name: Text { @outboxes.is_same_for(earlier.outboxes, :tool(name)) }
+}
+
+// This is none for a recognizer, and for a client that isn't connected.
+pub spec fn Bus.grammar_of(self, client: Client) -> Frozen<Grammar>? {
+  match client {
+    :tool(name) => @contenders.tools.get(name)
+    :observer(id) => @observers.get(id)
+    :recognizer(_) => none
+  }
+}
+
+pub spec fn Bus.has_same_grammars_except_for(self, earlier: Bus, client: Client) -> Bool {
+  every other: Client {
+    other == client or identical(@grammar_of(other), earlier.grammar_of(other))
+  }
+}
+
 pub fn Bus.join(edit self, hello: Hello) -> Client fails Error {
-  claim if hello.role is :observer { identical(@contenders, old @contenders) }
-  claim if succeeds { (result is :observer(_)) == (hello.role is :observer) }
+  claim if hello.role is not :tool { @is_same_for_tools(old self) }
+  claim if succeeds {
+    match hello.role {
+      :tool => result == :tool(hello.name)
+      :observer => result is :observer(_)
+      :recognizer => result is :recognizer(_)
+    }
+  }
+
+  // A newcomer displaces nobody.
+  claim @contenders.focus == old @contenders.focus
+  claim if succeeds {
+    not (old @outboxes).is_open(result)
+      and @outboxes.is_same_except_for(old @outboxes, result)
+      and @has_same_grammars_except_for(old self, result)
+  }
+
+  // Only other tools can keep a tool out.
+  claim if hello.role is :tool {
+    fails == ((old @contenders.tools).has(hello.name) or old @contenders.tools.size >= 64)
+  }
 
   @clients_joined += 1
   client: Client = match hello.role {
@@ -74,8 +115,12 @@ fn check_room(connected: Size, kind: Str) fails Error {
 }
 
 pub fn Bus.leave(edit self, client: Client) {
-  claim if client is :observer(_) { identical(@contenders, old @contenders) }
-  claim @outboxes.is_same_except_for(old @outboxes, client)
+  claim if client is not :tool(_) { @is_same_for_tools(old self) }
+
+  // The client's own grammar and outbox go, and nothing else does.
+  claim @grammar_of(client) is none and @has_same_grammars_except_for(old self, client)
+  claim not @outboxes.is_open(client) and @outboxes.is_same_except_for(old @outboxes, client)
+  claim @contenders.focus == old @contenders.focus
 
   @outboxes.close(client)
   match client {
@@ -92,16 +137,33 @@ pub fn Bus.take_output(edit self, client: Client) -> Text {
   claim (old @outboxes).waiting(client).is_prefix_of(result.bytes)
   claim any Outboxes.take_output(_, owner) returned lines { owner == client and lines == result }
   claim @outboxes.waiting(client).is_empty()
+
+  // Nothing else changes, so it doesn't matter to the tools how fast an observer reads.
   claim @outboxes.is_same_except_for(old @outboxes, client)
+  claim identical(@contenders, old @contenders) and identical(@observers, old @observers)
+  claim if client is not :tool(_) { @is_same_for_tools(old self) }
 
   @outboxes.take_output(client)
 }
 
 // Carries out a request from a client that has joined, and returns the reply.
 pub fn Bus.handle(edit self, edit tx: Tx, client: Client, request: Request) -> Message fails Error {
-  // Nothing that an observer sends changes what decides a parse, or makes a tool act.
-  claim if client is :observer(_) { identical(@contenders, old @contenders) }
-  claim if client is :observer(_) { Outboxes.post never called }
+  // Nothing that an observer sends changes what decides a verdict, or makes a tool act.
+  claim if client is :observer(_) { @is_same_for_tools(old self) }
+  claim if client is not :recognizer(_) { Outboxes.post never called }
+
+  // A client can change only its own grammar, and only by asking to.
+  claim @has_same_grammars_except_for(old self, client)
+  claim if fails or request is not :subscribe(_) | :list(_) {
+    identical(@grammar_of(client), (old self).grammar_of(client))
+  }
+
+  // The focus moves only when it's asked to.
+  claim match request {
+    :focus(focus) if succeeds => @contenders.focus == focus.tool
+    :blur(blur) if succeeds and old @contenders.focus == blur.tool => @contenders.focus is none
+    else => @contenders.focus == old @contenders.focus
+  }
 
   // A request is heard at most once, and the reply is that verdict. A reply is never an "act".
   claim Bus.hear.calls.size <= 1
