@@ -167,8 +167,20 @@ pub fn Bus.handle(edit self, edit tx: Tx, client: Client, request: Request) -> M
 
   // A request is heard at most once, and the reply is that verdict. A reply is never an "act".
   claim Bus.hear.calls.size <= 1
-  claim every Bus.hear(_, _, _) returned verdict { succeeds and result == verdict }
+  claim every Bus.hear(bus, _, _) returned verdict {
+    succeeds and result == verdict and identical(self, bus)
+  }
+
   claim if succeeds { result is not :act(_) }
+
+  // A recognizer's 1 to 100 words are always heard, just as they were said and as things stood.
+  claim before Bus.hear(bus, _, words) {
+    request is :say(say) and words == speech.words(say.words) and identical(bus, old self)
+  }
+
+  claim if client is :recognizer(_) and request is :say(say) {
+    if 1 <= speech.words(say.words).size <= 100 { Bus.hear called } else { fails }
+  }
 
   match request {
     :hello(_) => fail not_allowed("you have already said hello")
@@ -214,13 +226,27 @@ fn utterance_words(text: Str) -> List<Text> fails Error {
   words
 }
 
+spec fn Bus.is_behind(self, tool: Text) -> Bool {
+  @outboxes.waiting(:tool(tool)).size >= 256 * 1024
+}
+
 fn Bus.hear(edit self, edit tx: Tx, words: [Text]) -> Message {
   claim if result is :accepted(batch) { decision.uses_all_words(batch.commands, words) }
 
-  // What's accepted is what the tools and the focus alone decided.
-  claim if result is :accepted(batch) {
-    any Contenders.decide(asked, spoken) returned decided {
-      identical(asked, old @contenders) and spoken == words and decided == batch.commands
+  // The grammars and the focus alone decide the verdict, unless a tool that has to act is behind.
+  spec decided = (old @contenders).decide(words)
+  claim if decided fails rejection {
+    result is :rejected(report) and report.why.value == rejection
+  }
+
+  claim if decided succeeds {
+    if any command in decided { (old self).is_behind(command.tool) } {
+      result is :rejected(report)
+        and report.why.value is :tool_behind(culprit)
+        and (old self).is_behind(culprit.tool)
+        and any command in decided { command.tool == culprit.tool }
+    } else {
+      result is :accepted(batch) and batch.commands == decided
     }
   }
 
@@ -228,10 +254,11 @@ fn Bus.hear(edit self, edit tx: Tx, words: [Text]) -> Message {
   claim if result is :accepted(batch) {
     Bus.hand_out(batch: batch) called
   } else {
-    Bus.hand_out never called
+    Bus.hand_out never called and @is_same_for_tools(old self)
   }
 
   claim Bus.hand_out.calls.size <= 1
+  claim every Bus.hand_out(bus, _, _) returned _ { @outboxes.extends(bus.outboxes) }
 
   @utterances_heard += 1
   utterance = @utterances_heard
@@ -266,12 +293,16 @@ fn Bus.hand_out(edit self, edit tx: Tx, batch: Batch) {
   claim before Outboxes.post(_, _, client, message) {
     client is :tool(tool)
       and message is :act(share)
+      and share.utterance == batch.utterance
       and share.commands == batch.commands.filter(command => command.tool == tool)
   }
 
   // Every tool that has a command is told, and none is told twice.
   claim every command in batch.commands { Outboxes.post(client: :tool(command.tool)) called }
   claim before Outboxes.post(_, _, told, _) { Outboxes.post(client: told) never called }
+
+  // Nothing that's been posted is taken back.
+  claim every Outboxes.post(outboxes, _, _, _) returned _ { @outboxes.extends(outboxes) }
 
   for tool, commands in batch.commands.group_by(command => command.tool) {
     @outboxes.post(edit tx, :tool(tool), :act(Batch { utterance: batch.utterance, commands }))
