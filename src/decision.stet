@@ -1,7 +1,7 @@
 // Decides what an utterance means. It's given the tools that can act, and never sees an observer.
 import ./chain { Phrase }
 import ./grammar { Grammar }
-import ./matcher { Budget, Parse }
+import ./matcher { Budget, Parse, SlotValue }
 import ./protocol { Ambiguous, Command, Culprit, Rejection, Unmatched, Value }
 
 // Everything that has a say in which parse wins. The focus may name a tool that isn't connected.
@@ -13,12 +13,39 @@ pub spec fn uses_all_words(commands: [Command], spoken: [Text]) -> Bool {
   commands.flat_map(command => command.words) == spoken
 }
 
-spec fn follows(commands: [Command], reading: [Size], candidates: [Candidate]) -> Bool {
+spec fn follows(
+  commands: [Command],
+  reading: [Size],
+  candidates: [Candidate],
+  spoken: [Text],
+) -> Bool {
   commands.size == reading.size and every place, command in commands {
     candidates.get(reading[place]) is some(candidate)
       and command.place == place
-      and command.tool == candidate.tool
-      and command.rule == candidate.parse.rule
+      and expresses(command, candidate, spoken)
+  }
+}
+
+// The command has the candidate's tool, rule, words and slots.
+spec fn expresses(command: Command, candidate: Candidate, spoken: [Text]) -> Bool {
+  Candidate { phrase, tool, parse } = candidate
+  command.tool == tool
+    and command.rule == parse.rule
+    and phrase.end <= spoken.size
+    and command.words == spoken[phrase.start..phrase.end]
+    and has_slots_of(command.slots, parse)
+}
+
+spec fn has_slots_of(slots: Map<Text, Value>, parse: Parse) -> Bool {
+  every slot in parse.slots { slots.has(slot.name) } and every name, value in slots {
+    any slot in parse.slots { slot.name == name and is_same_value(slot.value, value) }
+  }
+}
+
+spec fn is_same_value(matched: SlotValue, sent: Value) -> Bool {
+  match matched {
+    :number(number) => sent is :number(other) and other == number
+    :name(name) => sent is :name(other) and other == name
   }
 }
 
@@ -32,7 +59,7 @@ pub fn Contenders.decide(self, spoken: [Text]) -> List<Command> fails Rejection 
       any chain.choose(phrases, word_count) returned :chosen(reading) {
         phrases == found.map(candidate => candidate.phrase)
           and word_count == spoken.size
-          and follows(result, reading, found)
+          and follows(result, reading, found, spoken)
       }
     }
   }
@@ -82,7 +109,7 @@ fn Contenders.candidates(self, spoken: [Text]) -> List<Candidate> fails Rejectio
 fn commands_of(reading: [Size], candidates: [Candidate], spoken: [Text]) -> List<Command> {
   spec phrases = candidates.map(candidate => candidate.phrase)
   proved require chain.covers(phrases, reading, spoken.size)
-  claim uses_all_words(result, spoken) and follows(result, reading, candidates)
+  claim uses_all_words(result, spoken) and follows(result, reading, candidates, spoken)
   claim terminates
 
   place = reading.size - 1
@@ -102,6 +129,8 @@ fn commands_of(reading: [Size], candidates: [Candidate], spoken: [Text]) -> List
 }
 
 fn slots_of(parse: Parse) -> Map<Text, Value> {
+  claim has_slots_of(result, parse)
+
   var slots = Map<Text, Value>()
   for slot in parse.slots {
     slots[slot.name] = match slot.value {
