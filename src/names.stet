@@ -1,4 +1,6 @@
 // A list of names that can be spoken, such as an editor's open files.
+part proofs/names
+
 import ./protocol { Error, NameSource }
 import ./speech
 
@@ -7,10 +9,45 @@ Entry is Ordered
 
 // The entries are sorted and distinct, so those that begin with the same words are together.
 pub type Names { entries: List<Entry> }
+  claim is_ascending(@entries)
+
+spec fn is_ascending(entries: [Entry]) -> Bool {
+  every j in 0..entries.size {
+    every i in 0..j { entries[i] < entries[j] }
+  }
+}
+
+// Saying exactly these words can mean this value.
+pub spec fn Names.has(self, words: [Text], value: Str) -> Bool {
+  any entry in @entries { entry.spoken == words and entry.value == value }
+}
 
 pub fn Names.new(sources: [NameSource]) -> Names fails Error {
+  // The list has the names that it was given, and no others.
+  claim if succeeds {
+    every source in sources {
+      any entry in result.entries {
+        entry.spoken == speech.words(source.say) and entry.value == (source.value else source.say)
+      }
+    }
+  }
+
+  claim if succeeds {
+    every entry in result.entries {
+      any source in sources {
+        entry.spoken == speech.words(source.say) and entry.value == (source.value else source.say)
+      }
+    }
+  }
+
   var entries = List<Entry>()
   for index, source in sources {
+    invariant entries.size == index
+    invariant every i, entry in entries {
+      entry.spoken == speech.words(sources[i].say)
+        and entry.value == (sources[i].value else sources[i].say)
+    }
+
     spoken = speech.words(source.say)
     if spoken.is_empty() {
       fail Error { code: :bad_grammar, message: "names[{index}] has no words to say" }
@@ -19,9 +56,18 @@ pub fn Names.new(sources: [NameSource]) -> Names fails Error {
     entries.push(Entry { spoken, value: source.value else source.say })
   }
 
+  Names { entries: sorted_and_distinct(entries) }
+}
+
+fn sorted_and_distinct(take entries: List<Entry>) -> List<Entry> {
+  claim is_ascending(result)
+  claim every entry: Entry { result.has(entry) == (old entries).has(entry) }
+
   entries.sort()
+  prove every i in 1..entries.size { not (entries[i] < entries[i - 1]) }
   entries.dedup()
-  Names { entries }
+  prove every i in 1..entries.size { entries[i - 1] < entries[i] }
+  entries
 }
 
 pub fn Names.size(self) -> Size { @entries.size }
@@ -32,27 +78,106 @@ pub data Name { value: Str, end: Size }
 // `words_read` is how far the search went, as a measure of its work.
 pub data Search { found: List<Name>, words_read: Size }
 
+pub spec fn Names.has_at(self, spoken: [Text], start: Size, name: Name) -> Bool {
+  start < name.end <= spoken.size and @has(spoken[start..name.end], name.value)
+}
+
+// The name was found, or else two others were that sound the same.
+pub spec fn accounts_for(found: [Name], name: Name) -> Bool {
+  found.has(name) or any first in found {
+    any second in found {
+      first.end == name.end and second.end == name.end and first.value != second.value
+    }
+  }
+}
+
 // Finds the names that begin at `start`. Of those that sound the same it gives two at most, which
 // is enough to show that they're ambiguous.
 pub fn Names.search(self, spoken: [Text], start: Size) -> Search {
   from self
+  claim every name in result.found { @has_at(spoken, start, name) }
+  claim every name: Name {
+    if @has_at(spoken, start, name) { accounts_for(result.found, name) }
+  }
 
   var search = Search { found: [], words_read: 0 }, remaining = @entries[..]
   for depth, word in spoken[start..] {
-    // An entry that has already ended sorts ahead of those that go on.
-    first =
-      remaining.partition_point(entry => entry.spoken.size == depth or entry.spoken[depth] < word)
-    remaining = remaining[first..]
-    remaining = remaining[..remaining.partition_point(entry => entry.spoken[depth] == word)]
+    invariant is_ascending(remaining)
+    invariant every entry: Entry {
+      remaining.has(entry)
+        == (@entries.has(entry) and spoken[start..start + depth].is_prefix_of(entry.spoken))
+    }
+
+    invariant every name in search.found { @has_at(spoken, start, name) }
+    invariant every name: Name {
+      if name.end <= start + depth and @has_at(spoken, start, name) {
+        accounts_for(search.found, name)
+      }
+    }
+
+    remaining = continuing_with(remaining, depth, word)
     search.words_read += 1
     if remaining.is_empty() { break }
 
-    for entry in remaining.first_items(2) {
-      if entry.spoken.size == depth + 1 {
-        search.found.push(Name { value: entry.value, end: start + depth + 1 })
+    end = start + depth + 1
+    proof whole_names_come_first(remaining, spoken[start..end])
+    spec shorter = search.found
+    for at, entry in remaining.first_items(2) {
+      invariant every name in shorter { search.found.has(name) }
+      invariant every name in search.found { @has_at(spoken, start, name) }
+      invariant every i in 0..at {
+        if remaining[i].spoken.size == depth + 1 {
+          search.found.has(Name { value: remaining[i].value, end })
+        }
       }
+
+      if entry.spoken.size == depth + 1 { search.found.push(Name { value: entry.value, end }) }
+    }
+
+    prove every i, entry in remaining {
+      if entry.spoken == spoken[start..end] {
+        accounts_for(search.found, Name { value: entry.value, end })
+      }
+    } by {
+      cases i < 2
+    }
+
+    prove every name: Name {
+      if accounts_for(shorter, name) { accounts_for(search.found, name) }
+    }
+
+    prove every name: Name {
+      if name.end == end and @has_at(spoken, start, name) { accounts_for(search.found, name) }
     }
   }
 
   search
+}
+
+// Narrows entries that share their first `depth` words to those that have this word next.
+fn continuing_with(entries: [Entry], depth: Size, word: Text) -> [Entry] {
+  from entries
+  proved require is_ascending(entries)
+  proved require every a in entries { depth <= a.spoken.size }
+  proved require every a in entries {
+    every b in entries { a.spoken[..depth] == b.spoken[..depth] }
+  }
+
+  claim is_ascending(result)
+  claim every entry: Entry {
+    result.has(entry) == (entries.has(entry) and entry.spoken.get(depth) == word)
+  }
+
+  prove every j in 0..entries.size {
+    every i in 0..j { is_in_order_at(entries[i], entries[j], depth) }
+  } by {
+    next_word_decides_order(entries[i], entries[j], depth)
+  }
+
+  // An entry that has already ended sorts ahead of those that go on.
+  first = entries.partition_point(entry => entry.spoken.size == depth or entry.spoken[depth] < word)
+  rest = entries[first..]
+  prove every i in 0..first { entries[i].spoken.get(depth) != word }
+  prove every entry in rest { entry.spoken.size > depth and entry.spoken[depth] >= word }
+  rest[..rest.partition_point(entry => entry.spoken[depth] == word)]
 }
