@@ -158,6 +158,18 @@ pub fn Bus.handle(edit self, edit tx: Tx, client: Client, request: Request) -> M
     identical(@grammar_of(client), (old self).grammar_of(client))
   }
 
+  // New rules and lists are in force by the time of their "ok".
+  claim if succeeds and request is :subscribe(subscription) {
+    @grammar_of(client) is some(grammar) and grammar.has_rules(subscription.rules)
+  }
+
+  claim if succeeds and request is :list(update) {
+    @grammar_of(client) is some(grammar) and match grammar.lists.get(update.list) {
+      some(list) => identical(list.value, Names(update.names))
+      none => update.names.is_empty()
+    }
+  }
+
   // The focus moves only when it's asked to.
   claim match request {
     :focus(focus) if succeeds => @contenders.focus == focus.tool

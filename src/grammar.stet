@@ -18,9 +18,23 @@ pub type Grammar {
 
 pub fn Grammar.new() -> Grammar { Grammar { rules: Frozen.of(List<Rule>()), lists: Map() } }
 
+// The grammar's rules are these, in this order.
+pub spec fn Grammar.has_rules(self, sources: [RuleSource]) -> Bool {
+  @rules.size == sources.size
+    and every index, rule in @rules.value { is_compiled_from(rule, sources[index]) }
+}
+
+spec fn is_compiled_from(rule: Rule, source: RuleSource) -> Bool {
+  rule.name == source.name
+    and rule.needs_focus == source.needs_focus
+    and pattern.parse(source.pattern) returns parsed
+    and identical(parsed, rule.pattern)
+}
+
 // Replaces all of the rules, and keeps the lists.
 pub fn Grammar.set_rules(edit self, sources: [RuleSource]) fails Error {
   claim if fails { identical(self, old self) }
+  claim if succeeds { @has_rules(sources) and identical(@lists, old @lists) }
 
   if sources.size > max_rules { fail over_limit("{max_rules} rules") }
   var rules = List<Rule>(), seen = Set<Text>()
@@ -50,6 +64,18 @@ fn compile_rule(source: RuleSource) -> Rule fails Error {
 // Replaces one list. An empty list is the same as one that was never set.
 pub fn Grammar.set_list(edit self, name: Str, take list: Names) fails Error {
   claim if fails { identical(self, old self) }
+  claim if succeeds {
+    if list.size() == 0 {
+      not @lists.has(name)
+    } else {
+      @lists.get(name) is some(kept) and identical(kept.value, list)
+    }
+  }
+
+  claim identical(@rules, old @rules)
+  claim every other: Text {
+    other == name or identical(@lists.get(other), (old @lists).get(other))
+  }
 
   if list.size() == 0 {
     @lists.swap_remove(name)
