@@ -2,16 +2,22 @@
 //
 // All the partial parses of a rule move through its pattern together, and at most two are kept for
 // each end position. Two show an ambiguity, and keeping them all would take exponential time.
+part matcher_spec, proofs/matcher
+
 import ./grammar { Grammar }
+import ./names { Name, Names }
 import ./pattern { Pattern }
-import ./speech
+import ./speech { Number }
 
 pub type SlotValue = number(Int) | name(Str)
 pub data Slot { name: Str, value: SlotValue }
 
 // The slots are sorted by name, so parses that mean the same are equal. `end` is the position after
 // the last word.
-pub data Parse { rule: Str, slots: List<Slot>, end: Size }
+pub type Parse { pub readonly rule: Str, pub readonly slots: List<Slot>, pub readonly end: Size }
+  claim every j in 0..@slots.size {
+    every i in 0..j { @slots[i].name <= @slots[j].name }
+  }
 
 // The work that one grammar may still do on an utterance. Every client waits while it's matched.
 pub type Budget { steps_left: Int }
@@ -66,41 +72,104 @@ fn advance(
   from pattern, parses, grammar
 
   budget.spend(parses.size)
-  var longer = List<Parse>()
   match pattern {
-    :word(word) => for parse in parses {
-      if spoken.get(parse.end) == word {
-        keep(edit longer, Parse { ..parse, end: parse.end + 1 }, edit budget)
-      }
+    :word(word) => after_word(word, parses, spoken, edit budget)
+    :number(slot, low, high) => after_number(slot, low, high, parses, spoken, edit budget)
+    :name(slot, list_name) => {
+      list = grammar.lists.get(list_name) else return []
+      after_name(slot, list.value, parses, spoken, edit budget)
     }
-    :number(slot, low, high) => for parse in parses {
-      numbers = speech.numbers_at(spoken, parse.end)
-      budget.spend(allocation_steps * (numbers.size + 1))
-      for number in numbers {
-        if low <= number.value <= high {
-          keep(edit longer, parse.filling(slot, :number(number.value), number.end), edit budget)
+    :choice(options) => {
+      var longer = List<Parse>()
+      for option in options {
+        for parse in advance(option, parses, grammar, spoken, edit budget) {
+          keep(edit longer, parse, edit budget)
         }
       }
+
+      longer
     }
-    :name(slot, list) => for parse in parses {
-      names = grammar.lists.get(list) else break
-      search = names.search(spoken, parse.end)
-      budget.spend(search_steps * search.words_read)
-      for name in search.found {
-        keep(edit longer, parse.filling(slot, :name(name.value), name.end), edit budget)
-      }
+    :sequence([]) => {
+      var same = List<Parse>()
+      for parse in parses { keep(edit same, parse, edit budget) }
+      same
     }
-    :choice(options) => for option in options {
-      for parse in advance(option, parses, grammar, spoken, edit budget) {
-        keep(edit longer, parse, edit budget)
-      }
-    }
-    :sequence([]) => for parse in parses { keep(edit longer, parse, edit budget) }
     :sequence(parts) => {
-      longer = advance(parts[0], parses, grammar, spoken, edit budget)
+      var longer = advance(parts[0], parses, grammar, spoken, edit budget)
       for part in parts[1..] {
         if longer.is_empty() { break }
         longer = advance(part, longer, grammar, spoken, edit budget)
+      }
+
+      longer
+    }
+  }
+}
+
+fn after_word(word: Text, parses: [Parse], spoken: [Text], edit budget: Budget) -> List<Parse>
+    fails OverBudget {
+  from parses
+  claim if succeeds {
+    carries_on(parses, result, (before, after) => matches_word(word, before, after, spoken))
+  }
+
+  var longer = List<Parse>()
+  for at, parse in parses {
+    invariant every i in 0..at {
+      if spoken.get(parses[i].end) == word {
+        has_stepped(longer, parses[i], none, parses[i].end + 1)
+      }
+    }
+
+    if spoken.get(parse.end) == word {
+      keep(edit longer, Parse { ..parse, end: parse.end + 1 }, edit budget)
+    }
+  }
+
+  longer
+}
+
+fn after_number(
+  slot: Str,
+  low: Int,
+  high: Int,
+  parses: [Parse],
+  spoken: [Text],
+  edit budget: Budget,
+) -> List<Parse> fails OverBudget {
+  from slot, parses
+  claim if succeeds {
+    carries_on(
+      parses,
+      result,
+      (before, after) => matches_number(slot, low, high, before, after, spoken),
+    )
+  }
+
+  var longer = List<Parse>()
+  for at, parse in parses {
+    invariant has_no_repeats(longer)
+    invariant every i in 0..at {
+      every number: Number {
+        if speech.is_number_at(spoken, parses[i].end, number) and low <= number.value <= high {
+          has_taken_number(longer, parses[i], slot, number)
+        }
+      }
+    }
+
+    numbers = speech.numbers_at(spoken, parse.end)
+    budget.spend(allocation_steps * (numbers.size + 1))
+    for done, number in numbers {
+      invariant every after in longer {
+        any before in parses { matches_number(slot, low, high, before, after, spoken) }
+      }
+
+      invariant every i in 0..done {
+        if low <= numbers[i].value <= high { has_taken_number(longer, parse, slot, numbers[i]) }
+      }
+
+      if low <= number.value <= high {
+        keep(edit longer, parse.filling(slot, :number(number.value), number.end), edit budget)
       }
     }
   }
@@ -108,7 +177,49 @@ fn advance(
   longer
 }
 
+fn after_name(
+  slot: Str,
+  list: Names,
+  parses: [Parse],
+  spoken: [Text],
+  edit budget: Budget,
+) -> List<Parse> fails OverBudget {
+  from slot, list, parses
+  claim if succeeds {
+    carries_on(parses, result, (before, after) => matches_name(slot, list, before, after, spoken))
+  }
+
+  var longer = List<Parse>()
+  for at, parse in parses {
+    invariant every i in 0..at {
+      every name: Name {
+        if list.has_at(spoken, parses[i].end, name) {
+          has_taken_name(longer, parses[i], slot, name)
+        }
+      }
+    }
+
+    search = list.search(spoken, parse.end)
+    budget.spend(search_steps * search.words_read)
+    for done, name in search.found {
+      invariant every after in longer {
+        any before in parses { matches_name(slot, list, before, after, spoken) }
+      }
+
+      invariant every i in 0..done { has_taken_name(longer, parse, slot, search.found[i]) }
+
+      keep(edit longer, parse.filling(slot, :name(name.value), name.end), edit budget)
+    }
+
+    proof dropped_names_hide_nothing(longer, parse, slot, search.found)
+  }
+
+  longer
+}
+
 fn Parse.filling(self, slot: Str, value: SlotValue, end: Size) -> Parse {
+  claim is_step(self, result, Slot { name: slot, value }, end)
+
   var slots = @slots
   slots.insert(@slots.partition_point(other => other.name < slot), Slot { name: slot, value })
   Parse { rule: @rule, slots, end }
@@ -116,6 +227,11 @@ fn Parse.filling(self, slot: Str, value: SlotValue, end: Size) -> Parse {
 
 // Adds a parse unless it's already there, or two others end at the same word.
 fn keep(edit parses: List<Parse>, take parse: Parse, edit budget: Budget) fails OverBudget {
+  proved require has_no_repeats(parses)
+  claim has_no_repeats(parses)
+  claim parses == old parses or parses == old parses + [old parse]
+  claim if succeeds { accounts_for(parses, old parse) }
+
   budget.spend(allocation_steps + (parses.size + parse.slots.size) / 4)
   if parses.count(other => other.end == parse.end) >= 2 { return }
   if not parses.any(other => other.end == parse.end and other == parse) { parses.push(parse) }

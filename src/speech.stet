@@ -38,6 +38,11 @@ pub fn numbers_at(spoken: [Text], start: Size) -> List<Number> {
   positive_numbers_at(spoken, start, all_scales)
 }
 
+// For a proof, a number is whatever `numbers_at` finds.
+pub spec fn is_number_at(spoken: [Text], start: Size, number: Number) -> Bool {
+  numbers_at(spoken, start) returns _ and numbers_at(spoken, start).has(number)
+}
+
 // Finds the numbers that use only these scales, which are in falling order.
 fn positive_numbers_at(spoken: [Text], start: Size, scales: [Scale]) -> List<Number> {
   claim terminates

@@ -1,0 +1,75 @@
+// What it means for a pattern to match, with no limit on the number of parses or on the work.
+part of matcher
+
+spec fn matches_word(word: Text, before: Parse, after: Parse, spoken: [Text]) -> Bool {
+  spoken.get(before.end) == word and is_step(before, after, none, before.end + 1)
+}
+
+spec fn matches_number(
+  slot: Str,
+  low: Int,
+  high: Int,
+  before: Parse,
+  after: Parse,
+  spoken: [Text],
+) -> Bool {
+  any number: Number {
+    speech.is_number_at(spoken, before.end, number)
+      and low <= number.value <= high
+      and is_step(before, after, Slot { name: slot, value: :number(number.value) }, number.end)
+  }
+}
+
+spec fn matches_name(slot: Str, list: Names, before: Parse, after: Parse, spoken: [Text]) -> Bool {
+  any name: Name {
+    list.has_at(spoken, before.end, name)
+      and is_step(before, after, Slot { name: slot, value: :name(name.value) }, name.end)
+  }
+}
+
+// `after` is `before`, carried on to `end`, and with one more slot if one was filled.
+spec fn is_step(before: Parse, after: Parse, filled: Slot?, end: Int) -> Bool {
+  after.rule == before.rule and after.end == end and match filled {
+    some(slot) => after.slots == with_slot(before.slots, slot)
+    none => after.slots == before.slots
+  }
+}
+
+spec fn with_slot(slots: [Slot], slot: Slot) -> [Slot] {
+  place = place_of(slots, slot.name)
+  slots[..place] + [slot] + slots[place..]
+}
+
+spec fn place_of(slots: [Slot], name: Str) -> Int {
+  slots.find_where(other => other.name >= name) else slots.size
+}
+
+// `longer` is what `parses` lead to. It has nothing else, and it accounts even for what the parses
+// that were dropped would have led to.
+spec fn carries_on(parses: [Parse], longer: [Parse], leads_to: fn(Parse, Parse) -> Bool) -> Bool {
+  every after in longer {
+    any before in parses { leads_to(before, after) }
+  }
+    and every before: Parse {
+      every after: Parse {
+        if accounts_for(parses, before) and leads_to(before, after) { accounts_for(longer, after) }
+      }
+    }
+}
+
+// The parse was kept, or else two others were that end at the same word.
+pub spec fn accounts_for(parses: [Parse], parse: Parse) -> Bool {
+  parses.has(parse) or is_ambiguous_at(parses, parse.end)
+}
+
+pub spec fn is_ambiguous_at(parses: [Parse], end: Int) -> Bool {
+  any first in parses {
+    any second in parses { first != second and first.end == end and second.end == end }
+  }
+}
+
+pub spec fn has_no_repeats(parses: [Parse]) -> Bool {
+  every j in 0..parses.size {
+    every i in 0..j { parses[i] != parses[j] }
+  }
+}

@@ -1,0 +1,43 @@
+// Why two parses for each end are enough: whatever can follow a parse that was dropped can also
+// follow the two that were kept, and they're still different afterward.
+part of matcher
+
+// `longer` accounts for this parse, taken one step further.
+spec fn has_stepped(longer: [Parse], parse: Parse, filled: Slot?, end: Int) -> Bool {
+  is_ambiguous_at(longer, end) or any next in longer { is_step(parse, next, filled, end) }
+}
+
+spec fn has_taken_number(longer: [Parse], parse: Parse, slot: Str, number: Number) -> Bool {
+  has_stepped(longer, parse, Slot { name: slot, value: :number(number.value) }, number.end)
+}
+
+spec fn has_taken_name(longer: [Parse], parse: Parse, slot: Str, name: Name) -> Bool {
+  has_stepped(longer, parse, Slot { name: slot, value: :name(name.value) }, name.end)
+}
+
+proof fn step_hides_nothing(
+  parses: [Parse],
+  longer: [Parse],
+  before: Parse,
+  after: Parse,
+  filled: Slot?,
+  end: Int,
+) {
+  about accounts_for(parses, before),
+    is_step(before, after, filled, end),
+    accounts_for(longer, after)
+
+  require accounts_for(parses, before), is_step(before, after, filled, end)
+  require every parse in parses {
+    if parse.end == before.end { has_stepped(longer, parse, filled, after.end) }
+  }
+
+  claim accounts_for(longer, after)
+}
+
+proof fn dropped_names_hide_nothing(longer: [Parse], parse: Parse, slot: Str, found: [Name]) {
+  require every name in found { has_taken_name(longer, parse, slot, name) }
+  claim every name: Name {
+    if names.accounts_for(found, name) { has_taken_name(longer, parse, slot, name) }
+  }
+}
