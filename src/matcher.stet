@@ -4,7 +4,7 @@
 // each end position. Two show an ambiguity, and keeping them all would take exponential time.
 part matcher_spec, proofs/matcher
 
-import ./grammar { Grammar }
+import ./grammar { Grammar, Rule }
 import ./names { Name, Names }
 import ./pattern { Pattern }
 import ./speech { Number }
@@ -43,14 +43,22 @@ pub fn parses_at(
   edit budget: Budget,
 ) -> List<Parse> fails OverBudget {
   from grammar
+  claim if succeeds {
+    has_no_repeats(result)
+      and every parse in result { is_parse_at(grammar, has_focus, spoken, start, parse) }
+  }
+
+  claim if succeeds {
+    every parse: Parse {
+      if is_parse_at(grammar, has_focus, spoken, start, parse) { accounts_for(result, parse) }
+    }
+  }
 
   var found = List<Parse>()
   for rule in grammar.rules.value {
     if rule.needs_focus and not has_focus { continue }
     empty = Parse { rule: rule.name, slots: [], end: start }
-    for parse in advance(rule.pattern, [empty], grammar, spoken, edit budget) {
-      keep(edit found, parse, edit budget)
-    }
+    keep_all(edit found, advance(rule.pattern, [empty], grammar, spoken, edit budget), edit budget)
   }
 
   found
@@ -58,6 +66,12 @@ pub fn parses_at(
 
 // Returns true if one of the rules matches exactly these words, whether or not it needs the focus.
 pub fn has_phrase(grammar: Grammar, words: [Text], edit budget: Budget) -> Bool fails OverBudget {
+  claim if succeeds {
+    result == any parse: Parse {
+      parse.end == words.size and is_parse_at(grammar, true, words, 0, parse)
+    }
+  }
+
   parses_at(grammar, true, words, 0, edit budget).any(parse => parse.end == words.size)
 }
 
@@ -70,6 +84,13 @@ fn advance(
   edit budget: Budget,
 ) -> List<Parse> fails OverBudget {
   from pattern, parses, grammar
+  claim if succeeds {
+    carries_on(
+      parses,
+      result,
+      (before, after) => matches_pattern(pattern, before, after, grammar, spoken),
+    )
+  }
 
   budget.spend(parses.size)
   match pattern {
@@ -81,23 +102,40 @@ fn advance(
     }
     :choice(options) => {
       var longer = List<Parse>()
-      for option in options {
-        for parse in advance(option, parses, grammar, spoken, edit budget) {
-          keep(edit longer, parse, edit budget)
-        }
+      for at, option in options {
+        invariant carries_on(parses, longer, (before, after) => any i in 0..at {
+          matches_pattern(options[i], before, after, grammar, spoken)
+        })
+
+        keep_all(edit longer, advance(option, parses, grammar, spoken, edit budget), edit budget)
       }
 
       longer
     }
     :sequence([]) => {
       var same = List<Parse>()
-      for parse in parses { keep(edit same, parse, edit budget) }
+      for at, parse in parses {
+        invariant every i in 0..at { accounts_for(same, parses[i]) }
+
+        keep(edit same, parse, edit budget)
+      }
+
       same
     }
     :sequence(parts) => {
       var longer = advance(parts[0], parses, grammar, spoken, edit budget)
-      for part in parts[1..] {
-        if longer.is_empty() { break }
+      for index, part in parts[1..] {
+        invariant carries_on(
+          parses,
+          longer,
+          (before, after) => matches_parts(parts, index + 1, before, after, grammar, spoken),
+        )
+
+        if longer.is_empty() {
+          proof dead_end_stays_dead(parses, parts, index + 1, parts.size, grammar, spoken)
+          break
+        }
+
         longer = advance(part, longer, grammar, spoken, edit budget)
       }
 
@@ -223,6 +261,29 @@ fn Parse.filling(self, slot: Str, value: SlotValue, end: Size) -> Parse {
   var slots = @slots
   slots.insert(@slots.partition_point(other => other.name < slot), Slot { name: slot, value })
   Parse { rule: @rule, slots, end }
+}
+
+inline fn keep_all(edit parses: List<Parse>, take more: List<Parse>, edit budget: Budget)
+    fails OverBudget {
+  from more
+
+  proved require has_no_repeats(parses)
+  claim has_no_repeats(parses)
+  claim every parse in parses { (old parses).has(parse) or (old more).has(parse) }
+  claim if succeeds {
+    every parse: Parse {
+      if accounts_for(old parses, parse) or accounts_for(old more, parse) {
+        accounts_for(parses, parse)
+      }
+    }
+  }
+
+  for at, parse in take more {
+    invariant (old parses).is_prefix_of(parses)
+    invariant every i in 0..at { accounts_for(parses, (old more)[i]) }
+
+    keep(edit parses, parse, edit budget)
+  }
 }
 
 // Adds a parse unless it's already there, or two others end at the same word.

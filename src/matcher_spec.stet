@@ -1,6 +1,73 @@
 // What it means for a pattern to match, with no limit on the number of parses or on the work.
 part of matcher
 
+// One of the rules that the focus allows matches the words from `start`, and gives this parse.
+pub spec fn is_parse_at(
+  grammar: Grammar,
+  has_focus: Bool,
+  spoken: [Text],
+  start: Size,
+  parse: Parse,
+) -> Bool {
+  opaque
+
+  any rule in grammar.rules.value {
+    (has_focus or not rule.needs_focus) and matches_rule(rule, start, parse, grammar, spoken)
+  }
+}
+
+spec fn matches_rule(
+  rule: Rule,
+  start: Size,
+  parse: Parse,
+  grammar: Grammar,
+  spoken: [Text],
+) -> Bool {
+  matches_pattern(
+    rule.pattern,
+    Parse { rule: rule.name, slots: [], end: start },
+    parse,
+    grammar,
+    spoken,
+  )
+}
+
+// The pattern matches the words that come next after `before`, and makes it into `after`.
+spec fn matches_pattern(
+  pattern: Pattern,
+  before: Parse,
+  after: Parse,
+  grammar: Grammar,
+  spoken: [Text],
+) -> Bool {
+  match pattern {
+    :word(word) => matches_word(word, before, after, spoken)
+    :number(slot, low, high) => matches_number(slot, low, high, before, after, spoken)
+    :name(slot, list_name) => grammar.lists.get(list_name) is some(list)
+      and matches_name(slot, list.value, before, after, spoken)
+    :choice(options) => any option in options {
+      matches_pattern(option, before, after, grammar, spoken)
+    }
+    :sequence(parts) => matches_parts(parts, parts.size, before, after, grammar, spoken)
+  }
+}
+
+// The first `count` parts match, one after another.
+spec fn matches_parts(
+  parts: [Pattern],
+  count: Int,
+  before: Parse,
+  after: Parse,
+  grammar: Grammar,
+  spoken: [Text],
+) -> Bool {
+  if not (0 < count <= parts.size) { return after == before }
+  any middle: Parse {
+    matches_parts(parts, count - 1, before, middle, grammar, spoken)
+      and matches_pattern(parts[count - 1], middle, after, grammar, spoken)
+  }
+}
+
 spec fn matches_word(word: Text, before: Parse, after: Parse, spoken: [Text]) -> Bool {
   spoken.get(before.end) == word and is_step(before, after, none, before.end + 1)
 }

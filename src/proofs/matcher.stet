@@ -41,3 +41,33 @@ proof fn dropped_names_hide_nothing(longer: [Parse], parse: Parse, slot: Str, fo
     if names.accounts_for(found, name) { has_taken_name(longer, parse, slot, name) }
   }
 }
+
+spec fn is_dead_end(
+  parses: [Parse],
+  parts: [Pattern],
+  count: Int,
+  grammar: Grammar,
+  spoken: [Text],
+) -> Bool {
+  carries_on(
+    parses,
+    [],
+    (before, after) => matches_parts(parts, count, before, after, grammar, spoken),
+  )
+}
+
+proof fn dead_end_stays_dead(
+  parses: [Parse],
+  parts: [Pattern],
+  done: Size,
+  count: Size,
+  grammar: Grammar,
+  spoken: [Text],
+) {
+  require done <= count <= parts.size, is_dead_end(parses, parts, done, grammar, spoken)
+  claim is_dead_end(parses, parts, count, grammar, spoken)
+
+  if done < count {
+    dead_end_stays_dead(parses, parts, done, count - 1, grammar, spoken)
+  }
+}
