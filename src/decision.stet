@@ -1,5 +1,7 @@
 // Decides what an utterance means. It's given the tools that can act, and never sees an observer.
-import ./chain { Phrase }
+part decision_spec, proofs/decision
+
+import ./chain { Choice, Phrase }
 import ./grammar { Grammar }
 import ./matcher { Budget, Parse, SlotValue }
 import ./protocol { Ambiguous, Command, Culprit, Rejection, Unmatched, Value }
@@ -9,66 +11,43 @@ pub data Contenders { tools: Map<Text, Frozen<Grammar>> = Map(), focus: Text? = 
 
 data Candidate { phrase: Phrase, tool: Str, parse: Parse }
 
-pub spec fn uses_all_words(commands: [Command], spoken: [Text]) -> Bool {
-  commands.flat_map(command => command.words) == spoken
-}
-
-spec fn follows(
-  commands: [Command],
-  reading: [Size],
-  candidates: [Candidate],
-  spoken: [Text],
-) -> Bool {
-  commands.size == reading.size and every place, command in commands {
-    candidates.get(reading[place]) is some(candidate)
-      and command.place == place
-      and expresses(command, candidate, spoken)
-  }
-}
-
-// The command has the candidate's tool, rule, words and slots.
-spec fn expresses(command: Command, candidate: Candidate, spoken: [Text]) -> Bool {
-  Candidate { phrase, tool, parse } = candidate
-  command.tool == tool
-    and command.rule == parse.rule
-    and phrase.end <= spoken.size
-    and command.words == spoken[phrase.start..phrase.end]
-    and has_slots_of(command.slots, parse)
-}
-
-spec fn has_slots_of(slots: Map<Text, Value>, parse: Parse) -> Bool {
-  every slot in parse.slots { slots.has(slot.name) } and every name, value in slots {
-    any slot in parse.slots { slot.name == name and is_same_value(slot.value, value) }
-  }
-}
-
-spec fn is_same_value(matched: SlotValue, sent: Value) -> Bool {
-  match matched {
-    :number(number) => sent is :number(other) and other == number
-    :name(name) => sent is :name(other) and other == name
-  }
-}
-
 pub fn Contenders.decide(self, spoken: [Text]) -> List<Command> fails Rejection {
   // The commands use all of the words, once each and in order.
   claim if succeeds { uses_all_words(result, spoken) }
 
-  // They're the one reading that beat all the others, out of every phrase that was found.
+  // They're the one reading that beats every other that the grammars allow.
   claim if succeeds {
-    any Contenders.candidates(_, _) returned found {
-      any chain.choose(phrases, word_count) returned :chosen(reading) {
-        phrases == found.map(candidate => candidate.phrase)
-          and word_count == spoken.size
-          and follows(result, reading, found, spoken)
+    any reading: List<Candidate> {
+      @beats_all_others(reading, spoken) and follows(result, reading, spoken)
+    }
+  }
+
+  // An utterance is called ambiguous only if two readings tie for best, and those are reported.
+  claim if fails :ambiguous(report) {
+    report.readings is [one, other] and any first: List<Candidate> {
+      any second: List<Candidate> {
+        first != second
+          and @is_unbeaten(first, spoken)
+          and follows(one, first, spoken)
+          and @is_unbeaten(second, spoken)
+          and follows(other, second, spoken)
       }
     }
   }
 
-  // If there is such a reading, the utterance isn't rejected.
-  claim if fails { chain.choose never returned :chosen(_) }
+  // It's called unmatched only if it has no reading at all.
+  claim if fails :unmatched(_) {
+    every reading: List<Candidate> { not @is_reading(reading, spoken) }
+  }
+
+  // The one other reason to reject it is that a grammar ran out of budget.
+  claim if fails rejection {
+    rejection is :ambiguous(_) | :unmatched(_)
+      or (rejection is :too_complex(_) and matcher.parses_at failed _)
+  }
 
   candidates = @candidates(spoken)
-  match chain.choose(candidates.map(candidate => candidate.phrase), spoken.size) {
+  match @choose(candidates, spoken) {
     :chosen(reading) => commands_of(reading, candidates, spoken)
     :tied(first, second) => fail Rejection.ambiguous(Ambiguous {
       readings: [commands_of(first, candidates, spoken), commands_of(second, candidates, spoken)],
@@ -77,39 +56,134 @@ pub fn Contenders.decide(self, spoken: [Text]) -> List<Command> fails Rejection 
   }
 }
 
+// Chooses among the candidates that were found, which comes to the same as choosing among them all.
+fn Contenders.choose(self, found: [Candidate], spoken: [Text]) -> Choice {
+  proved require @is_summed_up_by(found, spoken)
+  claim match result {
+    :chosen(reading) => @beats_all_others(picked(found, reading), spoken)
+    :tied(first, second) => picked(found, first) != picked(found, second)
+      and @is_unbeaten(picked(found, first), spoken)
+      and @is_unbeaten(picked(found, second), spoken)
+    :unmatched(_) => every reading: List<Candidate> { not @is_reading(reading, spoken) }
+  }
+
+  choice = chain.choose(found.map(candidate => candidate.phrase), spoken.size)
+  proof if choice is :chosen(reading) {
+    found_reading_is_real(self, found, reading, spoken)
+    prove every rival: List<Candidate> {
+      if @is_reading(rival, spoken) and rival != picked(found, reading) {
+        focused_words(rival) < focused_words(picked(found, reading))
+      }
+    } by {
+      real_reading_is_found_or_tied(self, found, rival, spoken)
+    }
+  }
+
+  proof if choice is :tied(first, second) {
+    found_reading_is_real(self, found, first, spoken)
+    found_reading_is_real(self, found, second, spoken)
+    prove picked(found, first) != picked(found, second)
+    prove every rival: List<Candidate> {
+      if @is_reading(rival, spoken) { focused_words(rival) <= focused_words(picked(found, first)) }
+    } by {
+      real_reading_is_found_or_tied(self, found, rival, spoken)
+    }
+  }
+
+  prove every rival: List<Candidate> {
+    if @is_reading(rival, spoken) { choice is not :unmatched(_) }
+  } by {
+    real_reading_is_found_or_tied(self, found, rival, spoken)
+  }
+
+  choice
+}
+
 // If one grammar runs out of budget, the whole utterance fails, since that tool might have won.
 fn Contenders.candidates(self, spoken: [Text]) -> List<Candidate> fails Rejection {
   from self
-  claim if succeeds {
-    every candidate in result { candidate.phrase.is_focused == (@focus == candidate.tool) }
-  }
+  claim if succeeds { @is_summed_up_by(result, spoken) }
+  claim if fails rejection { rejection is :too_complex(_) and matcher.parses_at failed _ }
 
   var candidates = List<Candidate>()
   for tool, grammar in @tools {
+    invariant has_no_repeats(candidates)
+    invariant every found in candidates { @allows(found, spoken) and not _rest.has(found.tool) }
+    invariant every other: Candidate {
+      if @allows(other, spoken) and not _rest.has(other.tool) { accounts_for(candidates, other) }
+    }
+
     is_focused = @focus == tool
     var budget = Budget()
+    spec earlier_tools = candidates
     for start in 0..spoken.size {
+      invariant has_no_repeats(candidates)
+      invariant every other: Candidate {
+        if accounts_for(earlier_tools, other) { accounts_for(candidates, other) }
+      }
+
+      invariant every found in candidates { @allows(found, spoken) }
+      invariant every found in candidates {
+        if found.tool == tool { found.phrase.start < start } else { earlier_tools.has(found) }
+      }
+
+      invariant every other: Candidate {
+        if @allows(other, spoken) and other.tool == tool and other.phrase.start < start {
+          accounts_for(candidates, other)
+        }
+      }
+
       parses = matcher.parses_at(grammar.value, is_focused, spoken, start, edit budget) catch _ {
         fail Rejection.too_complex(Culprit { tool })
       }
 
-      for parse in take parses {
-        candidates.push(Candidate {
-          phrase: Phrase { start, end: parse.end, is_focused },
-          tool,
-          parse,
-        })
-      }
+      add_candidates(edit candidates, parses, tool, start, is_focused)
     }
   }
 
   candidates
 }
 
+fn add_candidates(
+  edit candidates: List<Candidate>,
+  take parses: List<Parse>,
+  tool: Str,
+  start: Size,
+  is_focused: Bool,
+) {
+  from parses, tool
+  proved require has_no_repeats(candidates) and matcher.has_no_repeats(parses)
+  proved require every found in candidates { found.tool != tool or found.phrase.start != start }
+  claim has_no_repeats(candidates)
+  claim every found in candidates {
+    (old candidates).has(found)
+      or (is_from(found, tool, start, is_focused) and (old parses).has(found.parse))
+  }
+
+  claim every other: Candidate {
+    if accounts_for(old candidates, other)
+        or (is_from(other, tool, start, is_focused)
+          and matcher.accounts_for(old parses, other.parse)) {
+      accounts_for(candidates, other)
+    }
+  }
+
+  for at, parse in take parses {
+    invariant candidates.size == old candidates.size + at
+      and (old candidates).is_prefix_of(candidates)
+    invariant every i in 0..at {
+      is_from(candidates[old candidates.size + i], tool, start, is_focused)
+        and candidates[old candidates.size + i].parse == (old parses)[i]
+    }
+
+    candidates.push(Candidate { phrase: Phrase { start, end: parse.end, is_focused }, tool, parse })
+  }
+}
+
 fn commands_of(reading: [Size], candidates: [Candidate], spoken: [Text]) -> List<Command> {
   spec phrases = candidates.map(candidate => candidate.phrase)
   proved require chain.covers(phrases, reading, spoken.size)
-  claim uses_all_words(result, spoken) and follows(result, reading, candidates, spoken)
+  claim uses_all_words(result, spoken) and follows(result, picked(candidates, reading), spoken)
   claim terminates
 
   place = reading.size - 1

@@ -1,0 +1,77 @@
+// What an utterance can mean, said of the grammars themselves and not of what a search finds.
+part of decision
+
+// A connected tool has a rule that matches these words, and that the focus allows.
+spec fn Contenders.allows(self, candidate: Candidate, spoken: [Text]) -> Bool {
+  Candidate { phrase, tool, parse } = candidate
+  @tools.get(tool) is some(grammar)
+    and phrase.is_focused == (@focus == tool)
+    and phrase.start < spoken.size
+    and phrase.end == parse.end
+    and matcher.is_parse_at(grammar.value, phrase.is_focused, spoken, phrase.start, parse)
+}
+
+// The phrases follow one another from the first word, with no gap or overlap.
+spec fn covers(reading: [Candidate], word_count: Int) -> Bool {
+  last = reading.last() else return word_count == 0
+  last.phrase.end == word_count and covers(reading[..reading.size - 1], last.phrase.start)
+}
+
+spec fn Contenders.is_reading(self, reading: [Candidate], spoken: [Text]) -> Bool {
+  covers(reading, spoken.size) and every candidate in reading { @allows(candidate, spoken) }
+}
+
+spec fn focused_words(reading: [Candidate]) -> Int {
+  reading.sum(candidate => if candidate.phrase.is_focused {
+    candidate.phrase.end - candidate.phrase.start
+  } else {
+    0
+  })
+}
+
+spec fn Contenders.is_unbeaten(self, reading: [Candidate], spoken: [Text]) -> Bool {
+  @is_reading(reading, spoken) and every rival: List<Candidate> {
+    if @is_reading(rival, spoken) { focused_words(rival) <= focused_words(reading) }
+  }
+}
+
+spec fn Contenders.beats_all_others(self, reading: [Candidate], spoken: [Text]) -> Bool {
+  @is_reading(reading, spoken) and every rival: List<Candidate> {
+    if @is_reading(rival, spoken) and rival != reading {
+      focused_words(rival) < focused_words(reading)
+    }
+  }
+}
+
+pub spec fn uses_all_words(commands: [Command], spoken: [Text]) -> Bool {
+  commands.flat_map(command => command.words) == spoken
+}
+
+spec fn follows(commands: [Command], reading: [Candidate], spoken: [Text]) -> Bool {
+  commands.size == reading.size and every place, command in commands {
+    command.place == place and expresses(command, reading[place], spoken)
+  }
+}
+
+// The command has the candidate's tool, rule, words and slots.
+spec fn expresses(command: Command, candidate: Candidate, spoken: [Text]) -> Bool {
+  Candidate { phrase, tool, parse } = candidate
+  command.tool == tool
+    and command.rule == parse.rule
+    and phrase.end <= spoken.size
+    and command.words == spoken[phrase.start..phrase.end]
+    and has_slots_of(command.slots, parse)
+}
+
+spec fn has_slots_of(slots: Map<Text, Value>, parse: Parse) -> Bool {
+  every slot in parse.slots { slots.has(slot.name) } and every name, value in slots {
+    any slot in parse.slots { slot.name == name and is_same_value(slot.value, value) }
+  }
+}
+
+spec fn is_same_value(matched: SlotValue, sent: Value) -> Bool {
+  match matched {
+    :number(number) => sent is :number(other) and other == number
+    :name(name) => sent is :name(other) and other == name
+  }
+}
