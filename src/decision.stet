@@ -22,6 +22,15 @@ pub fn Contenders.decide(self, spoken: [Text]) -> List<Command> fails Rejection 
     }
   }
 
+  // A tool is never given a rule that it doesn't have, or one that mustn't fire in the background.
+  claim if succeeds {
+    every command in result {
+      @tools.get(command.tool) is some(grammar) and any rule in grammar.rules.value {
+        rule.name == command.rule and (@focus == command.tool or not rule.needs_focus)
+      }
+    }
+  }
+
   // An utterance is called ambiguous only if two readings tie for best, and those are reported.
   claim if fails :ambiguous(report) {
     report.readings is [one, other] and any first: List<Candidate> {

@@ -40,6 +40,8 @@ spec fn matches_pattern(
   grammar: Grammar,
   spoken: [Text],
 ) -> Bool {
+  claim if result { after.rule == before.rule }
+
   match pattern {
     :word(word) => matches_word(word, before, after, spoken)
     :number(slot, low, high) => matches_number(slot, low, high, before, after, spoken)
@@ -61,6 +63,8 @@ spec fn matches_parts(
   grammar: Grammar,
   spoken: [Text],
 ) -> Bool {
+  claim if result { after.rule == before.rule }
+
   if not (0 < count <= parts.size) { return after == before }
   any middle: Parse {
     matches_parts(parts, count - 1, before, middle, grammar, spoken)
