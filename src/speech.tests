@@ -1,3 +1,6 @@
+import random
+import ./numerals
+
 expect words("  Open\tREADME \u{a0}Cafe\u{301} ") == ["open", "readme", "café"]
 expect words(" ").is_empty()
 
@@ -52,4 +55,45 @@ test "a number that's spelled out reads back in one way" (value: Speakable, says
 
 test "so does every small number" {
   for value in 0..2100 { expect reads_back(value, " ") }
+}
+
+// The numbers that are found are just those that the first few words say, once each.
+fn check_against_model(spoken: [Text]) {
+  var expected = List<Number>()
+  for end in 1..=spoken.size {
+    if numerals.value_of(spoken[..end]) is some(value) { expected.push(Number { value, end }) }
+  }
+
+  expect numbers_at(spoken, 0).sorted_by(number => number.end) == expected
+}
+
+const number_words: List<Text> = [
+  "zero", "one", "nine", "ten", "ninety", "hundred", "thousand", "million", "and",
+]
+
+test "no jumble of four number words is misread" {
+  count = number_words.size
+  for jumble in 0..count.pow(4) {
+    check_against_model(List.filled_by(4, i => number_words[jumble / count.pow(i) % count]))
+  }
+}
+
+test "nor is a long number with a word added, changed or left out" {
+  var rng = random.new(1)
+  for _ in 0..500 {
+    var value = 0
+    for _ in 0..1 + rng.below(9) { value = 10 * value + rng.below(2) * rng.below(10) }
+    ways = numerals.spellings(value)
+    var spoken = words(ways[rng.below(ways.size)])
+    check_against_model(spoken)
+
+    (at, stray) = (rng.below(spoken.size), number_words[rng.below(number_words.size)])
+    match rng.below(3) {
+      0 => spoken.insert(at + 1, stray)
+      1 => spoken[at] = stray
+      else => spoken.remove(at)
+    }
+
+    check_against_model(spoken)
+  }
 }
