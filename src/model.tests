@@ -2,10 +2,53 @@
 // every rule, and tries every way to join them. It shares no code with the matcher or the chain.
 import random { Rng }
 import ./decision { Contenders }
+import ./numerals
 import ./protocol { Command, Value }
 import ./samples { grammar_of }
 
-const names: List<Text> = ["red = a", "red one = b", "up = c", "up = d"]
+// A kind of slot, as a pattern writes it, and all that can be said for it.
+data SlotKind { notation: Text, meanings: List<(Text, Value)> }
+
+// What the random patterns are made from, besides a few plain words.
+data Vocabulary { numbers: List<SlotKind>, names: List<(Text, Text)> }
+
+// No other number up to 21 is ever spoken with this one.
+fn small_vocabulary() -> Vocabulary {
+  numbers = SlotKind {
+    notation: "1..21",
+    meanings: [("one", :number(1)), ("twenty", :number(20)), ("twenty one", :number(21))],
+  }
+
+  Vocabulary {
+    numbers: [numbers],
+    names: [("red", "a"), ("red one", "b"), ("up", "c"), ("up", "d")],
+  }
+}
+
+fn large_vocabulary() -> Vocabulary {
+  numbers = [0, 1, 19, 20, 99, 100, 120, 1000, 2100, 1_000_000].map(low => SlotKind {
+    notation: "{low}..{low + 1}",
+    meanings: [low, low + 1].flat_map(
+      number => (numerals.spellings(number) + ["{number}"]).map(
+        text => (text, Value.number(number))
+      )
+    ),
+  })
+
+  names: List<(Text, Text)> = [
+    ("red one", "b"),
+    ("red", "a"),
+    ("red", "a"),
+    ("red one up", "a"),
+    ("go red", "c"),
+    ("up up", "d"),
+    ("up up", "e"),
+    ("up up", "f"),
+    ("up up go", "g"),
+    ("hundred", "h"),
+  ]
+  Vocabulary { numbers, names }
+}
 
 data Saying { words: List<Text>, slots: Map<Text, Value> = Map() }
 
@@ -18,19 +61,19 @@ fn slot_saying(text: Str, slot: Str, take value: Value) -> Saying {
   saying
 }
 
-fn random_atom(edit rng: Rng, slot: Str) -> Fragment {
+fn SlotKind.fragment(self, slot: Str) -> Fragment {
+  Fragment {
+    text: "<{slot}:{@notation}>",
+    sayings: @meanings.map(((text, value)) => slot_saying(text, slot, value)),
+  }
+}
+
+fn Vocabulary.random_atom(self, edit rng: Rng, slot: Str) -> Fragment {
   match rng.below(6) {
-    0 => Fragment {
-      text: "<{slot}:1..21>",
-      sayings: [("one", 1), ("twenty", 20), ("twenty one", 21)].map(
-        ((text, number)) => slot_saying(text, slot, :number(number))
-      ),
-    }
-    1 => Fragment {
-      text: "<{slot}:@names>",
-      sayings: [("red", "a"), ("red one", "b"), ("up", "c"), ("up", "d")].map(
-        ((text, name)) => slot_saying(text, slot, :name(name))
-      ),
+    0 => @numbers[rng.below(@numbers.size)].fragment(slot)
+    1 => {
+      meanings = @names.map(((say, value)) => (say, Value.name(value)))
+      SlotKind { notation: "@names", meanings }.fragment(slot)
     }
     else => {
       word = ["go", "up", "one", "red"][rng.below(4)]
@@ -39,10 +82,10 @@ fn random_atom(edit rng: Rng, slot: Str) -> Fragment {
   }
 }
 
-fn random_part(edit rng: Rng, slot: Str, may_be_silent: Bool) -> Fragment {
-  var part = random_atom(edit rng, slot)
+fn Vocabulary.random_part(self, edit rng: Rng, slot: Str, may_be_silent: Bool) -> Fragment {
+  var part = @random_atom(edit rng, slot)
   if rng.below(4) == 0 {
-    other = random_atom(edit rng, slot).then(random_atom(edit rng, "{slot}b"))
+    other = @random_atom(edit rng, slot).then(@random_atom(edit rng, "{slot}b"))
     part = Fragment { text: "({part.text} | {other.text})", sayings: part.sayings + other.sayings }
   }
 
@@ -63,26 +106,27 @@ fn Fragment.then(self, next: Fragment) -> Fragment {
   Fragment { text: "{@text} {next.text}", sayings }
 }
 
-fn random_pattern(edit rng: Rng) -> Fragment {
+fn Vocabulary.random_pattern(self, edit rng: Rng) -> Fragment {
   size = 1 + rng.below(3)
   required = rng.below(size)
-  var pattern = random_part(edit rng, "s0", required != 0)
+  var pattern = @random_part(edit rng, "s0", required != 0)
   for i in 1..size {
-    pattern = pattern.then(random_part(edit rng, "s{i}", required != i))
+    pattern = pattern.then(@random_part(edit rng, "s{i}", required != i))
   }
 
   pattern
 }
 
 // Returns some tools, and every command that they could be given under their focus.
-fn random_desk(edit rng: Rng) -> (Contenders, List<Command>) {
+fn Vocabulary.random_desk(self, edit rng: Rng) -> (Contenders, List<Command>) {
   var contenders = Contenders { focus: "tool{rng.below(4)}" }, commands = List<Command>()
+  names = @names.map(((say, value)) => "{say} = {value}")
   for tool_number in 0..1 + rng.below(3) {
     tool = "tool{tool_number}"
     var rules = List<Text>()
     for rule_number in 0..1 + rng.below(2) {
       rule = "rule{rule_number}"
-      pattern = random_pattern(edit rng)
+      pattern = @random_pattern(edit rng)
       needs_focus = rng.below(5) == 0
       rules.push(rule + (if needs_focus { "! = " } else { " = " }) + pattern.text)
       if needs_focus and contenders.focus != tool { continue }
@@ -123,7 +167,7 @@ fn focused_words(reading: [Command], focus: Text?) -> Int {
 
 // Checks one random utterance, and returns the kind of outcome that it had.
 fn compare(edit rng: Rng) -> Str {
-  (contenders, commands) = random_desk(edit rng)
+  (contenders, commands) = small_vocabulary().random_desk(edit rng)
   var spoken = List<Text>()
   for _ in 0..1 + rng.below(3) {
     if rng.below(6) > 0 and rng.choice(commands) is some(command) {
@@ -161,4 +205,93 @@ test "decisions agree with the model" {
   var rng = random.new(1), outcomes = Map<Text, Int>()
   for _ in 0..2000 { outcomes.increment(compare(edit rng)) }
   for outcome in ["accepted", "ambiguous", "unmatched"] { expect outcomes[outcome] > 200 }
+}
+
+// A long utterance has too many readings to list, so this model only counts the best, up to two.
+data Tally { focused_words: Int, readings: Int }
+
+// Item n of the result is about the first n words, and is none if they have no reading.
+fn tally_readings(commands: [Command], spoken: [Text], focus: Text?) -> List<Tally?> {
+  var arrivals = List.filled(spoken.size + 1, List<Tally>()), tallies = List<Tally?>()
+  arrivals[0].push(Tally { focused_words: 0, readings: 1 })
+  for start in 0..=spoken.size {
+    most = arrivals[start].map(tally => tally.focused_words).max() else {
+      tallies.push(none)
+      continue
+    }
+
+    best = arrivals[start].filter(tally => tally.focused_words == most)
+    readings = min(2, best.sum(tally => tally.readings))
+    tallies.push(Tally { focused_words: most, readings })
+    for command in commands {
+      if spoken[start..].first_items(command.words.size) != command.words { continue }
+      longer = Tally { focused_words: most + focused_words([command], focus), readings }
+      arrivals[start + command.words.size].push(longer)
+    }
+  }
+
+  tallies
+}
+
+fn check_is_best(
+  reading: [Command],
+  commands: [Command],
+  spoken: [Text],
+  focus: Text?,
+  best: Tally,
+) {
+  expect reading.flat_map(command => command.words) == spoken
+  expect focused_words(reading, focus) == best.focused_words
+  for place, command in reading {
+    expect command.place == place and commands.has(Command { ..command, place: 0 })
+  }
+}
+
+// Chains a few of the commands over and over, since many different ones would nearly always tie.
+fn long_utterance(edit rng: Rng, commands: [Command]) -> List<Text> {
+  favorites = List.filled_by(3, _ => rng.choice(commands)?.words else ["go"])
+  size = 20 + rng.below(81)
+  var spoken = List<Text>()
+  loop {
+    words = favorites[rng.below(3)]
+    if spoken.size + words.size > size { break }
+    spoken.extend(words)
+  }
+
+  if rng.below(4) == 0 and not spoken.is_empty() {
+    spoken[rng.below(spoken.size)] = ["go", "one", "hundred", "and"][rng.below(4)]
+  }
+
+  spoken
+}
+
+fn compare_long(edit rng: Rng, vocabulary: Vocabulary) -> Str {
+  (contenders, commands) = vocabulary.random_desk(edit rng)
+  spoken = long_utterance(edit rng, commands)
+  tallies = tally_readings(commands, spoken, contenders.focus)
+  best = tallies[spoken.size] else {
+    understood = tallies.find_last_where(tally => tally is not none)
+    expect contenders.decide(spoken) fails :unmatched(report) and understood == report.understood
+    return "unmatched"
+  }
+
+  decided = contenders.decide(spoken) catch :ambiguous(report) {
+    expect best.readings == 2 and report.readings is [first, second] and first != second
+    for reading in report.readings {
+      check_is_best(reading, commands, spoken, contenders.focus, best)
+    }
+
+    return "ambiguous"
+  }
+
+  expect best.readings == 1
+  check_is_best(decided, commands, spoken, contenders.focus, best)
+  "accepted"
+}
+
+test "so do decisions on up to 100 words, with large numbers and names that sound alike" {
+  vocabulary = large_vocabulary()
+  var rng = random.new(2), outcomes = Map<Text, Int>()
+  for _ in 0..500 { outcomes.increment(compare_long(edit rng, vocabulary)) }
+  for outcome in ["accepted", "ambiguous", "unmatched"] { expect outcomes[outcome] > 50 }
 }
