@@ -1,8 +1,10 @@
 // These tests run the real main on a simulated network and clock.
 import json
+import random { Rng }
 import tasks
 import server/scenarios { checkpoint, close, send_sigterm, wait, write_bytes }
-import ./protocol { Focus, Hello, Message, Request, Role, Say, SetList, SetRules }
+import ./desk_model { Desk, Seat, Verb }
+import ./protocol { Focus, Hello, Message, Request, Role, RuleSource, Say, SetList, SetRules }
 import ./samples
 
 with scenarios
@@ -101,8 +103,35 @@ test "observers take neither a tool's name nor its place" {
   })
 }
 
+test "a client that leaves gives up its place" {
+  role = each("tool", "observer")
+  with_broker(() => {
+    for i in 0..64 { join(role, "{i}") }
+    refusal = write_bytes("extra", hello(role, "extra") + "\n", 1s)
+    expect error_code(refusal.bytes()) == "over_limit" and refusal.is_closed()
+    close("0")
+    join(role, "late")
+  })
+}
+
+test "a client is dropped after 60 s of silence before its hello, or in the middle of a line" {
+  has_joined = each(false, true)
+  with_broker(() => {
+    if has_joined { join("tool", "editor") }
+    expect not write_bytes("editor", if has_joined { `{"type":` } else { "" }, 59s).is_closed()
+    expect write_bytes("editor", "", 2s).is_closed()
+    expect send("again", hello("tool", "editor")) == ok
+  })
+}
+
 test "a line that isn't a request closes the connection" {
-  line = each("save file", "", `{"type":"dance"}`, `{"type":"hello","role":"tool","name":""}`)
+  line = each(
+    "save file",
+    "",
+    `{"type":"dance"}`,
+    `{"type":"subscribe","rules":[{"name":"cut","pattern":"cut","need_focus":true}]}`,
+    `{"type":"hello","role":"tool","name":""}`,
+  )
   has_joined = each(false, true)
   with_broker(() => {
     if has_joined { join("tool", "editor") }
@@ -152,6 +181,15 @@ test "each tool gets its share of a chain in one message" {
   })
 }
 
+test "a tool that's partway through a request still gets its commands" {
+  with_desk(() => {
+    _ = write_bytes("editor", `{"type":"focus",`, 1s)
+    _ = say("save")
+    expect received("editor") == ["act 0:editor.save"]
+    expect send("editor", `"tool":"editor"}`) == ok
+  })
+}
+
 test "no tool hears of an utterance that's partly unmatched or ambiguous" {
   with_desk(() => {
     expect ask("mic", :say(Say { words: "save um" }))
@@ -198,9 +236,7 @@ test "utterances that arrive at once reach every tool once, in the same order" {
       words: "save run tests",
     }))))
 
-    for tool in ["editor", "shell"] {
-      expect receive(tool).lines().map(line => json.parse(line).at("utterance").int()) == [1, 2, 3]
-    }
+    for tool in ["editor", "shell"] { expect utterances_received(tool) == [1, 2, 3] }
   })
 }
 
@@ -325,9 +361,16 @@ test "an observer whose grammar takes too much work only loses its own copy" {
     join("observer", "hog")
     rules = List.filled_by(80, i => "rule{i} = {"[save] ".repeat(100)} stop")
     expect ask("hog", subscription(rules.map(rule => rule[..]))) == ok
+    join("observer", "log")
+    for client in ["shell", "log"] { expect ask(client, subscription(["save! = save"])) == ok }
     expect say("save ".repeat(50))[0].starts_with("accepted ")
     expect received("editor")[0].ends_with(" 49:editor.save")
     expect received("hog") == ["missed 1"]
+    for client in ["shell", "log"] {
+      expect received(client) is [heard]
+        and heard.starts_with("heard 0:")
+        and heard.ends_with(" 49:editor.save")
+    }
   })
 }
 
@@ -339,8 +382,7 @@ fn bulky_utterance() -> Text {
 
 test "no tool acts on an utterance that a stalled tool has a share in" {
   with_desk(() => {
-    bulky = bulky_utterance()
-    for _ in 0..3 { expect say(bulky)[0].starts_with("accepted ") }
+    stall_editor()
     expect say("run tests save") == ["rejected tool_behind"]
     expect receive("shell") == ""
     expect say("close") == ["rejected ambiguous"]
@@ -348,6 +390,56 @@ test "no tool acts on an utterance that a stalled tool has a share in" {
 
     expect received("editor").size == 3
     expect say("save") == ["accepted 0:editor.save"]
+  })
+}
+
+// Leaves the editor behind, with utterances 1 to 3 unread.
+fn stall_editor() {
+  bulky = bulky_utterance()
+  for _ in 0..3 { expect say(bulky)[0].starts_with("accepted ") }
+}
+
+fn utterances_received(connection: Str) -> List<Int> {
+  receive(connection).lines().map(line => json.parse(line).at("utterance").int())
+}
+
+test "a stalled tool gets its commands once and in order, even if the broker is shutting down" {
+  is_stopping = each(false, true)
+  with_desk(() => {
+    stall_editor()
+    (_, utterances) = tasks.all(
+      () => if is_stopping { send_sigterm() },
+      () => {
+        wait(1s)
+        utterances_received("editor")
+      },
+    )
+
+    expect utterances == [1, 2, 3]
+  })
+}
+
+test "a stalled tool keeps its phrases for 60 s, and its successor gets none of its commands" {
+  with_desk(() => {
+    expect ask("mic", :focus(Focus { tool: "editor" })) == ok
+    stall_editor()
+    wait(58s)
+    expect say("close") == ["rejected tool_behind"]
+    expect receive("shell") == ""
+
+    wait(2s)
+    expect say("close") == ["accepted 0:shell.close"]
+    expect send("successor", hello("tool", "editor")) == ok
+    expect receive("successor") == ""
+  })
+}
+
+test "a stalled tool that would only get a copy holds nothing up" {
+  with_desk(() => {
+    expect ask("mic", :focus(Focus { tool: "shell" })) == ok
+    stall_editor()
+    expect say("close") == ["accepted 0:shell.close"]
+    expect received("editor") is [_, _, _, "missed 1"]
   })
 }
 
@@ -397,4 +489,74 @@ test "with TOKENS set, a client needs a token for its own role" {
 
 fn sign_in(role: Role, token: Str) -> Text {
   ask("{role.name} {token}", :hello(Hello { role, name: "client", token }))
+}
+
+// Has one client do something at random, to both the broker and the model.
+fn take_turn(edit desk: Desk, edit rng: Rng) {
+  seat = Seat.all[rng.below(Seat.all.size)]
+  if not desk.is_connected(seat) {
+    join(if seat.is_tool { "tool" } else { "observer" }, seat.name)
+    desk.join(seat)
+    return
+  }
+
+  target = Seat.all[rng.below(Seat.all.size)]
+  arrived = match rng.below(12) {
+    0 => {
+      close(seat.name)
+      wait(1s)
+      desk.leave(seat)
+      return
+    }
+    1..=4 => {
+      verbs = Verb.all.filter(_ => rng.below(3) > 0)
+      rules = Map.of_pairs(verbs.map(verb => (verb, rng.below(4) == 0)))
+      desk.subscribe(seat, rules)
+      sources = rules.map((verb, needs_focus) => RuleSource {
+        name: verb.name,
+        pattern: verb.pattern,
+        needs_focus,
+      })
+
+      ask(seat.name, :subscribe(SetRules { rules: sources }))
+    }
+    5 | 6 => {
+      lists_main = rng.below(3) > 0
+      desk.set_list(seat, lists_main)
+      ask(seat.name, if lists_main { file_list(["main"]) } else { file_list([]) })
+    }
+    7 | 8 => {
+      desk.focus_on(seat, target)
+      ask(seat.name, :focus(Focus { tool: target.name }))
+    }
+    9 => {
+      desk.blur(seat, target)
+      ask(seat.name, :blur(Focus { tool: target.name }))
+    }
+    else => receive(seat.name)
+  }
+
+  expect summary(arrived) == desk.take_unread(seat)
+}
+
+test "each client gets just what a plain model says, as all of them come, change and go" {
+  var rng = random.new(each(1, 2, 3)), desk = Desk(), verdicts = Map<Text, Int>()
+  with_broker(() => {
+    join("recognizer", "mic")
+    for _ in 0..500 {
+      take_turn(edit desk, edit rng)
+      verbs = List.filled_by(1 + rng.below(3), _ => Verb.all[rng.below(Verb.all.size)])
+      verdict = desk.say(verbs)
+      expect say(verbs.map(verb => verb.words).join(" ")) == [verdict]
+      verdicts.increment(if verdict.starts_with("accepted") { "accepted" } else { verdict })
+    }
+
+    for seat in Seat.all {
+      if desk.is_connected(seat) { expect received(seat.name) == desk.take_unread(seat) }
+    }
+  })
+
+  for kind in ["accepted", "rejected ambiguous", "rejected unmatched"] {
+    expect verdicts[kind] > 20
+  }
 }
