@@ -1,3 +1,5 @@
+import random { Rng }
+
 expect parse(" Save ") == :word("save")
 expect parse("save\u{a0}café") == :sequence([:word("save"), :word("café")])
 expect parse("up|down") == :choice([:word("up"), :word("down")])
@@ -32,7 +34,8 @@ test "a bad pattern is refused" {
 }
 
 test "deep brackets are refused before they fill the stack" {
-  expect parse("(".repeat(20) + "go" + ")".repeat(20)) == :word("go")
+  expect parse("(".repeat(31) + "go" + ")".repeat(31)) == :word("go")
+  expect parse("(".repeat(32) + "go" + ")".repeat(32)) fails ParseError { .. }
   expect parse("(".repeat(100_000)) fails ParseError {
     message: "the brackets are nested too deeply",
     ..,
@@ -57,4 +60,62 @@ const tokens: List<Text> = [
 test "no jumble of tokens panics, or matches silence" (picks: List<u8>) {
   pattern = parse(picks.map(pick => tokens[Int(pick) % tokens.size]).join("")) catch _ { return }
   expect not pattern.can_be_silent()
+}
+
+// A pattern and its text. Each path is one way through it, as the words and slots that it passes.
+data Sample { text: Text, pattern: Pattern, paths: List<List<Text>> }
+
+const slot_names: List<Text> = ["a", "b", "c"]
+
+fn random_sample(edit rng: Rng, depth: Int) -> Sample {
+  if depth == 0 or rng.below(4) == 0 {
+    slot = slot_names[rng.below(slot_names.size)]
+    return match rng.below(4) {
+      0 => Sample { text: "<{slot}:2..30>", pattern: :number(slot, 2, 30), paths: [[slot]] }
+      1 => Sample { text: "<{slot}:@files>", pattern: :name(slot, "files"), paths: [[slot]] }
+      2 => Sample { text: "Go", pattern: :word("go"), paths: [["go"]] }
+      else => Sample { text: "up", pattern: :word("up"), paths: [["up"]] }
+    }
+  }
+
+  first = random_sample(edit rng, depth - 1)
+  if rng.below(4) == 0 {
+    return Sample {
+      text: "[{first.text}]",
+      pattern: :choice([first.pattern, nothing]),
+      paths: first.paths + [[]],
+    }
+  }
+
+  second = random_sample(edit rng, depth - 1)
+  if rng.below(2) == 0 {
+    return Sample {
+      text: "({first.text}|{second.text})",
+      pattern: :choice([first.pattern, second.pattern]),
+      paths: first.paths + second.paths,
+    }
+  }
+
+  Sample {
+    text: "( {first.text} {second.text} )",
+    pattern: :sequence([first.pattern, second.pattern]),
+    paths: first.paths.flat_map(start => second.paths.map(rest => start + rest)),
+  }
+}
+
+test "a nested pattern reads back, unless a way through it is silent or fills a slot twice" {
+  var rng = random.new(1), refused = 0
+  for _ in 0..1000 {
+    sample = random_sample(edit rng, 4)
+    if sample.paths.any(
+      path => path.is_empty() or slot_names.any(slot => path.count(step => step == slot) > 1)
+    ) {
+      expect parse(sample.text) fails ParseError { .. }
+      refused += 1
+    } else {
+      expect parse(sample.text) == sample.pattern
+    }
+  }
+
+  expect 200 < refused < 800
 }
