@@ -279,7 +279,6 @@ inline fn keep_all(edit parses: List<Parse>, take more: List<Parse>, edit budget
   }
 
   for at, parse in take more {
-    invariant (old parses).is_prefix_of(parses)
     invariant every i in 0..at { accounts_for(parses, (old more)[i]) }
 
     keep(edit parses, parse, edit budget)

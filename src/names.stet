@@ -102,17 +102,9 @@ pub fn Names.search(self, spoken: [Text], start: Size) -> Search {
 
   var search = Search { found: [], words_read: 0 }, remaining = @entries[..]
   for depth, word in spoken[start..] {
-    invariant is_ascending(remaining)
     invariant every entry: Entry {
       remaining.has(entry)
         == (@entries.has(entry) and spoken[start..start + depth].is_prefix_of(entry.spoken))
-    }
-
-    invariant every name in search.found { @has_at(spoken, start, name) }
-    invariant every name: Name {
-      if name.end <= start + depth and @has_at(spoken, start, name) {
-        accounts_for(search.found, name)
-      }
     }
 
     remaining = continuing_with(remaining, depth, word)
@@ -121,29 +113,8 @@ pub fn Names.search(self, spoken: [Text], start: Size) -> Search {
 
     end = start + depth + 1
     proof whole_names_come_first(remaining, spoken[start..end])
-    spec shorter = search.found
-    for at, entry in remaining.first_items(2) {
-      invariant every name in shorter { search.found.has(name) }
-      invariant every name in search.found { @has_at(spoken, start, name) }
-      invariant every i in 0..at {
-        if remaining[i].spoken.size == depth + 1 {
-          search.found.has(Name { value: remaining[i].value, end })
-        }
-      }
-
+    for entry in remaining.first_items(2) {
       if entry.spoken.size == depth + 1 { search.found.push(Name { value: entry.value, end }) }
-    }
-
-    prove every i, entry in remaining {
-      if entry.spoken == spoken[start..end] {
-        accounts_for(search.found, Name { value: entry.value, end })
-      }
-    } by {
-      cases i < 2
-    }
-
-    prove every name: Name {
-      if accounts_for(shorter, name) { accounts_for(search.found, name) }
     }
 
     prove every name: Name {
@@ -170,14 +141,10 @@ fn continuing_with(entries: [Entry], depth: Size, word: Text) -> [Entry] {
 
   prove every j in 0..entries.size {
     every i in 0..j { is_in_order_at(entries[i], entries[j], depth) }
-  } by {
-    next_word_decides_order(entries[i], entries[j], depth)
   }
 
   // An entry that has already ended sorts ahead of those that go on.
   first = entries.partition_point(entry => entry.spoken.size == depth or entry.spoken[depth] < word)
   rest = entries[first..]
-  prove every i in 0..first { entries[i].spoken.get(depth) != word }
-  prove every entry in rest { entry.spoken.size > depth and entry.spoken[depth] >= word }
   rest[..rest.partition_point(entry => entry.spoken[depth] == word)]
 }

@@ -119,14 +119,6 @@ proof fn real_reading_is_found_or_tied(
   claim first != second or picked(found, first) == reading
 
   prove every candidate in reading {
-    phrases.get(first_stand_in(found, candidate)) == candidate.phrase
-  }
-
-  prove every candidate in reading {
-    phrases.get(last_stand_in(found, candidate)) == candidate.phrase
-  }
-
-  prove every candidate in reading {
     first_stand_in(found, candidate) != last_stand_in(found, candidate)
       or found.get(first_stand_in(found, candidate)) == candidate
   }

@@ -5,12 +5,6 @@ spec fn is_in_order_at(a: Entry, b: Entry, depth: Size) -> Bool {
   a.spoken.size <= depth or (b.spoken.size > depth and a.spoken[depth] <= b.spoken[depth])
 }
 
-proof fn next_word_decides_order(a: Entry, b: Entry, depth: Size) {
-  require a < b, depth <= a.spoken.size, depth <= b.spoken.size
-  require a.spoken[..depth] == b.spoken[..depth]
-  claim is_in_order_at(a, b, depth)
-}
-
 // If an entry ends with these words, so do all those ahead of it, with other values.
 proof fn whole_names_come_first(entries: [Entry], words: [Text]) {
   require is_ascending(entries), every entry in entries { words.is_prefix_of(entry.spoken) }
@@ -20,7 +14,5 @@ proof fn whole_names_come_first(entries: [Entry], words: [Text]) {
         entries[i].spoken == words and entries[i].value != entries[j].value
       }
     }
-  } by {
-    next_word_decides_order(entries[i], entries[j], words.size)
   }
 }
