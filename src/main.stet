@@ -13,9 +13,10 @@ import ./bus { Bus, Shared }
 import ./outboxes { Outboxes }
 import ./talk
 
-// An "act" reaches an outbox only by way of Bus.hear and Bus.hand_out, so their claims cover it.
+// An "act" reaches an outbox only by way of these three, so their claims cover it.
 claim never uses Outboxes.post except [Bus.hand_out, Outboxes.inform]
 claim never uses Bus.hand_out except [Bus.hear]
+claim never uses Bus.hear except [Bus.handle]
 
 // It leaves only by way of talk.send_outbox, or when its client does.
 claim never uses Outboxes.take_output except [talk.send_outbox]

@@ -29,6 +29,9 @@ pub spec fn Outboxes.waiting(self, client: Client) -> [u8] {
   outbox.lines.bytes
 }
 
+// How many copies the client has missed, and has yet to be told about.
+pub spec fn Outboxes.missed(self, client: Client) -> Int { @by_client.get(client)?.missed else 0 }
+
 // Each outbox begins with all that it held earlier.
 pub spec fn Outboxes.extends(self, earlier: Outboxes) -> Bool {
   every client: Client { earlier.waiting(client).is_prefix_of(@waiting(client)) }
@@ -88,12 +91,20 @@ pub fn Outboxes.post(edit self, edit tx: Tx, client: Client, message: Message) {
 pub fn Outboxes.inform(edit self, edit tx: Tx, client: Client, message: Message) {
   proved require message is not :act(_)
   claim before Outboxes.post(_, _, _, posted) { posted is not :act(_) }
+  claim if (old self).is_behind(client) {
+    @waiting(client) == (old self).waiting(client)
+      and @missed(client) == (old self).missed(client) + 1
+  } else {
+    @waiting(client) == (old self).waiting(client) + message.line().bytes
+  }
+
   claim @is_same_except_for(old self, client)
 
   if @is_behind(client) { @count_missed(edit tx, client) } else { @post(edit tx, client, message) }
 }
 
 pub fn Outboxes.count_missed(edit self, edit tx: Tx, client: Client) {
+  claim @missed(client) == (old self).missed(client) + 1
   claim @waiting(client) == (old self).waiting(client)
   claim @is_same_except_for(old self, client)
 
@@ -102,7 +113,7 @@ pub fn Outboxes.count_missed(edit self, edit tx: Tx, client: Client) {
 }
 
 pub fn Outboxes.has_output(self, client: Client) -> Bool {
-  claim result or @waiting(client).is_empty()
+  claim result == (not @waiting(client).is_empty() or @missed(client) != 0)
 
   @by_client.at(client) != Outbox {}
 }

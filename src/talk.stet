@@ -105,6 +105,9 @@ fn send_reply(edit connection: listener.Connection, client: Client, reply: Messa
 }
 
 fn send_outbox(edit connection: listener.Connection, client: Client) {
+  // It always looks, and takes whatever it finds.
+  claim shared_state.read<Bus, Bool> returned false or shared_state.change<Bus, Text> called
+
   // What's taken is this client's own, and is all given to its connection, once.
   claim before Bus.take_output(_, owner) { owner == client }
   claim after shared_state.change<Bus, Text>(_, _) returned lines {
