@@ -30,6 +30,8 @@
 - A client has one role. A program that both speaks and acts opens two connections.
 - Words are split at whitespace. Punctuation is part of a word, so "save." and "twenty-one" match only
   themselves.
+- A number can be counted in hundreds up to 9,999, as in "twelve hundred", and "and" may follow "hundred",
+  "thousand" or "million". Digits don't mix with words, so "42 hundred" isn't a number.
 - A list that was never set is empty, and `subscribe` keeps the lists.
 - Two rules that match the same words, or two values that are spoken alike, are ambiguous. Two ways to
   match one rule aren't, if they fill its slots alike.
