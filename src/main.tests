@@ -475,6 +475,24 @@ test "an utterance that races a shutdown goes to all of the right tools, or to n
   })
 }
 
+test "an utterance that races a tool's bad line goes to all of the right tools, or to none" {
+  with_desk(() => {
+    words = "run tests " + bulky_utterance().trim_suffix("open main ")
+    burst = (json.encode(Request.say(Say { words })) + "\n").repeat(3)
+    (replies, to_editor) = simulate(
+      only: [],
+      () => tasks.all(
+        () => write_bytes("mic", burst, 1s).bytes().utf8_lossy(),
+        () => send("editor", "oops"),
+      ),
+    )
+    accepted = summary(replies).count(verdict => verdict.starts_with("accepted "))
+    expect received("shell").size == accepted
+    expect summary(to_editor).count(message => message.starts_with("act ")) == accepted
+    expect summary(to_editor).last() == "error bad_request"
+  })
+}
+
 test "with TOKENS set, a client needs a token for its own role" {
   tokens = "TOKENS=recognizer:for-the-microphone,observer:for-the-observers"
   scenarios.run(main, settings: ["--port", "8090", tokens], () => {
