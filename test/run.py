@@ -6,6 +6,7 @@ import socket
 import subprocess
 import time
 from concurrent.futures import ThreadPoolExecutor
+from itertools import product
 
 PORT = int(os.environ["PORT"])
 MAX_LINE = 1 << 20
@@ -109,6 +110,30 @@ def recognizers_at_once(_mic):
     assert left == right and sorted(left) == list(range(2000))
 
 
+def ways_to_leave(mic):
+    """However a connection ends, a client that reads to the end has all that was queued for it."""
+    endings = {
+        "a bad line": lambda link: link.sendall(b"oops\n"),
+        "a long line": lambda link: link.sendall(b" " * (MAX_LINE + 2)),
+        "the end of its input": lambda link: link.shutdown(socket.SHUT_WR),
+        "half a line": lambda link: (link.sendall(b"{"), link.shutdown(socket.SHUT_WR)),
+    }
+    request = json.dumps({"type": "say", "words": "open main " * 10}).encode() + b"\n"
+    losses = set()
+    for (ending, end), value, _ in product(endings.items(), ["main", "x" * 4000], range(10)):
+        editor = Client("tool", "editor").subscribe(["open <file:@files>"])
+        editor.do(type="list", list="files", names=[{"say": "main", "value": value}])
+        with ThreadPoolExecutor(1) as pool:
+            received = pool.submit(lambda: [json.loads(line) for line in editor.lines])
+            mic.socket.sendall(request * 50)
+            end(editor.socket)
+            replies = [mic.receive() for _ in range(50)]
+        acts = [{**reply, "type": "act"} for reply in replies if reply["type"] == "accepted"]
+        if [message for message in received.result() if message["type"] != "error"] != acts:
+            losses.add(ending)
+    assert not losses, f"commands were lost after: {sorted(losses)}"
+
+
 def run(check):
     print(check.__name__)
     command = [os.environ["PROGRAM"], "--port", str(PORT)]
@@ -128,3 +153,4 @@ run(countless_readings)
 run(costliest_grammars)
 run(longest_line)
 run(recognizers_at_once)
+run(ways_to_leave)
