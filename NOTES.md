@@ -40,8 +40,10 @@
 - A copy has the winner's tool, rule and slots, not the receiver's. `needs_focus` doesn't stop a copy.
 - No command from an old grammar or list arrives after the `ok` for the new one.
 - A tool that's behind still competes for phrases, so its commands never go to another tool instead.
-- A line that isn't a request, such as one with an unknown field, closes the connection after an error.
-  So does a refused hello. Other errors leave it open.
+- A line that isn't a request, such as one with an unknown field or with a field over its size below,
+  closes the connection after an error. So do a line over 1 MiB and a refused hello. Other errors leave
+  it open.
+- A client that's cut off, or that closes its sending side, is first sent all that was queued for it.
 - A client may be silent forever after its hello. It's dropped after 60 s of silence before its hello
   or in the middle of a line, or after 60 s of not reading what's being written to it.
 - The name of a client, rule, list or slot is at most 64 bytes. A hello, an utterance, and a name's

@@ -34,7 +34,7 @@ pub type Bus {
     }
   }
   // What's queued stays queued, in order, until its own client takes it or leaves.
-  claim every method except [leave, take_output] { @outboxes.extends(old @outboxes) }
+  claim every method except [leave, take_output, sign_off] { @outboxes.extends(old @outboxes) }
 
 fn Bus.visit_tables(edit self, edit visitor: Visitor) { @outboxes.visit(edit visitor) }
 
@@ -144,6 +144,22 @@ pub fn Bus.take_output(edit self, client: Client) -> Text {
   claim if client is not :tool(_) { @is_same_for_tools(old self) }
 
   @outboxes.take_output(client)
+}
+
+// Takes the client's output as it leaves, so that nothing can be queued in between.
+pub fn Bus.sign_off(edit self, client: Client) -> Text {
+  claim (old @outboxes).waiting(client).is_prefix_of(result.bytes)
+  claim any Outboxes.take_output(_, owner) returned lines { owner == client and lines == result }
+
+  // In all else, it's like any other way of leaving.
+  claim if client is not :tool(_) { @is_same_for_tools(old self) }
+  claim @grammar_of(client) is none and @has_same_grammars_except_for(old self, client)
+  claim not @outboxes.is_open(client) and @outboxes.is_same_except_for(old @outboxes, client)
+  claim @contenders.focus == old @contenders.focus
+
+  unsent = @take_output(client)
+  @leave(client)
+  unsent
 }
 
 // Carries out a request from a client that has joined, and returns the reply.

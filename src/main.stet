@@ -18,9 +18,9 @@ claim never uses Outboxes.post except [Bus.hand_out, Outboxes.inform]
 claim never uses Bus.hand_out except [Bus.hear]
 claim never uses Bus.hear except [Bus.handle]
 
-// It leaves only by way of talk.send_outbox, or when its client does.
-claim never uses Outboxes.take_output except [talk.send_outbox]
-claim never uses Outboxes.close except [talk.leave]
+// It's taken only to be sent, and it's dropped only with a client that couldn't be signed off.
+claim never uses Outboxes.take_output except [talk.send_outbox, talk.sign_off]
+claim never uses Outboxes.close except [talk.sign_off, talk.leave]
 
 data Options is cli.Cli {
   port: net.Port,  // where clients on this machine connect

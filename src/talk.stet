@@ -44,24 +44,53 @@ fn check_token(socket: net.Conn, hello: Hello, tokens: config.Tokens) fails Erro
 }
 
 pub fn handle_connection(edit connection: listener.Connection, tokens: config.Tokens?) {
+  // Unless its connection broke, a client that joined is signed off, and so is sent all of its
+  // outbox.
+  claim if not (fails :aborted) {
+    after join(_, _, _) returned _ { sign_off called }
+  }
+
   connection.mark_idle()
   first_line = connection.read_line(max_hello_size)
   member = join(connection.socket, first_line, tokens) catch e {
     return connection.send(Message.error(e).line())
   }
 
+  error = serve(edit connection, member.client) catch reason {
+    if reason is not :aborted { sign_off(edit connection, take member) }
+    fail reason
+  }
+
+  sign_off(edit connection, take member)
+  connection.send(Message.error(error).line())
+}
+
+// Other tools may already have their shares of an utterance that's still in this outbox. The client
+// leaves before that's sent, since more could be queued for it during the wait.
+fn sign_off(edit connection: listener.Connection, take member: Member) {
+  claim before Bus.sign_off(_, owner) { owner == (old member).client }
+  claim shared_state.change<Bus, Text> called
+  claim after shared_state.change<Bus, Text>(_, _) returned lines {
+    listener.Connection.send(_, lines.bytes) called
+  }
+
+  claim listener.Connection.send.calls.size <= 1
+
+  client = member.client
+  unsent = shared_state.change(Shared, (state, _) => state.sign_off(client))
+  member.cancel_cleanup()
+  connection.send(unsent)
+  connection.flush()
+  connection.mark_idle()
+}
+
+// Answers the hello and then each request. It returns the error for a line that isn't one.
+fn serve(edit connection: listener.Connection, client: Client) -> Error {
   connection.send(Message.ok.line())
 
   // A client may be silent all day, though not in the middle of a line.
   connection.read_timeout = connection.idle_timeout
   connection.idle_timeout = forever
-  serve(edit connection, member.client) catch :draining {
-    // Other tools may already have their shares of an utterance that's still in this outbox.
-    send_outbox(edit connection, member.client)
-  }
-}
-
-fn serve(edit connection: listener.Connection, client: Client) {
   loop {
     send_outbox(edit connection, client)
     connection.mark_idle()
@@ -75,10 +104,7 @@ fn serve(edit connection: listener.Connection, client: Client) {
     if listener.is_draining() { fail listener.EndReason.draining }
 
     // A bad line closes the connection, since the client may be speaking some other protocol.
-    request = protocol.parse_request(line) catch e {
-      return send_reply(edit connection, client, :error(e))
-    }
-
+    request = protocol.parse_request(line) catch e { return e }
     reply = run_request(client, request) catch e { :error(e) }
     send_reply(edit connection, client, reply)
   }
