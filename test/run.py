@@ -84,6 +84,17 @@ def costliest_grammars(mic):
     assert (reply["reason"], reply["tool"]) == ("too_complex", "tool1")
 
 
+def observers_of_long_words(mic):
+    editor = Client("tool", "editor").subscribe(["<n:number>"])
+    costly = "|".join(["<n:1..1>"] * 110)
+    observers = [Client("observer", "log").subscribe([costly] * 500) for _ in range(64)]
+    reply = mic.timed_say(("0" * 1000 + " ") * 4)
+    assert [command["slots"] for command in reply["commands"]] == [{"n": 0}] * 4
+    assert editor.receive() == {**reply, "type": "act"}
+    for observer in observers:
+        assert observer.receive() == {"type": "missed", "count": 1}
+
+
 def longest_line(mic):
     request = b'{"type":"focus","tool":"editor"}'
     mic.socket.sendall(request.ljust(MAX_LINE) + b"\n")
@@ -151,6 +162,7 @@ run(largest_grammar_and_list)
 run(most_tools_and_observers)
 run(countless_readings)
 run(costliest_grammars)
+run(observers_of_long_words)
 run(longest_line)
 run(recognizers_at_once)
 run(ways_to_leave)
