@@ -95,6 +95,45 @@ def observers_of_long_words(mic):
         assert observer.receive() == {"type": "missed", "count": 1}
 
 
+def steps_bound_the_time(mic):
+    """However long its words and values, no grammar is much slower than one of plain choices."""
+    editor, observer = Client("tool", "editor"), Client("observer", "log")
+
+    def seconds_to_run_out(pattern, phrases, phrase_size, has_long_words=False, value="v"):
+        word_count = phrases * phrase_size
+        word = "0" * (4000 // word_count if has_long_words else 1)
+        editor.subscribe([" ".join(f"<w{i}:@a>" for i in range(phrase_size))])
+        editor.do(type="list", list="a", names=[{"say": word}])
+        observer.subscribe([pattern] * 900)
+        names = [{"say": word, "value": value}] + [{"say": f"{word}{i}"} for i in range(200)]
+        for name in "ab":
+            observer.do(type="list", list=name, names=names)
+        times = []
+        for _ in range(5):
+            started = time.monotonic()
+            assert mic.ask(type="say", words=f"{word} " * word_count)["type"] == "accepted"
+            times.append(time.monotonic() - started)
+            assert editor.receive()["type"] == "act"
+            assert observer.receive() == {"type": "missed", "count": 1}
+        return min(times)
+
+    def slots(names, source):
+        return " ".join(f"<{name}:@{source}>" for name in names)
+
+    grammars = {
+        "numbers": ("|".join(["<n:1..1>"] * 110), 3, 1),
+        "names": ("|".join(["<n:@a>"] * 140), 1, 1),
+        "rivals": (f"({slots('stuvwxy', 'a')} | {slots('stuvwxz', 'b')})" + "[z]" * 300, 1, 7),
+    }
+    limit = 2 * seconds_to_run_out("|".join("z" * 500), 10, 1)
+    slow = []
+    for kind, has_long_words, value in product(grammars, [False, True], ["v", "v" * 4096]):
+        seconds = seconds_to_run_out(*grammars[kind], has_long_words, value)
+        if seconds > limit:
+            slow.append((kind, has_long_words, len(value), f"{1000 * seconds:.0f} ms"))
+    assert not slow, f"over {1000 * limit:.0f} ms: {slow}"
+
+
 def longest_line(mic):
     request = b'{"type":"focus","tool":"editor"}'
     mic.socket.sendall(request.ljust(MAX_LINE) + b"\n")
@@ -163,6 +202,7 @@ run(most_tools_and_observers)
 run(countless_readings)
 run(costliest_grammars)
 run(observers_of_long_words)
+run(steps_bound_the_time)
 run(longest_line)
 run(recognizers_at_once)
 run(ways_to_leave)
