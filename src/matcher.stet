@@ -34,6 +34,14 @@ fn Budget.spend(edit self, steps: Int) fails OverBudget {
 const allocation_steps = 10
 const search_steps = 50
 
+// What it costs besides to read these words as a number or a name. An ordinary word adds nothing.
+fn long_word_steps(words: [Text]) -> Int { words.sum(word => word.size / 32 * 10) }
+
+// What it costs besides to compare this parse with another.
+fn Parse.long_value_steps(self) -> Int {
+  @slots.sum(slot => if slot.value is :name(value) { value.size / 256 } else { 0 })
+}
+
 // Returns up to two different parses of each phrase that begins at `start`.
 pub fn parses_at(
   grammar: Grammar,
@@ -197,6 +205,7 @@ fn after_number(
 
     numbers = speech.numbers_at(spoken, parse.end)
     budget.spend(allocation_steps * (numbers.size + 1))
+    budget.spend(long_word_steps(spoken[parse.end..].first_items(1)))
     for done, number in numbers {
       invariant every after in longer {
         any before in parses { matches_number(slot, low, high, before, after, spoken) }
@@ -239,6 +248,7 @@ fn after_name(
 
     search = list.search(spoken, parse.end)
     budget.spend(search_steps * search.words_read)
+    budget.spend(long_word_steps(spoken[parse.end..].first_items(search.words_read)))
     for done, name in search.found {
       invariant every after in longer {
         any before in parses { matches_name(slot, list, before, after, spoken) }
@@ -292,7 +302,7 @@ fn keep(edit parses: List<Parse>, take parse: Parse, edit budget: Budget) fails 
   claim parses == old parses or parses == old parses + [old parse]
   claim if succeeds { accounts_for(parses, old parse) }
 
-  budget.spend(allocation_steps + (parses.size + parse.slots.size) / 4)
+  budget.spend(allocation_steps + (parses.size + parse.slots.size) / 4 + parse.long_value_steps())
   if parses.count(other => other.end == parse.end) >= 2 { return }
   if not parses.any(other => other.end == parse.end and other == parse) { parses.push(parse) }
 }

@@ -2,6 +2,7 @@
 // requests and its outbox.
 import net
 import shared_state
+import tasks
 import server/auth_throttle
 import server/config
 import server/listener
@@ -13,6 +14,9 @@ const max_hello_size = 4096
 const max_line_size = 1 << 20
 
 pub const options: listener.Options = listener.Options {
+  // The grammars' steps bound an utterance's work, to about 10 s. If this stopped it first, costly
+  // observers could keep the tools from acting.
+  limits: tasks.Limits { cpu: :per_slice(2m) },
   shutdown_timeout: 4s,
   files_per_connection: 0,
   memory_per_connection: max_line_size,
