@@ -134,6 +134,18 @@ def steps_bound_the_time(mic):
     assert not slow, f"over {1000 * limit:.0f} ms: {slow}"
 
 
+def observer_that_hoards_memory(mic):
+    editor = Client("tool", "editor").subscribe(["open <file:@files>"])
+    editor.do(type="list", list="files", names=[{"say": "main", "value": "old"}])
+    observer = Client("observer", "log")
+    names = [{"say": f"{i}" + " a" * 2000} for i in range(30)]
+    replies = [observer.ask(type="list", list=f"list{i}", names=names) for i in range(100)]
+    assert replies[-1]["message"] == "the broker is short of memory"
+
+    editor.do(type="list", list="files", names=[{"say": "main", "value": "new"}])
+    assert mic.timed_say("open main")["commands"][0]["slots"] == {"file": "new"}
+
+
 def longest_line(mic):
     request = b'{"type":"focus","tool":"editor"}'
     mic.socket.sendall(request.ljust(MAX_LINE) + b"\n")
@@ -184,10 +196,10 @@ def ways_to_leave(mic):
     assert not losses, f"commands were lost after: {sorted(losses)}"
 
 
-def run(check):
+def run(check, **settings):
     print(check.__name__)
     command = [os.environ["PROGRAM"], "--port", str(PORT)]
-    with subprocess.Popen(command, stdout=subprocess.PIPE) as broker:
+    with subprocess.Popen(command, stdout=subprocess.PIPE, env=os.environ | settings) as broker:
         try:
             assert broker.stdout.readline().startswith(b"listening on ")
             check(Client("recognizer", "mic"))
@@ -203,6 +215,7 @@ run(countless_readings)
 run(costliest_grammars)
 run(observers_of_long_words)
 run(steps_bound_the_time)
+run(observer_that_hoards_memory, STET_MEMORY="256M")
 run(longest_line)
 run(recognizers_at_once)
 run(ways_to_leave)
