@@ -34,6 +34,10 @@ class Client:
         self.do(type="subscribe", rules=rules)
         return self
 
+    def leave(self):
+        self.socket.shutdown(socket.SHUT_WR)
+        self.lines.read()
+
     def timed_say(self, words):
         started = time.monotonic()
         reply = self.ask(type="say", words=words)
@@ -48,6 +52,7 @@ def largest_grammar_and_list(mic):
     reply = mic.timed_say("verb999 f 49999 line five " * 20)
     assert [c["slots"] for c in reply["commands"]] == [{"file": "f 49999", "n": 5}] * 20
     assert editor.receive() == {**reply, "type": "act"}
+    return editor
 
 
 def most_tools_and_observers(mic):
@@ -146,6 +151,32 @@ def observer_that_hoards_memory(mic):
     assert mic.timed_say("open main")["commands"][0]["slots"] == {"file": "new"}
 
 
+def observers_leave_room_for_tools(mic):
+    """Whatever observers add until they're refused, the largest tool can still join and act."""
+    def rules(pattern):
+        rules = [{"name": f"{i}", "pattern": pattern} for i in range(900)]
+        return {"type": "subscribe", "rules": rules}
+
+    def names(count, say, value):
+        names = [{"say": f"{i} {say}", "value": value} for i in range(count)]
+        return {"type": "list", "list": "files", "names": names}
+
+    hoards = [
+        rules("a " * 100),
+        rules("[a]" * 340 + "a"),
+        names(20_000, "a a a", "v"),
+        names(50, "a " * 2000, "v"),
+        names(250, "a " * 2000, "v"),
+    ]
+    for hoard in hoards:
+        observers = [Client("observer", "log")]
+        while observers[-1].ask(**hoard) == {"type": "ok"}:
+            observers.append(Client("observer", "log"))
+        editor = largest_grammar_and_list(mic)
+        for client in observers + [editor]:
+            client.leave()
+
+
 def longest_line(mic):
     request = b'{"type":"focus","tool":"editor"}'
     mic.socket.sendall(request.ljust(MAX_LINE) + b"\n")
@@ -216,6 +247,7 @@ run(costliest_grammars)
 run(observers_of_long_words)
 run(steps_bound_the_time)
 run(observer_that_hoards_memory, STET_MEMORY="256M")
+run(observers_leave_room_for_tools, STET_MEMORY="256M")
 run(longest_line)
 run(recognizers_at_once)
 run(ways_to_leave)
