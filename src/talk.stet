@@ -1,6 +1,7 @@
 // Handles one connection: it reads the client's hello, and then takes turns between its
 // requests and its outbox.
 import net
+import runtime
 import shared_state
 import tasks
 import server/auth_throttle
@@ -121,11 +122,18 @@ fn run_request(client: Client, request: Request) -> Message fails Error {
     else => false
   }
 
-  if adds_data and not config.has_memory_for_growth() {
+  if adds_data and not has_memory_for(client) {
     fail Error { code: :over_limit, message: "the broker is short of memory" }
   }
 
   shared_state.change(Shared, (state, tx) => state.handle(edit tx, client, request))
+}
+
+// A tool whose change is refused keeps its old grammar, so observers mustn't use up its room. Tools
+// can add data until 70% of the memory is in use, and observers until 25% is.
+fn has_memory_for(client: Client) -> Bool {
+  limit = runtime.read(:memory_limit) else 0
+  config.has_memory_for_growth(if client is :observer(_) { limit / 100 * (70 - 25) } else { 0 })
 }
 
 // What's waiting goes first, so a command from an old grammar never follows the new one's "ok".

@@ -247,7 +247,7 @@ run(costliest_grammars)
 run(observers_of_long_words)
 run(steps_bound_the_time)
 run(observer_that_hoards_memory, STET_MEMORY="256M")
-run(observers_leave_room_for_tools, STET_MEMORY="256M")
+run(observers_leave_room_for_tools, STET_MEMORY="512M")
 run(longest_line)
 run(recognizers_at_once)
 run(ways_to_leave)
