@@ -2,7 +2,7 @@
 import json
 import random { Rng }
 import tasks
-import server/scenarios { checkpoint, close, send_sigterm, wait, write_bytes }
+import server/scenarios { checkpoint, close, send_sigterm, start, wait, write_bytes }
 import ./desk_model { Desk, Seat, Verb }
 import ./protocol { Focus, Hello, Message, Request, Role, RuleSource, Say, SetList, SetRules }
 import ./samples
@@ -502,6 +502,15 @@ test "with TOKENS set, a client needs a token for its own role" {
 
     expect sign_in(:recognizer, "for-the-microphone") == ok
     expect sign_in(:observer, "for-the-observers") == ok
+  })
+}
+
+test "the broker won't start with a TOKENS that it can't use" {
+  tokens = each("TOKENS=", "TOKENS= ", "TOKENS=tool:", "TOKENS=a-token-with-no-role")
+  scenarios.run(main, autostart: false, settings: ["--port", "8090", tokens], () => {
+    since = checkpoint()
+    start([])
+    expect since.exit_codes() == [2]
   })
 }
 
