@@ -5,7 +5,6 @@
 
 import cli
 import net
-import settings
 import tasks
 import server/config
 import server/listener
@@ -29,7 +28,9 @@ data Options is cli.Cli {
 // The exit code is 2 for a bad option, and 1 for any other failure.
 fn main() {
   options = cli.read<Options>("spoken-bus")
-  tokens = if settings.has("TOKENS") { config.tokens_from_env("TOKENS") } else { none }
+
+  // `settings.has` would take an empty TOKENS for none at all, and let everyone in.
+  tokens = if Env.names().has("TOKENS") { config.tokens_from_env("TOKENS") } else { none }
   with Shared = bus.new() {
     has_listened = listener.serve(
       "127.0.0.1",

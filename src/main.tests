@@ -506,7 +506,7 @@ test "with TOKENS set, a client needs a token for its own role" {
 }
 
 test "the broker won't start with a TOKENS that it can't use" {
-  tokens = each("TOKENS=", "TOKENS= ", "TOKENS=tool:", "TOKENS=a-token-with-no-role")
+  tokens = each("TOKENS= ", "TOKENS=tool:", "TOKENS=a-token-with-no-role")
   scenarios.run(main, autostart: false, settings: ["--port", "8090", tokens], () => {
     since = checkpoint()
     start([])

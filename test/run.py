@@ -227,6 +227,13 @@ def ways_to_leave(mic):
     assert not losses, f"commands were lost after: {sorted(losses)}"
 
 
+def empty_tokens():
+    command = [os.environ["PROGRAM"], "--port", str(PORT)]
+    settings = os.environ | {"TOKENS": ""}
+    broker = subprocess.run(command, env=settings, capture_output=True, timeout=10)
+    assert broker.returncode == 2 and b"TOKENS" in broker.stderr
+
+
 def run(check, **settings):
     print(check.__name__)
     command = [os.environ["PROGRAM"], "--port", str(PORT)]
@@ -251,3 +258,4 @@ run(observers_leave_room_for_tools, STET_MEMORY="512M")
 run(longest_line)
 run(recognizers_at_once)
 run(ways_to_leave)
+empty_tokens()
