@@ -83,3 +83,13 @@ test "a large grammar of counted commands is within the budget, on the longest u
   contenders.tools["editor"] = Frozen.of(grammar_of(rules.map(rule => rule[..])))
   expect contenders.decide(speech.words("twenty five verb7 ".repeat(33) + "verb8")).size == 34
 }
+
+test "a smaller one is within it whatever the numbers are" {
+  var contenders = Contenders {}
+  rules = List.filled_by(150, i => "rule{i} = [<count:number>] verb{i}")
+  contenders.tools["editor"] = Frozen.of(grammar_of(rules.map(rule => rule[..])))
+  group = each("nine", "ninety nine", "nine hundred ninety nine", "nine hundred and ninety nine")
+  number = each("{group}", "{group} thousand {group}", "{group} million {group} thousand {group}")
+  count = 100 / speech.words("{number} verb7").size
+  expect contenders.decide(speech.words("{number} verb7 ".repeat(count))).size == count
+}
