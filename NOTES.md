@@ -5,12 +5,24 @@
   the focused tool is preferred. Here it may, when the focused tool has no use for those words. A rule
   that mustn't fire in the background says `needs_focus`.
 - **What does it mean to prefer the focused tool in a chain?** Here the reading that gives it the most
-  words wins. Nothing else breaks a tie: not the longest phrase, and not who subscribed first.
+  words wins. Nothing else breaks a tie: not the longest phrase, and not who subscribed first. So it
+  can take the end of another tool's command: if it has the rule `<n:1..9>`, "line twenty one" sends
+  "line twenty" to the editor and "one" to it. The alternative is to call such a split ambiguous.
 - **Who is interested in a parse?** Here it's every tool or observer whose own grammar matches that
   command's words. One of them acts, and the others get a copy that's marked as one.
 - **Does "in order" hold between tools?** Each tool gets its own commands in order, with their places
   in the utterance. The broker doesn't wait for one tool to finish before it tells the next, since a
   tool that never answered would leave the utterance half done.
+- **How late may a tool act?** A tool that hangs is noticed only once its socket and 256 KiB more are
+  full, which took 23,000 short commands. Until then the other tools act on their shares, and it gets
+  all of its own when it wakes. Copies fill that room too, so it can be behind on copies alone. The
+  alternative is for tools to acknowledge commands, and to be behind after a few seconds without that.
+- **May observers delay a command?** Here they may, since their copies are matched before anyone is
+  told. 64 with grammars that are made to be slow hold up a long utterance for about 3 s. The
+  alternative is to give them fewer steps, or to match their copies afterward.
+- **Should a field that's too long close the connection?** Here it does. So 4,097 bytes of dictation
+  disconnect the recognizer, and one such name disconnects a tool, whose shared phrases then go to
+  another. The alternative is an `over_limit` error that leaves it open, as for 101 words.
 
 ## Rules that must always hold
 1. The commands from an utterance use all of my words, once each and in order.
@@ -48,4 +60,5 @@
   or in the middle of a line, or after 60 s of not reading what's being written to it.
 - The name of a client, rule, list or slot is at most 64 bytes. A hello, an utterance, and a name's
   `say` and `value` are at most 4,096 bytes each.
-- At shutdown the broker takes no more requests, and sends what it had accepted.
+- At shutdown the broker takes no more requests, and sends what it had accepted to each client that
+  reads it within 4 s.
