@@ -1,4 +1,4 @@
-import ./samples { grammar_of }
+import ./samples { describe, grammar_of }
 import ./speech
 
 fn desk(focus: Text?) -> Contenders {
@@ -14,10 +14,6 @@ fn desk(focus: Text?) -> Contenders {
   contenders.tools["shell"] =
     Frozen.of(grammar_of(["test = run tests", "close = close [pane]", "up = <n:1..9> up"]))
   contenders
-}
-
-fn describe(commands: [Command]) -> Text {
-  commands.map(command => "{command.tool}: {command.words.join(" ")}").join(", ")
 }
 
 fn heard(text: Str, focus: Text? = none) -> Text {

@@ -278,6 +278,72 @@ test "the focused tool gets a phrase that two tools share, and the other keeps i
   })
 }
 
+// Runs a scenario with a recognizer, and three tools whose phrases overlap.
+fn with_rivals(focus: Str, scenario: fn()) {
+  with_broker(() => {
+    join("recognizer", "mic")
+    for tool in ["editor", "menu", "terminal"] { join("tool", tool) }
+    editor = ["line = line <n:number>", "open = open <file:@files>", "close = close tab"]
+    expect ask("editor", subscription(editor)) == ok
+    expect ask("editor", file_list(["main", "main test"])) == ok
+    expect ask("menu", subscription(["pick = <n:1..9>", "more = <n:1..9> more"])) == ok
+    expect ask("terminal", subscription(["test = test", "close = close tab"])) == ok
+    expect ask("mic", :focus(Focus { tool: focus })) == ok
+    scenario()
+  })
+}
+
+// Says the words, and returns how they were split, as in "editor: line five, menu: one".
+fn split_of(words: Str) -> Text {
+  match json.decode<Message>(ask("mic", :say(Say { words }))) {
+    :accepted(batch) => samples.describe(batch.commands)
+    :rejected(report) if report.why.value is :ambiguous(ambiguous) =>
+      ambiguous.readings.map(reading => samples.describe(reading)).join(" OR ")
+    else => panic("these words have a reading")
+  }
+}
+
+test "no tool acts if the focus would take part of another tool's command" {
+  (focus, words, readings) = each(
+    ("menu", "line twenty one", "editor: line twenty, menu: one OR editor: line twenty one"),
+    ("terminal", "open main test", "editor: open main, terminal: test OR editor: open main test"),
+  )
+  with_rivals(focus, () => {
+    expect split_of(words) == readings
+    for tool in ["editor", "menu", "terminal"] { expect receive(tool) == "" }
+  })
+}
+
+test "a phrase that fits into no reading doesn't hold the focus back" {
+  with_rivals("menu", () => {
+    expect split_of("line five one") == "editor: line five, menu: one"
+    expect split_of("line twenty one more") == "editor: line twenty, menu: one more"
+  })
+}
+
+test "the focus may take another tool's command whole" {
+  with_rivals("terminal", () => {
+    expect split_of("close tab line five") == "terminal: close tab, editor: line five"
+
+    expect ask("mic", :focus(Focus { tool: "editor" })) == ok
+    expect split_of("open main test") == "editor: open main test"
+    expect split_of("line twenty one") == "editor: line twenty one"
+  })
+}
+
+test "only a rule that could act holds the focus back" {
+  with_rivals("menu", () => {
+    best = "editor: line five, menu: one"
+    join("observer", "log")
+    expect ask("log", subscription(["all = line five one"])) == ok
+    expect split_of("line five one") == best
+    expect ask("terminal", subscription(["all! = line five one"])) == ok
+    expect split_of("line five one") == best
+    expect ask("terminal", subscription(["all = line five one"])) == ok
+    expect split_of("line five one") == "{best} OR terminal: line five one"
+  })
+}
+
 test "one tool's blur and the next one's focus can arrive in either order" {
   with_desk(() => {
     expect ask("editor", :focus(Focus { tool: "editor" })) == ok

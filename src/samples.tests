@@ -1,7 +1,7 @@
-// Short ways for tests to write a grammar.
+// Short ways for tests to write a grammar and a reading.
 import ./grammar { Grammar }
 import ./names { Names }
-import ./protocol { NameSource, RuleSource }
+import ./protocol { Command, NameSource, RuleSource }
 
 // Each rule is written "NAME = PATTERN", or "NAME! = PATTERN" if it needs the focus.
 pub fn rule_sources(rules: [Str]) -> List<RuleSource> {
@@ -29,4 +29,8 @@ pub fn grammar_of(rules: [Str], names: [Str] = []) -> Grammar {
   grammar.set_rules(rule_sources(rules))
   grammar.set_list("names", Names(name_sources(names)))
   grammar
+}
+
+pub fn describe(commands: [Command]) -> Text {
+  commands.map(command => "{command.tool}: {command.words.join(" ")}").join(", ")
 }
