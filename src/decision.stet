@@ -15,10 +15,13 @@ pub fn Contenders.decide(self, spoken: [Text]) -> List<Command> fails Rejection 
   // The commands use all of the words, once each and in order.
   claim if succeeds { uses_all_words(result, spoken) }
 
-  // They're the one reading that beats every other that the grammars allow.
+  // They're the one reading that beats every other that the grammars allow. It never gives the
+  // focused tool just part of a command that another reading gives to another tool.
   claim if succeeds {
     any reading: List<Candidate> {
-      @beats_all_others(reading, spoken) and follows(result, reading, spoken)
+      @beats_all_others(reading, spoken)
+        and @cuts_no_reading(reading, spoken)
+        and follows(result, reading, spoken)
     }
   }
 

@@ -43,6 +43,27 @@ spec fn Contenders.beats_all_others(self, reading: [Candidate], spoken: [Text]) 
   }
 }
 
+spec fn gives_to_focus(reading: [Candidate], word: Int) -> Bool {
+  any candidate in reading {
+    candidate.phrase.is_focused and candidate.phrase.start <= word < candidate.phrase.end
+  }
+}
+
+// `best` gives the focused tool some of the words of another tool's phrase, but not all.
+spec fn cuts_phrase(best: [Candidate], phrase: Phrase) -> Bool {
+  not phrase.is_focused
+    and any word in phrase.start..phrase.end { gives_to_focus(best, word) }
+    and any word in phrase.start..phrase.end { not gives_to_focus(best, word) }
+}
+
+spec fn cuts(best: [Candidate], rival: [Candidate]) -> Bool {
+  any candidate in rival { cuts_phrase(best, candidate.phrase) }
+}
+
+spec fn Contenders.cuts_no_reading(self, best: [Candidate], spoken: [Text]) -> Bool {
+  every rival: List<Candidate> { if @is_reading(rival, spoken) { not cuts(best, rival) } }
+}
+
 pub spec fn uses_all_words(commands: [Command], spoken: [Text]) -> Bool {
   commands.flat_map(command => command.words) == spoken
 }

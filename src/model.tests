@@ -165,6 +165,28 @@ fn focused_words(reading: [Command], focus: Text?) -> Int {
   reading.sum(command => if focus == command.tool { command.words.size } else { 0 })
 }
 
+// Whether the focused tool gets each word.
+fn focus_by_word(reading: [Command], focus: Text?) -> List<Bool> {
+  reading.flat_map(command => command.words.map(_ => focus == command.tool))
+}
+
+// `taken` begins at the command's first word, and says which words the best gives to the focus.
+fn is_cut_command(command: Command, taken: [Bool], focus: Text?) -> Bool {
+  lost = taken[..command.words.size].count(is_taken => is_taken)
+  focus != command.tool and 0 < lost < command.words.size
+}
+
+fn is_cut(reading: [Command], best: [Command], focus: Text?) -> Bool {
+  taken = focus_by_word(best, focus)
+  var start = 0
+  for command in reading {
+    if is_cut_command(command, taken[start..], focus) { return true }
+    start += command.words.size
+  }
+
+  false
+}
+
 // Checks one random utterance, and returns the kind of outcome that it had.
 fn compare(edit rng: Rng) -> Str {
   (contenders, commands) = small_vocabulary().random_desk(edit rng)
@@ -181,6 +203,17 @@ fn compare(edit rng: Rng) -> Str {
   readings = all_readings(commands, spoken, 0)
   most = readings.map(reading => focused_words(reading, contenders.focus)).max()
   best = readings.filter(reading => most == focused_words(reading, contenders.focus))
+  if best is [winner] {
+    cut = readings.filter(reading => is_cut(reading, winner, contenders.focus))
+    if not cut.is_empty() {
+      expect contenders.decide(spoken) fails :ambiguous(report)
+        and report.readings is [first, second]
+        and first == winner
+        and cut.has(second)
+      return "cut"
+    }
+  }
+
   decided = contenders.decide(spoken) catch rejection {
     if rejection is :ambiguous(ambiguous) {
       expect ambiguous.readings is [first, second]
@@ -233,6 +266,29 @@ fn tally_readings(commands: [Command], spoken: [Text], focus: Text?) -> List<Tal
   tallies
 }
 
+// A command is in some reading if the words before it have a reading, and so do those after it.
+fn has_cut_reading(commands: [Command], spoken: [Text], best: [Command], focus: Text?) -> Bool {
+  taken = focus_by_word(best, focus)
+  for start, before in tally_readings(commands, spoken, focus) {
+    if before is none { continue }
+    for command in commands {
+      if spoken[start..].first_items(command.words.size) != command.words { continue }
+      if not is_cut_command(command, taken[start..], focus) { continue }
+      rest = spoken[start + command.words.size..]
+      if tally_readings(commands, rest, focus)[rest.size] is not none { return true }
+    }
+  }
+
+  false
+}
+
+fn check_is_reading(reading: [Command], commands: [Command], spoken: [Text]) {
+  expect reading.flat_map(command => command.words) == spoken
+  for place, command in reading {
+    expect command.place == place and commands.has(Command { ..command, place: 0 })
+  }
+}
+
 fn check_is_best(
   reading: [Command],
   commands: [Command],
@@ -240,11 +296,8 @@ fn check_is_best(
   focus: Text?,
   best: Tally,
 ) {
-  expect reading.flat_map(command => command.words) == spoken
+  check_is_reading(reading, commands, spoken)
   expect focused_words(reading, focus) == best.focused_words
-  for place, command in reading {
-    expect command.place == place and commands.has(Command { ..command, place: 0 })
-  }
 }
 
 // Chains a few of the commands over and over, since many different ones would nearly always tie.
@@ -276,16 +329,22 @@ fn compare_long(edit rng: Rng, vocabulary: Vocabulary) -> Str {
   }
 
   decided = contenders.decide(spoken) catch :ambiguous(report) {
-    expect best.readings == 2 and report.readings is [first, second] and first != second
-    for reading in report.readings {
-      check_is_best(reading, commands, spoken, contenders.focus, best)
+    [first, second] = report.readings else panic("a report has two readings")
+    expect first != second
+    check_is_best(first, commands, spoken, contenders.focus, best)
+    if best.readings == 2 {
+      check_is_best(second, commands, spoken, contenders.focus, best)
+      return "ambiguous"
     }
 
-    return "ambiguous"
+    check_is_reading(second, commands, spoken)
+    expect is_cut(second, first, contenders.focus)
+    return "cut"
   }
 
   expect best.readings == 1
   check_is_best(decided, commands, spoken, contenders.focus, best)
+  expect not has_cut_reading(commands, spoken, decided, contenders.focus)
   "accepted"
 }
 
