@@ -4,10 +4,6 @@
 - **May a tool act without the focus?** The spec says both that focus decides who may act, and that
   the focused tool is preferred. Here it may, when the focused tool has no use for those words. A rule
   that mustn't fire in the background says `needs_focus`.
-- **What does it mean to prefer the focused tool in a chain?** Here the reading that gives it the most
-  words wins. Nothing else breaks a tie: not the longest phrase, and not who subscribed first. So it
-  can take the end of another tool's command: if it has the rule `<n:1..9>`, "line twenty one" sends
-  "line twenty" to the editor and "one" to it. The alternative is to call such a split ambiguous.
 - **Who is interested in a parse?** Here it's every tool or observer whose own grammar matches that
   command's words. One of them acts, and the others get a copy that's marked as one.
 - **Does "in order" hold between tools?** Each tool gets its own commands in order, with their places
@@ -28,14 +24,16 @@
 1. The commands from an utterance use all of my words, once each and in order.
 2. If any part of what I said is unmatched or ambiguous, no tool acts on any of it.
 3. The focused tool is preferred, and beyond that the broker never guesses. It acts on the one best
-   reading whenever there is one, and tells me when there are two.
+   reading whenever there is one, and tells me when there are two, or when the best would break rule 7.
 4. A tool that only observes never affects which parse wins, and is never told to act.
 5. Each command is given to exactly one tool to act on, once.
 6. A command means what its tool's grammar and lists said at the moment that I spoke.
+7. The focused tool never wins just part of a command that another reading gives to another tool.
 
 ## Other rules that a user would notice
 - A whole utterance is parsed under the focus and lists that held when it arrived. A command that moves
   the focus doesn't affect the words after it.
+- Only the focused tool's words rank readings: not the longest phrase, and not who subscribed first.
 - The focus is a name. It can name a tool that isn't connected, and it outlasts a tool's restart.
 - A tool's rules and lists go when it disconnects. Nothing is kept or sent again for it.
 - Two connected tools can't share a name. The names of observers and recognizers aren't used.

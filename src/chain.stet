@@ -24,6 +24,10 @@ pub spec fn score(phrases: [Phrase], reading: [Size]) -> Int {
   score(phrases, reading[..reading.size - 1]) + focused_words
 }
 
+pub spec fn has_any(reading: [Size], is_wanted: [Bool]) -> Bool {
+  any index in reading { is_wanted.get(index) == true }
+}
+
 pub fn choose(phrases: [Phrase], word_count: Size) -> Choice {
   // A reading is chosen only if it uses every word and beats every other reading.
   claim if result is :chosen(reading) {
@@ -64,6 +68,35 @@ pub fn choose(phrases: [Phrase], word_count: Size) -> Choice {
   )
 
   if best.tie is some(tie) { :tied(best.reading, tie) } else { :chosen(best.reading) }
+}
+
+// Finds a reading that has one of the wanted phrases, whatever its score.
+pub fn reading_with_any(phrases: [Phrase], is_wanted: [Bool], word_count: Size) -> List<Size>? {
+  require is_wanted.size == phrases.size
+  claim match result {
+    some(reading) => covers(phrases, reading, word_count) and has_any(reading, is_wanted)
+    none => every reading: List<Size> {
+      if covers(phrases, reading, word_count) { not has_any(reading, is_wanted) }
+    }
+  }
+
+  if not is_wanted.has(true) { return none }
+
+  // If only the wanted phrases score, the best reading has one whenever any reading does.
+  scored = List.filled_by(phrases.size, i => Phrase { ..phrases[i], is_focused: is_wanted[i] })
+  bests = best_of_each_prefix(scored, word_count)
+  prove every reading: List<Size> {
+    if covers(phrases, reading, word_count) and has_any(reading, is_wanted) {
+      bests[word_count] is some(best) and best.score > 0
+    }
+  } by {
+    only_wanted_phrases_score(phrases, is_wanted, scored, reading, word_count)
+    no_reading_is_missed(scored, bests, reading, word_count)
+  }
+
+  best = try bests[word_count]
+  proof only_wanted_phrases_score(phrases, is_wanted, scored, best.reading, word_count)
+  if best.score > 0 { best.reading } else { none }
 }
 
 // The best reading of some words, and another with the same score if there is one.
@@ -120,7 +153,7 @@ fn better(take so_far: Best?, take challenger: Best) -> Best {
   if challenger.score == leader.score { Best { ..leader, tie: challenger.reading } } else { leader }
 }
 
-// The rest of this file is the proof of `choose`.
+// The rest of this file is the proof of `choose` and `reading_with_any`.
 
 // The readings in `best` are real, and have its score.
 spec fn is_sound(phrases: [Phrase], best: Best?, word_count: Int) -> Bool {
@@ -168,5 +201,25 @@ proof fn no_reading_is_missed(phrases: [Phrase], bests: [Best?], rival: [Size], 
 
   if covers(phrases, rival, word_count) and rival.last() is some(last) {
     no_reading_is_missed(phrases, bests, rival[..rival.size - 1], phrases[last].start)
+  }
+}
+
+proof fn only_wanted_phrases_score(
+  phrases: [Phrase],
+  is_wanted: [Bool],
+  scored: [Phrase],
+  reading: [Size],
+  word_count: Int,
+) {
+  require is_wanted.size == phrases.size, scored.size == phrases.size
+  require every i, phrase in phrases { scored[i] == Phrase { ..phrase, is_focused: is_wanted[i] } }
+  claim covers(scored, reading, word_count) == covers(phrases, reading, word_count)
+  claim score(scored, reading) >= 0
+  claim if covers(phrases, reading, word_count) {
+    (score(scored, reading) > 0) == has_any(reading, is_wanted)
+  }
+
+  if reading.last() is some(last) and phrases.get(last) is some(phrase) {
+    only_wanted_phrases_score(phrases, is_wanted, scored, reading[..reading.size - 1], phrase.start)
   }
 }

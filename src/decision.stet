@@ -34,15 +34,18 @@ pub fn Contenders.decide(self, spoken: [Text]) -> List<Command> fails Rejection 
     }
   }
 
-  // An utterance is called ambiguous only if two readings tie for best, and those are reported.
+  // An utterance is called ambiguous only if two readings tie for best, or the one best reading
+  // cuts another, and those two are reported.
   claim if fails :ambiguous(report) {
     report.readings is [one, other] and any first: List<Candidate> {
       any second: List<Candidate> {
         first != second
           and @is_unbeaten(first, spoken)
           and follows(one, first, spoken)
-          and @is_unbeaten(second, spoken)
+          and @is_reading(second, spoken)
           and follows(other, second, spoken)
+          and (@is_unbeaten(second, spoken)
+            or (@beats_all_others(first, spoken) and cuts(first, second)))
       }
     }
   }
@@ -59,13 +62,18 @@ pub fn Contenders.decide(self, spoken: [Text]) -> List<Command> fails Rejection 
   }
 
   candidates = @candidates(spoken)
-  match @choose(candidates, spoken) {
-    :chosen(reading) => commands_of(reading, candidates, spoken)
-    :tied(first, second) => fail Rejection.ambiguous(Ambiguous {
-      readings: [commands_of(first, candidates, spoken), commands_of(second, candidates, spoken)],
-    })
+  (first, second) = match @choose(candidates, spoken) {
+    :chosen(best) => match @find_cut_reading(candidates, best, spoken) {
+      some(cut) => (best, cut)
+      none => return commands_of(best, candidates, spoken)
+    }
+    :tied(first, second) => (first, second)
     :unmatched(understood) => fail Rejection.unmatched(Unmatched { understood })
   }
+
+  fail Rejection.ambiguous(Ambiguous {
+    readings: [commands_of(first, candidates, spoken), commands_of(second, candidates, spoken)],
+  })
 }
 
 // Chooses among the candidates that were found, which comes to the same as choosing among them all.
@@ -109,6 +117,61 @@ fn Contenders.choose(self, found: [Candidate], spoken: [Text]) -> Choice {
   }
 
   choice
+}
+
+// Finds a reading that has a command for another tool, of which `best` gives the focus just a part.
+fn Contenders.find_cut_reading(
+  self,
+  found: [Candidate],
+  best: [Size],
+  spoken: [Text],
+) -> List<Size>? {
+  proved require @is_summed_up_by(found, spoken)
+  proved require chain.covers(phrases_of(found), best, spoken.size)
+  claim match result {
+    some(cut) => chain.covers(phrases_of(found), cut, spoken.size)
+      and @is_reading(picked(found, cut), spoken)
+      and picked(found, cut) != picked(found, best)
+      and cuts(picked(found, best), picked(found, cut))
+    none => @cuts_no_reading(picked(found, best), spoken)
+  }
+
+  proof found_reading_is_real(self, found, best, spoken)
+  phrases = found.map(candidate => candidate.phrase)
+  is_taken = words_taken(found, best, spoken.size)
+  is_cut = phrases.map(phrase => is_partly_taken(phrase, is_taken))
+  prove every i, phrase in phrases { is_cut[i] == cuts_phrase(picked(found, best), phrase) }
+
+  cut = chain.reading_with_any(phrases, is_cut, spoken.size)
+  proof if cut is some(reading) {
+    found_reading_is_real(self, found, reading, spoken)
+    no_reading_cuts_itself(picked(found, best), spoken.size)
+  }
+
+  prove every rival: List<Candidate> {
+    if @is_reading(rival, spoken) and cuts(picked(found, best), rival) { cut is not none }
+  } by {
+    real_reading_is_found_or_tied(self, found, rival, spoken)
+  }
+
+  cut
+}
+
+// Whether the reading gives each word to the focused tool.
+fn words_taken(found: [Candidate], reading: [Size], word_count: Size) -> List<Bool> {
+  proved require every index in reading { index < found.size }
+  claim result.size == word_count
+  claim every word, is_taken in result { is_taken == gives_to_focus(picked(found, reading), word) }
+
+  List.filled_by(word_count, word => reading.any(index => {
+    phrase = found[index].phrase
+    phrase.is_focused and phrase.start <= word < phrase.end
+  }))
+}
+
+fn is_partly_taken(phrase: Phrase, is_taken: [Bool]) -> Bool {
+  words = is_taken[phrase.start..phrase.end]
+  not phrase.is_focused and words.has(true) and words.has(false)
 }
 
 // If one grammar runs out of budget, the whole utterance fails, since that tool might have won.

@@ -16,8 +16,10 @@ fn desk(focus: Text?) -> Contenders {
   contenders
 }
 
-fn heard(text: Str, focus: Text? = none) -> Text {
-  describe(desk(focus).decide(speech.words(text))) catch rejection {
+fn heard(text: Str, focus: Text? = none) -> Text { verdict(desk(focus), text) }
+
+fn verdict(contenders: Contenders, text: Str) -> Text {
+  describe(contenders.decide(speech.words(text))) catch rejection {
     match rejection {
       :unmatched(unmatched) => "unmatched after {unmatched.understood}"
       :ambiguous(ambiguous) => ambiguous.readings.map(reading => describe(reading)).join(" OR ")
@@ -55,6 +57,28 @@ test "the focused tool doesn't get words that would strand others" {
 
 test "the focus doesn't settle a tool's own ambiguity" {
   expect heard("open notes", focus: "editor") == "editor: open notes OR editor: open notes"
+}
+
+// Decides between a focused tool and one other, with a pattern each.
+fn contested(focused: Str, other: Str, text: Str = "a b c") -> Text {
+  var contenders = Contenders { focus: "front" }
+  contenders.tools["front"] = Frozen.of(grammar_of(["rule = {focused}"]))
+  contenders.tools["back"] = Frozen.of(grammar_of(["rule = {other}"]))
+  verdict(contenders, text)
+}
+
+test "the focus can't take a command's beginning, its middle, or both of its ends" {
+  expect contested("a", "[a] b c") == "front: a, back: b c OR back: a b c"
+  expect contested("b", "a [b c] | c") == "back: a, front: b, back: c OR back: a b c"
+  expect contested("a | c", "b | a b c") == "front: a, back: b, front: c OR back: a b c"
+}
+
+test "the focus can take all of a command's words as several commands" {
+  expect contested("a | b c", "a b c") == "front: a, front: b c"
+}
+
+test "the focused tool's own commands can be cut" {
+  expect contested("a b | b c d", "c d | a", "a b c d") == "back: a, front: b c d"
 }
 
 test "a rule that needs the focus never fires in the background" {

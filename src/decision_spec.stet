@@ -61,7 +61,9 @@ spec fn cuts(best: [Candidate], rival: [Candidate]) -> Bool {
 }
 
 spec fn Contenders.cuts_no_reading(self, best: [Candidate], spoken: [Text]) -> Bool {
-  every rival: List<Candidate> { if @is_reading(rival, spoken) { not cuts(best, rival) } }
+  every rival: List<Candidate> {
+    if @is_reading(rival, spoken) { not cuts(best, rival) }
+  }
 }
 
 pub spec fn uses_all_words(commands: [Command], spoken: [Text]) -> Bool {

@@ -238,6 +238,7 @@ test "decisions agree with the model" {
   var rng = random.new(1), outcomes = Map<Text, Int>()
   for _ in 0..2000 { outcomes.increment(compare(edit rng)) }
   for outcome in ["accepted", "ambiguous", "unmatched"] { expect outcomes[outcome] > 200 }
+  expect outcomes["cut"] > 20
 }
 
 // A long utterance has too many readings to list, so this model only counts the best, up to two.
@@ -353,4 +354,5 @@ test "so do decisions on up to 100 words, with large numbers and names that soun
   var rng = random.new(2), outcomes = Map<Text, Int>()
   for _ in 0..500 { outcomes.increment(compare_long(edit rng, vocabulary)) }
   for outcome in ["accepted", "ambiguous", "unmatched"] { expect outcomes[outcome] > 50 }
+  expect outcomes["cut"] > 5
 }

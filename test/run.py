@@ -74,6 +74,19 @@ def countless_readings(mic):
         tool.subscribe([])  # An "act" would arrive ahead of this request's "ok".
 
 
+def countless_cut_readings(mic):
+    """Every stretch of the utterance that's two words or more is a command of 62 other tools."""
+    tools = [Client("tool", "front").subscribe(["a"]), Client("tool", "back").subscribe(["b"])]
+    patterns = [" ".join((pair * 50)[:size]) for pair in ("ab", "ba") for size in range(2, 101)]
+    tools += [Client("tool", f"tool{t}").subscribe(patterns) for t in range(62)]
+    mic.do(type="focus", tool="front")
+    best, cut = mic.timed_say("a b " * 50)["readings"]
+    assert [command["tool"] for command in best] == ["front", "back"] * 50
+    assert any(len(command["words"]) > 1 for command in cut)
+    for tool in tools:
+        tool.subscribe([])
+
+
 def costliest_grammars(mic):
     """Every tool comes close to its budget, and every observer exceeds its own."""
     costly = " ".join(f"[<n{i}:number>]" for i in range(6)) + " stop"
@@ -250,6 +263,7 @@ def run(check, **settings):
 run(largest_grammar_and_list)
 run(most_tools_and_observers)
 run(countless_readings)
+run(countless_cut_readings)
 run(costliest_grammars)
 run(observers_of_long_words)
 run(steps_bound_the_time)

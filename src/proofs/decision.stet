@@ -117,6 +117,7 @@ proof fn real_reading_is_found_or_tied(
   claim chain.covers(phrases, second, spoken.size)
     and chain.score(phrases, second) == focused_words(reading)
   claim first != second or picked(found, first) == reading
+  claim every place, candidate in reading { phrases.get(first[place]) == candidate.phrase }
 
   prove every candidate in reading {
     first_stand_in(found, candidate) != last_stand_in(found, candidate)
@@ -125,4 +126,19 @@ proof fn real_reading_is_found_or_tied(
 
   same_phrases_score_alike(phrases, first, reading, spoken.size)
   same_phrases_score_alike(phrases, second, reading, spoken.size)
+}
+
+// Its phrases don't overlap.
+proof fn no_reading_cuts_itself(reading: [Candidate], word_count: Int) {
+  require covers(reading, word_count)
+  claim every candidate in reading { candidate.phrase.end <= word_count }
+  claim every j in 0..reading.size {
+    every i in 0..j { reading[i].phrase.end <= reading[j].phrase.start }
+  }
+
+  claim not cuts(reading, reading)
+
+  if reading.last() is some(last) {
+    no_reading_cuts_itself(reading[..reading.size - 1], last.phrase.start)
+  }
 }
