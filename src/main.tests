@@ -344,6 +344,57 @@ test "only a rule that could act holds the focus back" {
   })
 }
 
+fn notes_list(value_size: Size) -> Text {
+  `{"type":"list","list":"files","names":[{"say":"notes","value":"`
+    + "x".repeat(value_size)
+    + `"}]}`
+}
+
+test "a tool whose list has too long a value keeps its connection, its focus and its old list" {
+  with_rivals("editor", () => {
+    expect summary(send("editor", notes_list(4097))) == ["error over_limit"]
+    expect say("close tab") == ["accepted 0:editor.close"]
+    expect say("open main") == ["accepted 0:editor.open"]
+    expect say("open notes") == ["rejected unmatched"]
+    expect received("editor") == ["act 0:editor.close", "act 0:editor.open"]
+    expect send("editor", notes_list(4096)) == ok
+  })
+}
+
+test "an utterance that's too long takes no number, and no observer hears of it" {
+  with_rivals("editor", () => {
+    join("observer", "display")
+    first = ask("mic", :say(Say { words: "test" }))
+    expect summary(send("mic", `{"type":"say","words":"` + "x".repeat(4097) + `"}`))
+      == ["error over_limit"]
+    second = ask("mic", :say(Say { words: "test" }))
+    expect summary(first + second) == ["accepted 0:terminal.test", "accepted 0:terminal.test"]
+    expect [first, second].map(reply => json.parse(reply).at("utterance").int()) == [1, 2]
+    expect receive("display") == (first + second).replace("accepted", "heard")
+  })
+}
+
+test "a name of the wrong size leaves the connection open, but an unknown field doesn't" {
+  with_rivals("editor", () => {
+    for template in [
+      `{"type":"subscribe","rules":[{"name":"@","pattern":"test"}]}`,
+      `{"type":"list","list":"@","names":[]}`,
+      `{"type":"focus","tool":"@"}`,
+    ] {
+      expect summary(send("terminal", template.replace("@", "x".repeat(65))))
+        == ["error over_limit"]
+    }
+
+    expect summary(send("terminal", `{"type":"blur","tool":""}`)) == ["error bad_request"]
+    expect say("close tab test") == ["accepted 0:editor.close 1:terminal.test"]
+    expect received("editor") == ["act 0:editor.close"]
+    expect received("terminal") == ["act 1:terminal.test", "heard 0:editor.close"]
+
+    reply = write_bytes("terminal", `{"type":"focus","tool":"menu","now":true}` + "\n", 1s)
+    expect error_code(reply.bytes()) == "bad_request" and reply.is_closed()
+  })
+}
+
 test "one tool's blur and the next one's focus can arrive in either order" {
   with_desk(() => {
     expect ask("editor", :focus(Focus { tool: "editor" })) == ok
