@@ -395,6 +395,83 @@ test "a name of the wrong size leaves the connection open, but an unknown field 
   })
 }
 
+// Every field that has a size of its own, apart from a pattern. In a request, it's written "@".
+data SizedField { path: Text, least: Size, most: Size, request: Text }
+
+fn sized_fields() -> List<SizedField> {
+  rules = `"rules":[{"name":"a","pattern":"a"},{"name":"@","pattern":"b"}]`
+  names = `"type":"list","list":"files","names":[{"say":"a"},`
+  [
+    ("name", 1, 64, `"type":"hello","role":"tool","name":"@"`),
+    ("rules[1].name", 1, 64, `"type":"subscribe",` + rules),
+    ("list", 1, 64, `"type":"list","list":"@","names":[{"say":"a"}]`),
+    ("names[1].say", 0, 4096, names + `{"say":"@"}]`),
+    ("names[1].value", 0, 4096, names + `{"say":"b","value":"@"}]`),
+    ("tool", 1, 64, `"type":"focus","tool":"@"`),
+    ("tool", 1, 64, `"type":"blur","tool":"@"`),
+    ("words", 0, 4096, `"type":"say","words":"@"`),
+  ].map(((path, least, most, request)) => SizedField { path, least, most, request })
+}
+
+// The field has `size` bytes, but only about half as many letters.
+fn SizedField.line(self, size: Size, more_fields: Str = "") -> Text {
+  "\{" + @request.replace("@", "é".repeat(size / 2) + "x".repeat(size % 2)) + more_fields + "}"
+}
+
+test "whoever sends a field of the wrong size is told which, and nothing else happens" {
+  field = each(sized_fields())
+  sender = each("editor", "display", "mic")
+  with_rivals("editor", () => {
+    join("observer", "display")
+    for size in [0, field.most + 1, 20_000] {
+      if field.least <= size <= field.most { continue }
+      reply = send(sender, field.line(size))
+      expect summary(reply) == [if size == 0 { "error bad_request" } else { "error over_limit" }]
+      expect json.parse(reply).at("message").text().starts_with("\"{field.path}\": ")
+    }
+
+    reply = ask("mic", :say(Say { words: "close tab open main" }))
+    expect summary(reply) == ["accepted 0:editor.close 1:editor.open"]
+    expect json.parse(reply).at("utterance").int() == 1
+    expect receive("editor") == reply.replace("accepted", "act")
+    expect receive("display") == reply.replace("accepted", "heard")
+  })
+}
+
+test "a field can have its least and its greatest size" {
+  field = each(sized_fields())
+  with_rivals("editor", () => {
+    for size in [1, field.most] {
+      (sender, expected) = match field.path {
+        "name" => ("editor", "error not_allowed")
+        "words" => ("mic", "rejected unmatched")
+        else => ("editor", "ok")
+      }
+
+      expect summary(send(sender, field.line(size))) == [expected]
+    }
+  })
+}
+
+test "a field's size doesn't excuse a line that's no request for another reason" {
+  field = each(sized_fields())
+  fault = each(`,"now":true`, `,`)
+  with_broker(() => {
+    join("tool", "editor")
+    reply = write_bytes("editor", field.line(field.most + 1, fault) + "\n", 1s)
+    expect error_code(reply.bytes()) == "bad_request" and reply.is_closed()
+  })
+}
+
+test "before the hello, a name of the wrong size closes the connection" {
+  field = each(sized_fields().filter(field => field.most == 64))
+  size = each(0, 65)
+  with_broker(() => {
+    reply = write_bytes("editor", field.line(size) + "\n", 1s)
+    expect error_code(reply.bytes()) == "bad_request" and reply.is_closed()
+  })
+}
+
 test "one tool's blur and the next one's focus can arrive in either order" {
   with_desk(() => {
     expect ask("editor", :focus(Focus { tool: "editor" })) == ok
