@@ -16,9 +16,6 @@
 - **May observers delay a command?** Here they may, since their copies are matched before anyone is
   told. 64 with grammars that are made to be slow hold up a long utterance for about 3 s. The
   alternative is to give them fewer steps, or to match their copies afterward.
-- **Should a field that's too long close the connection?** Here it does. So 4,097 bytes of dictation
-  disconnect the recognizer, and one such name disconnects a tool, whose shared phrases then go to
-  another. The alternative is an `over_limit` error that leaves it open, as for 101 words.
 
 ## Rules that must always hold
 1. The commands from an utterance use all of my words, once each and in order.
@@ -29,6 +26,8 @@
 5. Each command is given to exactly one tool to act on, once.
 6. A command means what its tool's grammar and lists said at the moment that I spoke.
 7. The focused tool never wins just part of a command that another reading gives to another tool.
+8. A request that's refused only for a field's size changes nothing. After the hello, it costs no client
+   its connection.
 
 ## Other rules that a user would notice
 - A whole utterance is parsed under the focus and lists that held when it arrived. A command that moves
@@ -50,13 +49,14 @@
 - A copy has the winner's tool, rule and slots, not the receiver's. `needs_focus` doesn't stop a copy.
 - No command from an old grammar or list arrives after the `ok` for the new one.
 - A tool that's behind still competes for phrases, so its commands never go to another tool instead.
-- A line that isn't a request, such as one with an unknown field or with a field over its size below,
-  closes the connection after an error. So do a line over 1 MiB and a refused hello. Other errors leave
-  it open.
+- A line that isn't a request, since it isn't JSON or has an unknown type or field, closes the connection
+  after an error, whatever its fields' sizes. So do a line over 1 MiB and a refused first hello, which gets
+  `bad_request` for a name of the wrong size. Other errors leave it open, even for a second hello.
+- A field of the wrong size is reported ahead of the sender's role or a shortage of memory. Of several,
+  only one is reported. A pattern's size is checked later, with its grammar.
 - A client that's cut off, or that closes its sending side, is first sent all that was queued for it.
 - A client may be silent forever after its hello. It's dropped after 60 s of silence before its hello
   or in the middle of a line, or after 60 s of not reading what's being written to it.
-- The name of a client, rule, list or slot is at most 64 bytes. A hello, an utterance, and a name's
-  `say` and `value` are at most 4,096 bytes each.
+- The name of a slot is at most 64 bytes, and the line of the first hello at most 4,096.
 - At shutdown the broker takes no more requests, and sends what it had accepted to each client that
   reads it within 4 s.

@@ -10,6 +10,7 @@ import server/config
 import server/listener
 import ./bus { Bus, Shared }
 import ./outboxes { Outboxes }
+import ./protocol { Request }
 import ./talk
 
 // An "act" reaches an outbox only by way of these three, so their claims cover it.
@@ -20,6 +21,9 @@ claim never uses Bus.hear except [Bus.handle]
 // It's taken only to be sent, and it's dropped only with a client that couldn't be signed off.
 claim never uses Outboxes.take_output except [talk.send_outbox, talk.sign_off]
 claim never uses Outboxes.close except [talk.sign_off, talk.leave]
+
+// A request with a field of the wrong size never reaches the bus, so it changes nothing.
+claim before Bus.handle(_, _, _, request) { Request.check_sizes(request) returned _ }
 
 data Options is cli.Cli {
   port: net.Port,  // where clients on this machine connect

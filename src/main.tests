@@ -130,7 +130,6 @@ test "a line that isn't a request closes the connection" {
     "",
     `{"type":"dance"}`,
     `{"type":"subscribe","rules":[{"name":"cut","pattern":"cut","need_focus":true}]}`,
-    `{"type":"hello","role":"tool","name":""}`,
   )
   has_joined = each(false, true)
   with_broker(() => {
@@ -358,6 +357,7 @@ test "a tool whose list has too long a value keeps its connection, its focus and
     expect say("open notes") == ["rejected unmatched"]
     expect received("editor") == ["act 0:editor.close", "act 0:editor.open"]
     expect send("editor", notes_list(4096)) == ok
+    expect send("editor", notes_list(0)) == ok
   })
 }
 
@@ -438,18 +438,16 @@ test "whoever sends a field of the wrong size is told which, and nothing else ha
   })
 }
 
-test "a field can have its least and its greatest size" {
+test "a field can have one byte, or its greatest size" {
   field = each(sized_fields())
-  with_rivals("editor", () => {
-    for size in [1, field.most] {
-      (sender, expected) = match field.path {
-        "name" => ("editor", "error not_allowed")
-        "words" => ("mic", "rejected unmatched")
-        else => ("editor", "ok")
-      }
+  (sender, expected) = match field.path {
+    "name" => ("editor", "error not_allowed")
+    "words" => ("mic", "rejected unmatched")
+    else => ("editor", "ok")
+  }
 
-      expect summary(send(sender, field.line(size))) == [expected]
-    }
+  with_rivals("editor", () => {
+    for size in [1, field.most] { expect summary(send(sender, field.line(size))) == [expected] }
   })
 }
 

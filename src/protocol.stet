@@ -2,23 +2,25 @@
 import format
 import json { Json }
 
-pub type Label = Text where 1 <= it.size <= 64
-pub type ShortText = Text where it.size <= 4096
+const max_label_size = 64
+const max_text_size = 4096
+
 pub type Role = tool | observer | recognizer
 
-pub data Hello { role: Role, name: Label, token: Text = "" }
+pub data Hello { role: Role, name: Text, token: Text = "" }
 
 // A rule that `needs_focus` can win only while its tool has the focus.
-pub data RuleSource { name: Label, pattern: Text, needs_focus: Bool = false }
+pub data RuleSource { name: Text, pattern: Text, needs_focus: Bool = false }
 
 // An entry in a list. Saying `say` fills a slot with `value`, or with `say` if there's no value.
-pub data NameSource { say: ShortText, value: ShortText? = none }
+pub data NameSource { say: Text, value: Text? = none }
 
 pub data SetRules { rules: List<RuleSource> }
-pub data SetList { list: Label, names: List<NameSource> }
-pub data Focus { tool: Label }
-pub data Say { words: ShortText }
+pub data SetList { list: Text, names: List<NameSource> }
+pub data Focus { tool: Text }
+pub data Say { words: Text }
 
+// A line that doesn't fit these types closes the connection, so sizes go in `check_sizes` instead.
 pub type Request =
   | hello(Hello)
   | subscribe(SetRules)
@@ -74,6 +76,40 @@ pub Message is Json { tag = :member("type") }
 
 pub fn parse_request(line: [u8]) -> Request fails Error {
   json.decode_strict<Request>(line) catch e { fail Error { code: :bad_request, message: "{e}" } }
+}
+
+pub fn Request.check_sizes(self) fails Error {
+  match self {
+    :hello(hello) => check_label(hello.name, () => "name")
+    :subscribe(subscription) => for i, rule in subscription.rules {
+      check_label(rule.name, () => "rules[{i}].name")
+    }
+    :list(update) => {
+      check_label(update.list, () => "list")
+      for i, name in update.names {
+        check_text(name.say, () => "names[{i}].say")
+        if name.value is some(value) { check_text(value, () => "names[{i}].value") }
+      }
+    }
+    :focus(focus) | :blur(focus) => check_label(focus.tool, () => "tool")
+    :say(say) => check_text(say.words, () => "words")
+  }
+}
+
+fn check_label(label: Str, field: fn() -> Text) fails Error {
+  if 1 <= label.size <= max_label_size { return }
+  fail Error {
+    code: if label.is_empty() { :bad_request } else { :over_limit },
+    message: "\"{field()}\": must have 1 to {max_label_size} bytes",
+  }
+}
+
+fn check_text(text: Str, field: fn() -> Text) fails Error {
+  if text.size <= max_text_size { return }
+  fail Error {
+    code: :over_limit,
+    message: "\"{field()}\": must have at most {max_text_size} bytes",
+  }
 }
 
 pub fn Message.line(self) -> Text { json.encode(self) + "\n" }

@@ -31,8 +31,11 @@ fn leave(client: Client) {
 }
 
 fn join(socket: net.Conn, line: [u8], tokens: config.Tokens?) -> Member fails Error {
-  :hello(hello) = protocol.parse_request(line)
-    else fail Error { code: :not_allowed, message: "say hello first" }
+  request = protocol.parse_request(line)
+
+  // To a hello, `over_limit` would mean that there's no room for the client.
+  request.check_sizes() catch e { fail Error { ..e, code: :bad_request } }
+  :hello(hello) = request else fail Error { code: :not_allowed, message: "say hello first" }
   if tokens is some(required) { check_token(socket, hello, required) }
   Member { client: shared_state.change(Shared, (state, _) => state.join(hello)) }
 }
@@ -116,6 +119,7 @@ fn serve(edit connection: listener.Connection, client: Client) -> Error {
 }
 
 fn run_request(client: Client, request: Request) -> Message fails Error {
+  request.check_sizes()
   adds_data = match request {
     :subscribe(subscription) => not subscription.rules.is_empty()
     :list(update) => not update.names.is_empty()

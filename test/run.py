@@ -198,6 +198,25 @@ def longest_line(mic):
     assert mic.receive()["code"] == "over_limit"
 
 
+def longest_fields(mic):
+    """A field can fill its line, and still cost no client its connection."""
+    editor = Client("tool", "editor").subscribe(["open <file:@files>"])
+    editor.do(type="list", list="files", names=[{"say": "main"}])
+    long = "x" * (MAX_LINE - 100)
+    for client, request in [
+        (editor, {"type": "subscribe", "rules": [{"name": long, "pattern": "a"}]}),
+        (editor, {"type": "list", "list": "files", "names": [{"say": "a", "value": long}]}),
+        (editor, {"type": "list", "list": "files",
+                  "names": [{"say": "a"}] * 49_999 + [{"say": "x" * 4097}]}),
+        (editor, {"type": "focus", "tool": long}),
+        (mic, {"type": "say", "words": long}),
+    ]:
+        reply = client.ask(**request)
+        assert reply["code"] == "over_limit" and len(reply["message"]) < 100, reply
+    reply = mic.timed_say("open main")
+    assert reply["utterance"] == 1 and editor.receive() == {**reply, "type": "act"}
+
+
 def recognizers_at_once(_mic):
     tools = [Client("tool", name).subscribe([f"{name} <n:number>"]) for name in ("left", "right")]
 
@@ -270,6 +289,7 @@ run(steps_bound_the_time)
 run(observer_that_hoards_memory, STET_MEMORY="256M")
 run(observers_leave_room_for_tools, STET_MEMORY="512M")
 run(longest_line)
+run(longest_fields)
 run(recognizers_at_once)
 run(ways_to_leave)
 empty_tokens()
