@@ -1,22 +1,5 @@
 # Notes
 
-## Open questions about the spec
-- **May a tool act without the focus?** The spec says both that focus decides who may act, and that
-  the focused tool is preferred. Here it may, when the focused tool has no use for those words. A rule
-  that mustn't fire in the background says `needs_focus`.
-- **Who is interested in a parse?** Here it's every tool or observer whose own grammar matches that
-  command's words. One of them acts, and the others get a copy that's marked as one.
-- **Does "in order" hold between tools?** Each tool gets its own commands in order, with their places
-  in the utterance. The broker doesn't wait for one tool to finish before it tells the next, since a
-  tool that never answered would leave the utterance half done.
-- **How late may a tool act?** A tool that hangs is noticed only once its socket and 256 KiB more are
-  full, which took 23,000 short commands. Until then the other tools act on their shares, and it gets
-  all of its own when it wakes. Copies fill that room too, so it can be behind on copies alone. The
-  alternative is for tools to acknowledge commands, and to be behind after a few seconds without that.
-- **May observers delay a command?** Here they may, since their copies are matched before anyone is
-  told. 64 with grammars that are made to be slow hold up a long utterance for about 3 s. The
-  alternative is to give them fewer steps, or to match their copies afterward.
-
 ## Rules that must always hold
 1. The commands from an utterance use all of my words, once each and in order.
 2. If any part of what I said is unmatched or ambiguous, no tool acts on any of it.
@@ -30,6 +13,12 @@
    its connection.
 
 ## Other rules that a user would notice
+- A tool without the focus may act, unless its rule says `needs_focus`.
+- A client is interested in a command if its own grammar matches those words. One tool acts, and the other
+  interested clients get a copy that's marked as one.
+- Each tool gets its own commands in order, with their places in the utterance. The broker doesn't wait for
+  one tool before it tells the next, and notices a hung tool only once it's behind, as README.md defines.
+- Costly observers may delay a command, within the limit that README.md gives.
 - A whole utterance is parsed under the focus and lists that held when it arrived. A command that moves
   the focus doesn't affect the words after it.
 - Only the focused tool's words rank readings: not the longest phrase, and not who subscribed first.
