@@ -38,7 +38,7 @@
 - A copy has the winner's tool, rule and slots, not the receiver's. `needs_focus` doesn't stop a copy.
 - No command from an old grammar or list arrives after the `ok` for the new one.
 - A tool that's behind still competes for phrases, so its commands never go to another tool instead.
-- A line that isn't a request, since it isn't JSON or has an unknown type or field, closes the connection
+- A line that isn't a request, such as one with an unknown type or field, closes the connection
   after an error, whatever its fields' sizes. So do a line over 1 MiB and a refused first hello, which gets
   `bad_request` for a name of the wrong size. Other errors leave it open, even for a second hello.
 - A field of the wrong size is reported ahead of the sender's role or a shortage of memory. Of several,

@@ -79,6 +79,15 @@ pub fn parse_request(line: [u8]) -> Request fails Error {
 }
 
 pub fn Request.check_sizes(self) fails Error {
+  claim succeeds == match self {
+    :hello(hello) => 1 <= hello.name.size <= 64
+    :subscribe(subscription) => every rule in subscription.rules { 1 <= rule.name.size <= 64 }
+    :list(update) => 1 <= update.list.size <= 64
+      and every name in update.names { name.say.size <= 4096 and (name.value?.size else 0) <= 4096 }
+    :focus(focus) | :blur(focus) => 1 <= focus.tool.size <= 64
+    :say(say) => say.words.size <= 4096
+  }
+
   match self {
     :hello(hello) => check_label(hello.name, () => "name")
     :subscribe(subscription) => for i, rule in subscription.rules {
