@@ -3,19 +3,25 @@
 ## Rules that must always hold
 1. The commands from an utterance use all of my words, once each and in order.
 2. If any part of what I said is unmatched or ambiguous, no tool acts on any of it.
-3. The focused tool is preferred, and beyond that the broker never guesses. It acts on the one best
-   reading whenever there is one, and tells me when there are two, or when the best would break rule 7.
-4. A tool that only observes never affects which parse wins, and is never told to act.
+3. The focused tool is preferred, and beyond that and rule 10 the broker never guesses. It acts on the one
+   best reading whenever there is one, and tells me when there are two, or when the best would break rule 7.
+4. A tool that only observes never affects which parse wins, whatever text slots it has, and is never told
+   to act.
 5. Each command is given to exactly one tool to act on, once.
 6. A command means what its tool's grammar and lists said at the moment that I spoke.
 7. The focused tool never wins just part of a command that another reading gives to another tool.
 8. A request that's refused only for a field's size changes nothing. After the hello, it costs no client
    its connection.
+9. A text slot gets every word from its start up to "unquote" or the utterance's end, in order and as
+   written. None of those words is also carried out as another command.
+10. Of the ways that one tool can match the very same words, by rules that could act, only those with the
+    fewest words in text slots count. That never compares two tools, or phrases that begin or end apart.
 
 ## Other rules that a user would notice
 - A tool without the focus may act, unless its rule says `needs_focus`.
 - A client is interested in a command if its own grammar matches those words. One tool acts, and the other
-  interested clients get a copy that's marked as one.
+  interested clients get a copy that's marked as one. The words are matched by themselves, so a client's
+  text slot may run to their end.
 - Each tool gets its own commands in order, with their places in the utterance. The broker doesn't wait for
   one tool before it tells the next, and notices a hung tool only once it's behind, as README.md defines.
 - Costly observers may delay a command, within the limit that README.md gives.
@@ -27,14 +33,15 @@
 - Two connected tools can't share a name. The names of observers and recognizers aren't used.
 - A client has one role. A program that both speaks and acts opens two connections.
 - Words are split at whitespace. Punctuation is part of a word, so "save." and "twenty-one" match only
-  themselves.
+  themselves, and "unquote." is dictated like any other word.
+- The "unquote" that ends a text slot isn't one of the words in it, when rule 10 counts them.
 - A number can be counted in hundreds up to 9,999, as in "twelve hundred", and "and" may follow "hundred",
   "thousand" or "million". Digits don't mix with words, so "42 hundred" isn't a number.
 - A list that was never set is empty, and `subscribe` keeps the lists.
 - Two rules that match the same words, or two values that are spoken alike, are ambiguous. Two ways to
-  match one rule aren't, if they fill its slots alike.
-- A pattern is refused if it can match no words at all, can fill a slot twice, or nests brackets over 31
-  deep. A client's rules need different names.
+  match one rule aren't, if they fill its slots alike. A dictated string is like a name's equal value.
+- A pattern is refused if it can match no words at all, can begin with a text slot, can fill a slot twice,
+  or nests brackets over 31 deep. A client's rules need different names.
 - A copy has the winner's tool, rule and slots, not the receiver's. `needs_focus` doesn't stop a copy.
 - No command from an old grammar or list arrives after the `ok` for the new one.
 - A tool that's behind still competes for phrases, so its commands never go to another tool instead.
