@@ -1,7 +1,9 @@
-// Short ways for tests to write a grammar and a reading.
+// Short ways for tests to write a grammar, an utterance and a reading.
 import ./grammar { Grammar }
 import ./names { Names }
 import ./protocol { Command, NameSource, RuleSource }
+import ./speech
+import ./utterance { Utterance }
 
 // Each rule is written "NAME = PATTERN", or "NAME! = PATTERN" if it needs the focus.
 pub fn rule_sources(rules: [Str]) -> List<RuleSource> {
@@ -30,6 +32,8 @@ pub fn grammar_of(rules: [Str], names: [Str] = []) -> Grammar {
   grammar.set_list("names", Names(name_sources(names)))
   grammar
 }
+
+pub fn said(text: Str) -> Utterance { Utterance(speech.words(text), speech.written_words(text)) }
 
 pub fn describe(commands: [Command]) -> Text {
   commands.map(command => "{command.tool}: {command.words.join(" ")}").join(", ")

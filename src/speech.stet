@@ -23,6 +23,9 @@ const all_scales: List<Scale> = [
 // Splits text into words that can be compared with `==`, whatever their case.
 pub fn words(text: Str) -> List<Text> { unicode.words(text).map(word => unicode.name_key(word)) }
 
+// The same words, with their capitals and accents as they were written.
+pub fn written_words(text: Str) -> List<Text> { unicode.words(text).map(word => "{word}") }
+
 // A number, and the position after its last word.
 pub data Number { value: Int, end: Size }
 

@@ -1,0 +1,16 @@
+import ./samples { said }
+
+// Describes the dictation by its text, its count of words and its end.
+fn dictated(text: Str, start: Size) -> Text {
+  utterance = said(text)
+  dictation = utterance.dictation_at(start) else return "nothing"
+  "{dictation.text} ({dictation.word_count}) /{dictation.end}"
+}
+
+expect dictated("type  Hello,\tWorld!\u{a0}twenty one ", 1) == "Hello, World! twenty one (4) /5"
+expect dictated("type Cafe\u{301}", 1) == "Cafe\u{301} (1) /2"
+expect dictated("type a b UnQuote c unquote", 1) == "a b (2) /4"
+expect dictated("type a b UnQuote c unquote", 4) == "c (1) /6"
+expect dictated("type a unquote. unquoted", 1) == "a unquote. unquoted (3) /4"
+expect dictated("type unquote a", 1) == "nothing"
+expect dictated("type", 1) == "nothing"
