@@ -9,6 +9,7 @@ import ./names { Names }
 import ./outboxes { Client, Outboxes }
 import ./protocol { Batch, Command, Culprit, Error, Hello, Message, Rejected, Rejection, Request }
 import ./speech
+import ./utterance { Utterance }
 
 // Each role has places of its own, so that observers can't keep a tool out.
 const max_per_role = 64
@@ -202,8 +203,11 @@ pub fn Bus.handle(edit self, edit tx: Tx, client: Client, request: Request) -> M
   claim if succeeds { result is not :act(_) }
 
   // A recognizer's 1 to 100 words are always heard, just as they were said and as things stood.
-  claim before Bus.hear(bus, _, words) {
-    request is :say(say) and words == speech.words(say.words) and identical(bus, old self)
+  claim before Bus.hear(bus, _, spoken) {
+    request is :say(say)
+      and spoken.words == speech.words(say.words)
+      and spoken.written == speech.written_words(say.words)
+      and identical(bus, old self)
   }
 
   claim if client is :recognizer(_) and request is :say(say) {
@@ -224,7 +228,7 @@ pub fn Bus.handle(edit self, edit tx: Tx, client: Client, request: Request) -> M
     :blur(blur) => if @contenders.focus == blur.tool { @contenders.focus = none }
     :say(say) => {
       if client is not :recognizer(_) { fail not_allowed("only a recognizer can say words") }
-      return @hear(edit tx, utterance_words(say.words))
+      return @hear(edit tx, read_utterance(say.words))
     }
   }
 
@@ -241,7 +245,7 @@ fn Bus.edit_grammar(edit self, client: Client, change: fn(edit Grammar) fails Er
   }
 }
 
-fn utterance_words(text: Str) -> List<Text> fails Error {
+fn read_utterance(text: Str) -> Utterance fails Error {
   words = speech.words(text)
   if words.is_empty() {
     fail Error { code: :bad_request, message: "an utterance needs a word" }
@@ -251,18 +255,18 @@ fn utterance_words(text: Str) -> List<Text> fails Error {
     fail Error { code: :over_limit, message: "an utterance can have at most {max_words} words" }
   }
 
-  words
+  Utterance(words, speech.written_words(text))
 }
 
 spec fn Bus.is_behind(self, tool: Text) -> Bool {
   @outboxes.waiting(:tool(tool)).size >= 256 * 1024
 }
 
-fn Bus.hear(edit self, edit tx: Tx, words: [Text]) -> Message {
-  claim if result is :accepted(batch) { decision.uses_all_words(batch.commands, words) }
+fn Bus.hear(edit self, edit tx: Tx, spoken: Utterance) -> Message {
+  claim if result is :accepted(batch) { decision.uses_all_words(batch.commands, spoken.words) }
 
   // The grammars and the focus alone decide the verdict, unless a tool that has to act is behind.
-  spec decided = (old @contenders).decide(words)
+  spec decided = (old @contenders).decide(spoken)
   claim if decided fails rejection {
     result is :rejected(report) and report.why.value == rejection
   }
@@ -290,8 +294,9 @@ fn Bus.hear(edit self, edit tx: Tx, words: [Text]) -> Message {
 
   @utterances_heard += 1
   utterance = @utterances_heard
-  commands = @deliverable_commands(words) catch rejection {
-    report = Message.rejected(Rejected { utterance, words, why: format.Flat(rejection) })
+  commands = @deliverable_commands(spoken) catch rejection {
+    report =
+      Message.rejected(Rejected { utterance, words: spoken.words, why: format.Flat(rejection) })
     @tell_observers_of_everything(edit tx, report)
     return report
   }
@@ -304,8 +309,8 @@ fn Bus.hear(edit self, edit tx: Tx, words: [Text]) -> Message {
 }
 
 // If one tool can't take its share, the others mustn't act on theirs.
-fn Bus.deliverable_commands(self, words: [Text]) -> List<Command> fails Rejection {
-  commands = @contenders.decide(words)
+fn Bus.deliverable_commands(self, spoken: Utterance) -> List<Command> fails Rejection {
+  commands = @contenders.decide(spoken)
   for command in commands {
     if @outboxes.is_behind(:tool(command.tool)) {
       fail Rejection.tool_behind(Culprit { tool: command.tool })
@@ -338,10 +343,12 @@ fn Bus.hand_out(edit self, edit tx: Tx, batch: Batch) {
 }
 
 fn Bus.send_copies(edit self, edit tx: Tx, batch: Batch) {
+  // Each command's words are matched by themselves. How they were written makes no difference.
+  phrases = batch.commands.map(command => Utterance(command.words, command.words))
   subscribers = @contenders.tools.map((name, grammar) => (Client.tool(name), grammar))
     + @observers.map((id, grammar) => (Client.observer(id), grammar))
   for (client, grammar) in subscribers {
-    commands = copies_for(client, grammar.value, batch.commands) catch _ {
+    commands = copies_for(client, grammar.value, batch.commands, phrases) catch _ {
       @outboxes.count_missed(edit tx, client)
       continue
     }
@@ -353,11 +360,16 @@ fn Bus.send_copies(edit self, edit tx: Tx, batch: Batch) {
 }
 
 // A client is interested in other tools' commands whose words are one of its own phrases.
-fn copies_for(client: Client, grammar: Grammar, commands: [Command]) -> List<Command> {
+fn copies_for(
+  client: Client,
+  grammar: Grammar,
+  commands: [Command],
+  phrases: [Utterance],
+) -> List<Command> {
   var budget = Budget()
   commands.filter(
     command => client != :tool(command.tool)
-      and matcher.has_phrase(grammar, command.words, edit budget)
+      and matcher.has_phrase(grammar, phrases[command.place], edit budget)
   )
 }
 

@@ -5,15 +5,16 @@ import ./chain { Choice, Phrase }
 import ./grammar { Grammar }
 import ./matcher { Budget, Parse, SlotValue }
 import ./protocol { Ambiguous, Command, Culprit, Rejection, Unmatched, Value }
+import ./utterance { Utterance }
 
 // Everything that has a say in which parse wins. The focus may name a tool that isn't connected.
 pub data Contenders { tools: Map<Text, Frozen<Grammar>> = Map(), focus: Text? = none }
 
 data Candidate { phrase: Phrase, tool: Str, parse: Parse }
 
-pub fn Contenders.decide(self, spoken: [Text]) -> List<Command> fails Rejection {
+pub fn Contenders.decide(self, spoken: Utterance) -> List<Command> fails Rejection {
   // The commands use all of the words, once each and in order.
-  claim if succeeds { uses_all_words(result, spoken) }
+  claim if succeeds { uses_all_words(result, spoken.words) }
 
   // They're the one reading that beats every other that the grammars allow. It never gives the
   // focused tool just part of a command that another reading gives to another tool.
@@ -21,7 +22,7 @@ pub fn Contenders.decide(self, spoken: [Text]) -> List<Command> fails Rejection 
     any reading: List<Candidate> {
       @beats_all_others(reading, spoken)
         and @cuts_no_reading(reading, spoken)
-        and follows(result, reading, spoken)
+        and follows(result, reading, spoken.words)
     }
   }
 
@@ -41,9 +42,9 @@ pub fn Contenders.decide(self, spoken: [Text]) -> List<Command> fails Rejection 
       any second: List<Candidate> {
         first != second
           and @is_unbeaten(first, spoken)
-          and follows(one, first, spoken)
+          and follows(one, first, spoken.words)
           and @is_reading(second, spoken)
-          and follows(other, second, spoken)
+          and follows(other, second, spoken.words)
           and (@is_unbeaten(second, spoken)
             or (@beats_all_others(first, spoken) and cuts(first, second)))
       }
@@ -65,19 +66,22 @@ pub fn Contenders.decide(self, spoken: [Text]) -> List<Command> fails Rejection 
   (first, second) = match @choose(candidates, spoken) {
     :chosen(best) => match @find_cut_reading(candidates, best, spoken) {
       some(cut) => (best, cut)
-      none => return commands_of(best, candidates, spoken)
+      none => return commands_of(best, candidates, spoken.words)
     }
     :tied(first, second) => (first, second)
     :unmatched(understood) => fail Rejection.unmatched(Unmatched { understood })
   }
 
   fail Rejection.ambiguous(Ambiguous {
-    readings: [commands_of(first, candidates, spoken), commands_of(second, candidates, spoken)],
+    readings: [
+      commands_of(first, candidates, spoken.words),
+      commands_of(second, candidates, spoken.words),
+    ],
   })
 }
 
 // Chooses among the candidates that were found, which comes to the same as choosing among them all.
-fn Contenders.choose(self, found: [Candidate], spoken: [Text]) -> Choice {
+fn Contenders.choose(self, found: [Candidate], spoken: Utterance) -> Choice {
   proved require @is_summed_up_by(found, spoken)
   claim match result {
     :chosen(reading) => @beats_all_others(picked(found, reading), spoken)
@@ -87,7 +91,7 @@ fn Contenders.choose(self, found: [Candidate], spoken: [Text]) -> Choice {
     :unmatched(_) => every reading: List<Candidate> { not @is_reading(reading, spoken) }
   }
 
-  choice = chain.choose(found.map(candidate => candidate.phrase), spoken.size)
+  choice = chain.choose(found.map(candidate => candidate.phrase), spoken.words.size)
   proof if choice is :chosen(reading) {
     found_reading_is_real(self, found, reading, spoken)
     prove every rival: List<Candidate> {
@@ -124,12 +128,12 @@ fn Contenders.find_cut_reading(
   self,
   found: [Candidate],
   best: [Size],
-  spoken: [Text],
+  spoken: Utterance,
 ) -> List<Size>? {
   proved require @is_summed_up_by(found, spoken)
-  proved require chain.covers(phrases_of(found), best, spoken.size)
+  proved require chain.covers(phrases_of(found), best, spoken.words.size)
   claim match result {
-    some(cut) => chain.covers(phrases_of(found), cut, spoken.size)
+    some(cut) => chain.covers(phrases_of(found), cut, spoken.words.size)
       and @is_reading(picked(found, cut), spoken)
       and picked(found, cut) != picked(found, best)
       and cuts(picked(found, best), picked(found, cut))
@@ -138,14 +142,14 @@ fn Contenders.find_cut_reading(
 
   proof found_reading_is_real(self, found, best, spoken)
   phrases = found.map(candidate => candidate.phrase)
-  is_taken = words_taken(found, best, spoken.size)
+  is_taken = words_taken(found, best, spoken.words.size)
   is_cut = phrases.map(phrase => is_partly_taken(phrase, is_taken))
   prove every i, phrase in phrases { is_cut[i] == cuts_phrase(picked(found, best), phrase) }
 
-  cut = chain.reading_with_any(phrases, is_cut, spoken.size)
+  cut = chain.reading_with_any(phrases, is_cut, spoken.words.size)
   proof if cut is some(reading) {
     found_reading_is_real(self, found, reading, spoken)
-    no_reading_cuts_itself(picked(found, best), spoken.size)
+    no_reading_cuts_itself(picked(found, best), spoken.words.size)
   }
 
   prove every rival: List<Candidate> {
@@ -175,7 +179,7 @@ fn is_partly_taken(phrase: Phrase, is_taken: [Bool]) -> Bool {
 }
 
 // If one grammar runs out of budget, the whole utterance fails, since that tool might have won.
-fn Contenders.candidates(self, spoken: [Text]) -> List<Candidate> fails Rejection {
+fn Contenders.candidates(self, spoken: Utterance) -> List<Candidate> fails Rejection {
   from self
   claim if succeeds { @is_summed_up_by(result, spoken) }
   claim if fails rejection { rejection is :too_complex(_) and matcher.parses_at failed _ }
@@ -191,7 +195,7 @@ fn Contenders.candidates(self, spoken: [Text]) -> List<Candidate> fails Rejectio
     is_focused = @focus == tool
     var budget = Budget()
     spec earlier_tools = candidates
-    for start in 0..spoken.size {
+    for start in 0..spoken.words.size {
       invariant has_no_repeats(candidates)
       invariant every other: Candidate {
         if accounts_for(earlier_tools, other) { accounts_for(candidates, other) }

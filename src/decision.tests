@@ -1,4 +1,4 @@
-import ./samples { describe, grammar_of }
+import ./samples { describe, grammar_of, said }
 import ./speech
 
 fn desk(focus: Text?) -> Contenders {
@@ -19,7 +19,7 @@ fn desk(focus: Text?) -> Contenders {
 fn heard(text: Str, focus: Text? = none) -> Text { verdict(desk(focus), text) }
 
 fn verdict(contenders: Contenders, text: Str) -> Text {
-  describe(contenders.decide(speech.words(text))) catch rejection {
+  describe(contenders.decide(said(text))) catch rejection {
     match rejection {
       :unmatched(unmatched) => "unmatched after {unmatched.understood}"
       :ambiguous(ambiguous) => ambiguous.readings.map(reading => describe(reading)).join(" OR ")
@@ -92,16 +92,14 @@ test "a grammar that takes too much work stops the utterance, and is named" {
   optional = "[<a:number>] " + "[save] ".repeat(100)
   rules = List.filled_by(100, i => "rule{i} = {optional} stop")
   contenders.tools["hog"] = Frozen.of(grammar_of(rules.map(rule => rule[..])))
-  expect contenders.decide(speech.words("save ".repeat(20))) fails :too_complex(Culprit {
-    tool: "hog",
-  })
+  expect contenders.decide(said("save ".repeat(20))) fails :too_complex(Culprit { tool: "hog" })
 }
 
 test "a large grammar of counted commands is within the budget, on the longest utterance" {
   var contenders = Contenders {}
   rules = List.filled_by(500, i => "rule{i} = [<count:number>] verb{i}")
   contenders.tools["editor"] = Frozen.of(grammar_of(rules.map(rule => rule[..])))
-  expect contenders.decide(speech.words("twenty five verb7 ".repeat(33) + "verb8")).size == 34
+  expect contenders.decide(said("twenty five verb7 ".repeat(33) + "verb8")).size == 34
 }
 
 test "a smaller one is within it whatever the numbers are" {
@@ -111,5 +109,5 @@ test "a smaller one is within it whatever the numbers are" {
   group = each("nine", "ninety nine", "nine hundred ninety nine", "nine hundred and ninety nine")
   number = each("{group}", "{group} thousand {group}", "{group} million {group} thousand {group}")
   count = 100 / speech.words("{number} verb7").size
-  expect contenders.decide(speech.words("{number} verb7 ".repeat(count))).size == count
+  expect contenders.decide(said("{number} verb7 ".repeat(count))).size == count
 }

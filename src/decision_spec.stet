@@ -2,11 +2,11 @@
 part of decision
 
 // A connected tool has a rule that matches these words, and that the focus allows.
-spec fn Contenders.allows(self, candidate: Candidate, spoken: [Text]) -> Bool {
+spec fn Contenders.allows(self, candidate: Candidate, spoken: Utterance) -> Bool {
   Candidate { phrase, tool, parse } = candidate
   @tools.get(tool) is some(grammar)
     and phrase.is_focused == (@focus == tool)
-    and phrase.start < spoken.size
+    and phrase.start < spoken.words.size
     and phrase.end == parse.end
     and matcher.is_parse_at(grammar.value, phrase.is_focused, spoken, phrase.start, parse)
 }
@@ -17,8 +17,8 @@ spec fn covers(reading: [Candidate], word_count: Int) -> Bool {
   last.phrase.end == word_count and covers(reading[..reading.size - 1], last.phrase.start)
 }
 
-spec fn Contenders.is_reading(self, reading: [Candidate], spoken: [Text]) -> Bool {
-  covers(reading, spoken.size) and every candidate in reading { @allows(candidate, spoken) }
+spec fn Contenders.is_reading(self, reading: [Candidate], spoken: Utterance) -> Bool {
+  covers(reading, spoken.words.size) and every candidate in reading { @allows(candidate, spoken) }
 }
 
 spec fn focused_words(reading: [Candidate]) -> Int {
@@ -29,13 +29,13 @@ spec fn focused_words(reading: [Candidate]) -> Int {
   })
 }
 
-spec fn Contenders.is_unbeaten(self, reading: [Candidate], spoken: [Text]) -> Bool {
+spec fn Contenders.is_unbeaten(self, reading: [Candidate], spoken: Utterance) -> Bool {
   @is_reading(reading, spoken) and every rival: List<Candidate> {
     if @is_reading(rival, spoken) { focused_words(rival) <= focused_words(reading) }
   }
 }
 
-spec fn Contenders.beats_all_others(self, reading: [Candidate], spoken: [Text]) -> Bool {
+spec fn Contenders.beats_all_others(self, reading: [Candidate], spoken: Utterance) -> Bool {
   @is_reading(reading, spoken) and every rival: List<Candidate> {
     if @is_reading(rival, spoken) and rival != reading {
       focused_words(rival) < focused_words(reading)
@@ -60,7 +60,7 @@ spec fn cuts(best: [Candidate], rival: [Candidate]) -> Bool {
   any candidate in rival { cuts_phrase(best, candidate.phrase) }
 }
 
-spec fn Contenders.cuts_no_reading(self, best: [Candidate], spoken: [Text]) -> Bool {
+spec fn Contenders.cuts_no_reading(self, best: [Candidate], spoken: Utterance) -> Bool {
   every rival: List<Candidate> {
     if @is_reading(rival, spoken) { not cuts(best, rival) }
   }

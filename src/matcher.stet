@@ -8,6 +8,7 @@ import ./grammar { Grammar, Rule }
 import ./names { Name, Names }
 import ./pattern { Pattern }
 import ./speech { Number }
+import ./utterance { Utterance }
 
 pub type SlotValue = number(Int) | name(Str)
 pub data Slot { name: Str, value: SlotValue }
@@ -46,7 +47,7 @@ fn Parse.long_value_steps(self) -> Int {
 pub fn parses_at(
   grammar: Grammar,
   has_focus: Bool,
-  spoken: [Text],
+  spoken: Utterance,
   start: Size,
   edit budget: Budget,
 ) -> List<Parse> fails OverBudget {
@@ -73,14 +74,15 @@ pub fn parses_at(
 }
 
 // Returns true if one of the rules matches exactly these words, whether or not it needs the focus.
-pub fn has_phrase(grammar: Grammar, words: [Text], edit budget: Budget) -> Bool fails OverBudget {
+pub fn has_phrase(grammar: Grammar, phrase: Utterance, edit budget: Budget) -> Bool
+    fails OverBudget {
   claim if succeeds {
     result == any parse: Parse {
-      parse.end == words.size and is_parse_at(grammar, true, words, 0, parse)
+      parse.end == phrase.words.size and is_parse_at(grammar, true, phrase, 0, parse)
     }
   }
 
-  parses_at(grammar, true, words, 0, edit budget).any(parse => parse.end == words.size)
+  parses_at(grammar, true, phrase, 0, edit budget).any(parse => parse.end == phrase.words.size)
 }
 
 // Extends each parse in every way that `pattern` matches the words after it.
@@ -88,7 +90,7 @@ fn advance(
   pattern: Pattern,
   parses: [Parse],
   grammar: Grammar,
-  spoken: [Text],
+  spoken: Utterance,
   edit budget: Budget,
 ) -> List<Parse> fails OverBudget {
   from pattern, parses, grammar
@@ -102,11 +104,11 @@ fn advance(
 
   budget.spend(parses.size)
   match pattern {
-    :word(word) => after_word(word, parses, spoken, edit budget)
-    :number(slot, low, high) => after_number(slot, low, high, parses, spoken, edit budget)
+    :word(word) => after_word(word, parses, spoken.words, edit budget)
+    :number(slot, low, high) => after_number(slot, low, high, parses, spoken.words, edit budget)
     :name(slot, list_name) => {
       list = grammar.lists.get(list_name) else return []
-      after_name(slot, list.value, parses, spoken, edit budget)
+      after_name(slot, list.value, parses, spoken.words, edit budget)
     }
     :choice(options) => {
       var longer = List<Parse>()

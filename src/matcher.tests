@@ -1,10 +1,10 @@
-import ./samples { grammar_of }
+import ./samples { grammar_of, said }
 
 // Describes each parse by its rule, its slots and how many words it takes.
 fn matches(rules: [Str], text: Str, has_focus: Bool = true) -> List<Text> {
   grammar = grammar_of(rules, ["main", "main test = tests", "notes = a", "notes = b"])
   var budget = Budget()
-  parses_at(grammar, has_focus, speech.words(text), 0, edit budget).map(parse => {
+  parses_at(grammar, has_focus, said(text), 0, edit budget).map(parse => {
     slots = parse.slots.map(slot => match slot.value {
       :number(number) => " {slot.name}={number}"
       :name(name) => " {slot.name}={name}"

@@ -5,7 +5,7 @@ part of matcher
 pub spec fn is_parse_at(
   grammar: Grammar,
   has_focus: Bool,
-  spoken: [Text],
+  spoken: Utterance,
   start: Size,
   parse: Parse,
 ) -> Bool {
@@ -21,7 +21,7 @@ spec fn matches_rule(
   start: Size,
   parse: Parse,
   grammar: Grammar,
-  spoken: [Text],
+  spoken: Utterance,
 ) -> Bool {
   matches_pattern(
     rule.pattern,
@@ -38,15 +38,15 @@ spec fn matches_pattern(
   before: Parse,
   after: Parse,
   grammar: Grammar,
-  spoken: [Text],
+  spoken: Utterance,
 ) -> Bool {
   claim if result { after.rule == before.rule }
 
   match pattern {
-    :word(word) => matches_word(word, before, after, spoken)
-    :number(slot, low, high) => matches_number(slot, low, high, before, after, spoken)
+    :word(word) => matches_word(word, before, after, spoken.words)
+    :number(slot, low, high) => matches_number(slot, low, high, before, after, spoken.words)
     :name(slot, list_name) => grammar.lists.get(list_name) is some(list)
-      and matches_name(slot, list.value, before, after, spoken)
+      and matches_name(slot, list.value, before, after, spoken.words)
     :choice(options) => any option in options {
       matches_pattern(option, before, after, grammar, spoken)
     }
@@ -61,7 +61,7 @@ spec fn matches_parts(
   before: Parse,
   after: Parse,
   grammar: Grammar,
-  spoken: [Text],
+  spoken: Utterance,
 ) -> Bool {
   claim if result { after.rule == before.rule }
 

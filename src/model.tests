@@ -4,7 +4,7 @@ import random { Rng }
 import ./decision { Contenders }
 import ./numerals
 import ./protocol { Command, Value }
-import ./samples { grammar_of }
+import ./samples { grammar_of, said }
 
 // A kind of slot, as a pattern writes it, and all that can be said for it.
 data SlotKind { notation: Text, meanings: List<(Text, Value)> }
@@ -206,7 +206,7 @@ fn compare(edit rng: Rng) -> Str {
   if best is [winner] {
     cut = readings.filter(reading => is_cut(reading, winner, contenders.focus))
     if not cut.is_empty() {
-      expect contenders.decide(spoken) fails :ambiguous(report)
+      expect contenders.decide(said(spoken.join(" "))) fails :ambiguous(report)
         and report.readings is [first, second]
         and first == winner
         and cut.has(second)
@@ -214,7 +214,7 @@ fn compare(edit rng: Rng) -> Str {
     }
   }
 
-  decided = contenders.decide(spoken) catch rejection {
+  decided = contenders.decide(said(spoken.join(" "))) catch rejection {
     if rejection is :ambiguous(ambiguous) {
       expect ambiguous.readings is [first, second]
         and first != second
@@ -325,11 +325,12 @@ fn compare_long(edit rng: Rng, vocabulary: Vocabulary) -> Str {
   tallies = tally_readings(commands, spoken, contenders.focus)
   best = tallies[spoken.size] else {
     understood = tallies.find_last_where(tally => tally is not none)
-    expect contenders.decide(spoken) fails :unmatched(report) and understood == report.understood
+    expect contenders.decide(said(spoken.join(" "))) fails :unmatched(report)
+      and understood == report.understood
     return "unmatched"
   }
 
-  decided = contenders.decide(spoken) catch :ambiguous(report) {
+  decided = contenders.decide(said(spoken.join(" "))) catch :ambiguous(report) {
     [first, second] = report.readings else panic("a report has two readings")
     expect first != second
     check_is_best(first, commands, spoken, contenders.focus, best)

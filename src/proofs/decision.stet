@@ -16,7 +16,7 @@ spec fn has_no_repeats(found: [Candidate]) -> Bool {
   }
 }
 
-spec fn Contenders.is_summed_up_by(self, found: [Candidate], spoken: [Text]) -> Bool {
+spec fn Contenders.is_summed_up_by(self, found: [Candidate], spoken: Utterance) -> Bool {
   has_no_repeats(found)
     and every candidate in found { @allows(candidate, spoken) }
     and every candidate: Candidate {
@@ -88,23 +88,23 @@ proof fn found_reading_is_real(
   contenders: Contenders,
   found: [Candidate],
   indexes: [Size],
-  spoken: [Text],
+  spoken: Utterance,
 ) {
   require contenders.is_summed_up_by(found, spoken)
-  require chain.covers(phrases_of(found), indexes, spoken.size)
+  require chain.covers(phrases_of(found), indexes, spoken.words.size)
   claim every index in indexes { index < found.size }
   claim contenders.is_reading(picked(found, indexes), spoken)
   claim focused_words(picked(found, indexes)) == chain.score(phrases_of(found), indexes)
 
-  indexes_are_in_range(phrases_of(found), indexes, spoken.size)
-  same_phrases_score_alike(phrases_of(found), indexes, picked(found, indexes), spoken.size)
+  indexes_are_in_range(phrases_of(found), indexes, spoken.words.size)
+  same_phrases_score_alike(phrases_of(found), indexes, picked(found, indexes), spoken.words.size)
 }
 
 proof fn real_reading_is_found_or_tied(
   contenders: Contenders,
   found: [Candidate],
   reading: [Candidate],
-  spoken: [Text],
+  spoken: Utterance,
 ) {
   require found.size <= 1 << 56
   require contenders.is_summed_up_by(found, spoken), contenders.is_reading(reading, spoken)
@@ -112,9 +112,9 @@ proof fn real_reading_is_found_or_tied(
   spec phrases = phrases_of(found)
   spec first = reading.map(candidate => first_stand_in(found, candidate))
   spec second = reading.map(candidate => last_stand_in(found, candidate))
-  claim chain.covers(phrases, first, spoken.size)
+  claim chain.covers(phrases, first, spoken.words.size)
     and chain.score(phrases, first) == focused_words(reading)
-  claim chain.covers(phrases, second, spoken.size)
+  claim chain.covers(phrases, second, spoken.words.size)
     and chain.score(phrases, second) == focused_words(reading)
   claim first != second or picked(found, first) == reading
   claim every place, candidate in reading { phrases.get(first[place]) == candidate.phrase }
@@ -124,8 +124,8 @@ proof fn real_reading_is_found_or_tied(
       or found.get(first_stand_in(found, candidate)) == candidate
   }
 
-  same_phrases_score_alike(phrases, first, reading, spoken.size)
-  same_phrases_score_alike(phrases, second, reading, spoken.size)
+  same_phrases_score_alike(phrases, first, reading, spoken.words.size)
+  same_phrases_score_alike(phrases, second, reading, spoken.words.size)
 }
 
 // Its phrases don't overlap.

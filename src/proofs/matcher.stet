@@ -47,7 +47,7 @@ spec fn is_dead_end(
   parts: [Pattern],
   count: Int,
   grammar: Grammar,
-  spoken: [Text],
+  spoken: Utterance,
 ) -> Bool {
   carries_on(
     parses,
@@ -62,7 +62,7 @@ proof fn dead_end_stays_dead(
   done: Size,
   count: Size,
   grammar: Grammar,
-  spoken: [Text],
+  spoken: Utterance,
 ) {
   require done <= count <= parts.size, is_dead_end(parses, parts, done, grammar, spoken)
   claim is_dead_end(parses, parts, count, grammar, spoken)
