@@ -180,7 +180,7 @@ fn is_partly_taken(phrase: Phrase, is_taken: [Bool]) -> Bool {
 
 // If one grammar runs out of budget, the whole utterance fails, since that tool might have won.
 fn Contenders.candidates(self, spoken: Utterance) -> List<Candidate> fails Rejection {
-  from self
+  from self, spoken
   claim if succeeds { @is_summed_up_by(result, spoken) }
   claim if fails rejection { rejection is :too_complex(_) and matcher.parses_at failed _ }
 
@@ -288,7 +288,7 @@ fn slots_of(parse: Parse) -> Map<Text, Value> {
   for slot in parse.slots {
     slots[slot.name] = match slot.value {
       :number(number) => :number(number)
-      :name(name) => :name(name)
+      :string(string) => :string(string)
     }
   }
 

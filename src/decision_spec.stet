@@ -95,6 +95,6 @@ spec fn has_slots_of(slots: Map<Text, Value>, parse: Parse) -> Bool {
 spec fn is_same_value(matched: SlotValue, sent: Value) -> Bool {
   match matched {
     :number(number) => sent is :number(other) and other == number
-    :name(name) => sent is :name(other) and other == name
+    :string(string) => sent is :string(other) and other == string
   }
 }

@@ -4,7 +4,9 @@ import random { Rng }
 import tasks
 import server/scenarios { checkpoint, close, send_sigterm, start, wait, write_bytes }
 import ./desk_model { Desk, Seat, Verb }
-import ./protocol { Focus, Hello, Message, Request, Role, RuleSource, Say, SetList, SetRules }
+import ./protocol {
+  Command, Focus, Hello, Message, Request, Role, RuleSource, Say, SetList, SetRules,
+}
 import ./samples
 
 with scenarios
@@ -467,6 +469,152 @@ test "before the hello, a name of the wrong size closes the connection" {
   with_broker(() => {
     reply = write_bytes("editor", field.line(size) + "\n", 1s)
     expect error_code(reply.bytes()) == "bad_request" and reply.is_closed()
+  })
+}
+
+const dictating_editor: List<Text> = [
+  "type = type <t:text>",
+  "search = search [for] <t:text>",
+  "next = search next",
+  "replace = replace <old:text> with <new:text>",
+  "delete = delete line",
+  "save = save",
+]
+
+const dictating_terminal: List<Text> = ["commit = commit [<message:text>]", "test = run test"]
+
+fn subscribe(client: Str, rules: [Text]) {
+  _ = receive(client)
+  expect ask(client, subscription(rules.map(rule => rule[..]))) == ok
+}
+
+// Runs a scenario with a recognizer and two tools that have text slots. The editor has the focus.
+fn with_dictation(scenario: fn()) {
+  with_broker(() => {
+    join("recognizer", "mic")
+    for tool in ["editor", "terminal"] { join("tool", tool) }
+    subscribe("editor", dictating_editor)
+    subscribe("terminal", dictating_terminal)
+    expect ask("mic", :focus(Focus { tool: "editor" })) == ok
+    scenario()
+  })
+}
+
+fn calls(commands: [Command]) -> Text {
+  commands
+    .map(command => {
+      slots = command.slots.map((name, value) => "{name}={json.encode(value)}")
+      "{command.tool}.{command.rule}({slots.join(" ")})"
+    })
+    .join(" ")
+}
+
+// Says the words, and returns what they were taken to mean, as in `editor.type(t="hello")`.
+fn meaning_of(words: Str) -> Text {
+  match json.decode<Message>(ask("mic", :say(Say { words }))) {
+    :accepted(batch) => calls(batch.commands)
+    :rejected(report) if report.why.value is :ambiguous(ambiguous) =>
+      ambiguous.readings.map(reading => calls(reading)).join(" OR ")
+    :rejected(report) if report.why.value is :unmatched(unmatched) =>
+      "unmatched after {unmatched.understood}"
+    else => panic("these words are within the limits")
+  }
+}
+
+test "a text slot takes the words as they were written, even ones that make commands" {
+  with_dictation(() => {
+    batch = `"utterance":1,"commands":[{"place":0,"tool":"editor","rule":"type",`
+      + `"words":["type","hello,","world!","twenty","one"],`
+      + `"slots":{"t":"Hello, World! twenty one"}}]}`
+      + "\n"
+    expect ask("mic", :say(Say { words: "Type  Hello, World! twenty one" }))
+      == `{"type":"accepted",` + batch
+    expect receive("editor") == `{"type":"act",` + batch
+    expect meaning_of("type delete line save") == `editor.type(t="delete line save")`
+    expect meaning_of("type 42") == `editor.type(t="42")`
+  })
+}
+
+test "after an unquote, the next command may begin" {
+  with_dictation(() => {
+    words = "save commit Fix the parser UNQUOTE run test"
+    expect meaning_of(words)
+      == `editor.save() terminal.commit(message="Fix the parser") terminal.test()`
+    expect split_of(words)
+      == "editor: save, terminal: commit fix the parser unquote, terminal: run test"
+  })
+}
+
+test "nothing is typed if a slot is empty, or the words after it are unmatched" {
+  with_dictation(() => {
+    expect meaning_of("type hello unquote banana") == "unmatched after 3"
+    expect meaning_of("type") == "unmatched after 0"
+    expect meaning_of("type unquote") == "unmatched after 0"
+    expect receive("editor") == "" and receive("terminal") == ""
+  })
+}
+
+test "a pattern goes on after a text slot only if I say unquote" {
+  with_dictation(() => {
+    expect meaning_of("replace foo bar unquote with baz")
+      == `editor.replace(new="baz" old="foo bar")`
+    expect meaning_of("replace foo with baz") == "unmatched after 0"
+  })
+}
+
+test "the focus can't cut another tool's dictation" {
+  with_dictation(() => {
+    commit = `terminal.commit(message="delete line")`
+    expect meaning_of("commit delete line") == "terminal.commit() editor.delete() OR {commit}"
+    expect meaning_of("commit delete line unquote") == commit
+    expect ask("mic", :focus(Focus { tool: "terminal" })) == ok
+    expect meaning_of("commit delete line") == commit
+  })
+}
+
+test "an observer's text slot runs to the end of a command, and adds no parse" {
+  with_dictation(() => {
+    join("observer", "log")
+    subscribe("log", ["any = run <rest:text>"])
+    expect meaning_of("run test save") == "terminal.test() editor.save()"
+    expect receive("log")
+      == `{"type":"heard","utterance":1,"commands":[`
+        + `{"place":0,"tool":"terminal","rule":"test","words":["run","test"],"slots":{}}]}`
+        + "\n"
+    expect meaning_of("run away") == "unmatched after 0"
+    expect receive("log") == ""
+  })
+}
+
+test "a copy of a dictation has the winner's slots, and goes only where all of its words match" {
+  with_dictation(() => {
+    for observer in ["log", "short"] { join("observer", observer) }
+    subscribe("log", ["any = replace <a:text> <b:text>"])
+    subscribe("short", ["any = replace <a:text>"])
+    expect say("replace Foo unquote with Bar unquote save").size == 1
+    expect json.decode<Message>(receive("log")) is :heard(batch)
+      and calls(batch.commands) == `editor.replace(new="Bar" old="Foo")`
+    expect receive("short") == ""
+  })
+}
+
+test "no phrase can begin with a text slot" {
+  with_dictation(() => {
+    for pattern in ["<t:text>", "[say] <t:text>", "(say | <t:text>) now"] {
+      expect summary(ask("terminal", subscription(["any = {pattern}"]))) == ["error bad_grammar"]
+      expect meaning_of("run test") == "terminal.test()"
+      expect received("terminal") == ["act 0:terminal.test"]
+    }
+
+    subscribe("terminal", ["any = <n:number> <t:text>"])
+  })
+}
+
+test "1,000 rules with text slots are within the steps, on the longest utterance" {
+  with_dictation(() => {
+    subscribe("terminal", List.filled_by(1000, i => "rule{i + 1} = w{i + 1} <t:text>"))
+    words = List.filled_by(100, i => "w{i + 1}")
+    expect meaning_of(words.join(" ")) == "terminal.rule1(t=\"{words[1..].join(" ")}\")"
   })
 }
 

@@ -8,9 +8,10 @@ import ./grammar { Grammar, Rule }
 import ./names { Name, Names }
 import ./pattern { Pattern }
 import ./speech { Number }
-import ./utterance { Utterance }
+import ./utterance { Dictation, Utterance }
 
-pub type SlotValue = number(Int) | name(Str)
+// A name's value and dictated words are both strings, since a tool can't tell them apart.
+pub type SlotValue = number(Int) | string(Str)
 pub data Slot { name: Str, value: SlotValue }
 
 // The slots are sorted by name, so parses that mean the same are equal. `end` is the position after
@@ -40,7 +41,7 @@ fn long_word_steps(words: [Text]) -> Int { words.sum(word => word.size / 32 * 10
 
 // What it costs besides to compare this parse with another.
 fn Parse.long_value_steps(self) -> Int {
-  @slots.sum(slot => if slot.value is :name(value) { value.size / 256 } else { 0 })
+  @slots.sum(slot => if slot.value is :string(value) { value.size / 256 } else { 0 })
 }
 
 // Returns up to two different parses of each phrase that begins at `start`.
@@ -51,7 +52,7 @@ pub fn parses_at(
   start: Size,
   edit budget: Budget,
 ) -> List<Parse> fails OverBudget {
-  from grammar
+  from grammar, spoken
   claim if succeeds {
     has_no_repeats(result)
       and every parse in result { is_parse_at(grammar, has_focus, spoken, start, parse) }
@@ -93,7 +94,7 @@ fn advance(
   spoken: Utterance,
   edit budget: Budget,
 ) -> List<Parse> fails OverBudget {
-  from pattern, parses, grammar
+  from pattern, parses, grammar, spoken
   claim if succeeds {
     carries_on(
       parses,
@@ -110,6 +111,7 @@ fn advance(
       list = grammar.lists.get(list_name) else return []
       after_name(slot, list.value, parses, spoken.words, edit budget)
     }
+    :text(slot) => after_text(slot, parses, spoken, edit budget)
     :choice(options) => {
       var longer = List<Parse>()
       for at, option in options {
@@ -258,10 +260,26 @@ fn after_name(
 
       invariant every i in 0..done { has_taken_name(longer, parse, slot, search.found[i]) }
 
-      keep(edit longer, parse.filling(slot, :name(name.value), name.end), edit budget)
+      keep(edit longer, parse.filling(slot, :string(name.value), name.end), edit budget)
     }
 
     proof dropped_names_hide_nothing(longer, parse, slot, search.found)
+  }
+
+  longer
+}
+
+fn after_text(slot: Str, parses: [Parse], spoken: Utterance, edit budget: Budget) -> List<Parse>
+    fails OverBudget {
+  from slot, parses, spoken
+  claim if succeeds {
+    carries_on(parses, result, (before, after) => matches_text(slot, before, after, spoken))
+  }
+
+  var longer = List<Parse>()
+  for parse in parses {
+    dictation = spoken.dictation_at(parse.end) else continue
+    keep(edit longer, parse.filling(slot, :string(dictation.text), dictation.end), edit budget)
   }
 
   longer

@@ -4,10 +4,11 @@ import ./samples { grammar_of, said }
 fn matches(rules: [Str], text: Str, has_focus: Bool = true) -> List<Text> {
   grammar = grammar_of(rules, ["main", "main test = tests", "notes = a", "notes = b"])
   var budget = Budget()
-  parses_at(grammar, has_focus, said(text), 0, edit budget).map(parse => {
+  spoken = said(text)
+  parses_at(grammar, has_focus, spoken, 0, edit budget).map(parse => {
     slots = parse.slots.map(slot => match slot.value {
       :number(number) => " {slot.name}={number}"
-      :name(name) => " {slot.name}={name}"
+      :string(string) => " {slot.name}={string}"
     })
 
     "{parse.rule}{slots.join("")} /{parse.end}"
@@ -32,6 +33,12 @@ expect matches(["open = open <f:@unset>"], "open main").is_empty()
 expect matches(["a! = stop", "b = stop"], "stop") == ["a /1", "b /1"]
 expect matches(["a! = stop", "b = stop"], "stop", has_focus: false) == ["b /1"]
 expect matches(["a = stop", "b = stop", "c = stop"], "stop") == ["a /1", "b /1"]
+
+expect matches(["a = type <t:text> [now]"], "type It now") == ["a t=It now /3"]
+expect matches(["a = type <t:text> [now]"], "type It unquote now") == ["a t=It /4", "a t=It /3"]
+expect matches(["a = type (<t:text> | stop)"], "type stop it") == ["a t=stop it /3", "a /2"]
+expect matches(["a = type <t:text> unquote"], "type it unquote").is_empty()
+expect matches(["a = type <t:text> unquote"], "type it unquote unquote") == ["a t=it /4"]
 
 test "two ways to match a rule are one parse if they fill the slots alike" {
   expect matches(["go = [now] [now] (go | go)"], "now go") == ["go /2"]

@@ -47,6 +47,7 @@ spec fn matches_pattern(
     :number(slot, low, high) => matches_number(slot, low, high, before, after, spoken.words)
     :name(slot, list_name) => grammar.lists.get(list_name) is some(list)
       and matches_name(slot, list.value, before, after, spoken.words)
+    :text(slot) => matches_text(slot, before, after, spoken)
     :choice(options) => any option in options {
       matches_pattern(option, before, after, grammar, spoken)
     }
@@ -94,7 +95,14 @@ spec fn matches_number(
 spec fn matches_name(slot: Str, list: Names, before: Parse, after: Parse, spoken: [Text]) -> Bool {
   any name: Name {
     list.has_at(spoken, before.end, name)
-      and is_step(before, after, Slot { name: slot, value: :name(name.value) }, name.end)
+      and is_step(before, after, Slot { name: slot, value: :string(name.value) }, name.end)
+  }
+}
+
+spec fn matches_text(slot: Str, before: Parse, after: Parse, spoken: Utterance) -> Bool {
+  any dictation: Dictation {
+    utterance.is_dictation(spoken.words, spoken.written, before.end, dictation)
+      and is_step(before, after, Slot { name: slot, value: :string(dictation.text) }, dictation.end)
   }
 }
 

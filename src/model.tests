@@ -72,7 +72,7 @@ fn Vocabulary.random_atom(self, edit rng: Rng, slot: Str) -> Fragment {
   match rng.below(6) {
     0 => @numbers[rng.below(@numbers.size)].fragment(slot)
     1 => {
-      meanings = @names.map(((say, value)) => (say, Value.name(value)))
+      meanings = @names.map(((say, value)) => (say, Value.string(value)))
       SlotKind { notation: "@names", meanings }.fragment(slot)
     }
     else => {

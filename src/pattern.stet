@@ -7,6 +7,7 @@ pub type Pattern =
   | word(Text)
   | number(slot: Text, low: Int, high: Int)
   | name(slot: Text, list: Text)
+  | text(slot: Text)
   | sequence(List<Pattern>)
   | choice(List<Pattern>)
 
@@ -14,7 +15,8 @@ const nothing: Pattern = :sequence([])
 const label_letters = ascii_set_where(c => c is 'a'..='z' | 'A'..='Z' | '0'..='9' | '_' | '-')
 const digits = ascii_set("0123456789")
 
-// Every phrase of the result has at least one word, and fills no slot twice.
+// Every phrase of the result has at least one word, doesn't begin with a text slot, and fills no
+// slot twice.
 pub fn parse(text: Str) -> Pattern fails ParseError {
   var input = scan.new(text)
   pattern = parse_choice(edit input) catch TooDeep(_) {
@@ -23,6 +25,12 @@ pub fn parse(text: Str) -> Pattern fails ParseError {
 
   input.expect_end()
   if pattern.can_be_silent() { fail input.error_at(0, "a phrase needs at least one word") }
+
+  // Every misheard utterance would match such a phrase.
+  if pattern.can_begin_with_text() {
+    fail input.error_at(0, "a phrase can't begin with a text slot")
+  }
+
   pattern
 }
 
@@ -80,12 +88,13 @@ fn parse_part(edit input: Scanner) -> Pattern {
   :word(unicode.name_key(word))
 }
 
-// Reads `count:number`, `count:1..99` or `file:@files`.
+// Reads `count:number`, `count:1..99`, `file:@files` or `message:text`.
 fn parse_slot(edit input: Scanner) -> Pattern {
   slot = parse_label(edit input, "slot")
   input.expect_token(":")
   if input.eat_token("@") { return :name(slot, parse_label(edit input, "list")) }
   if input.eat_keyword("number", label_letters) { return :number(slot, 0, speech.max_number) }
+  if input.eat_keyword("text", label_letters) { return :text(slot) }
 
   start = input.offset()
   low = input.eat_word(digits).to_int()
@@ -109,9 +118,25 @@ fn parse_label(edit input: Scanner, kind: Str) -> Text {
 
 fn Pattern.can_be_silent(self) -> Bool {
   match self {
-    :word(_) | :number(_, _, _) | :name(_, _) => false
+    :word(_) | :number(_, _, _) | :name(_, _) | :text(_) => false
     :sequence(parts) => parts.all(part => part.can_be_silent())
     :choice(options) => options.any(option => option.can_be_silent())
+  }
+}
+
+fn Pattern.can_begin_with_text(self) -> Bool {
+  match self {
+    :word(_) | :number(_, _, _) | :name(_, _) => false
+    :text(_) => true
+    :sequence(parts) => {
+      for part in parts {
+        if part.can_begin_with_text() { return true }
+        if not part.can_be_silent() { break }
+      }
+
+      false
+    }
+    :choice(options) => options.any(option => option.can_begin_with_text())
   }
 }
 
@@ -119,7 +144,7 @@ fn Pattern.slots(self) -> Set<Text> {
   var slots = Set<Text>()
   match self {
     :word(_) => {}
-    :number(slot, _, _) | :name(slot, _) => slots.add(slot)
+    :number(slot, _, _) | :name(slot, _) | :text(slot) => slots.add(slot)
     :sequence(inner) | :choice(inner) => for pattern in inner { slots.add_all(pattern.slots()) }
   }
 

@@ -7,6 +7,7 @@ expect parse("go [to]") == :sequence([:word("go"), :choice([:word("to"), nothing
 expect parse("<n:number>") == :number("n", 0, 999_999_999)
 expect parse("< n : 1..9 >") == :number("n", 1, 9)
 expect parse("<file:@files>") == :name("file", "files")
+expect parse("say < t : text >") == :sequence([:word("say"), :text("t")])
 expect parse("up <n:number> | <n:number> up").slots().keys() == ["n"]
 expect parse("go <n:number> [<n:@names>]") fails ParseError { column: 15, .. }
 
@@ -29,6 +30,10 @@ test "a bad pattern is refused" {
     "<n:1..>",
     "<n:0..1000000000>",
     "<n:number",
+    "say <t:texts>",
+    "say <t:text> <t:text>",
+    "go | <t:text>",
+    "[go] ([up] | on) [<t:text>] now",
   )
   expect parse(text) fails ParseError { .. }
 }
@@ -51,6 +56,7 @@ const tokens: List<Text> = [
   "]",
   "|",
   "<n:number>",
+  "<t:text>",
   "<n:",
   "@x",
   ">",
@@ -70,10 +76,11 @@ const slot_names: List<Text> = ["a", "b", "c"]
 fn random_sample(edit rng: Rng, depth: Int) -> Sample {
   if depth == 0 or rng.below(4) == 0 {
     slot = slot_names[rng.below(slot_names.size)]
-    return match rng.below(4) {
+    return match rng.below(5) {
       0 => Sample { text: "<{slot}:2..30>", pattern: :number(slot, 2, 30), paths: [[slot]] }
       1 => Sample { text: "<{slot}:@files>", pattern: :name(slot, "files"), paths: [[slot]] }
       2 => Sample { text: "Go", pattern: :word("go"), paths: [["go"]] }
+      3 => Sample { text: "<{slot}:text>", pattern: :text(slot), paths: [["dictation", slot]] }
       else => Sample { text: "up", pattern: :word("up"), paths: [["up"]] }
     }
   }
@@ -103,13 +110,17 @@ fn random_sample(edit rng: Rng, depth: Int) -> Sample {
   }
 }
 
-test "a nested pattern reads back, unless a way through it is silent or fills a slot twice" {
+fn is_refused(path: [Text]) -> Bool {
+  path.is_empty()
+    or path[0] == "dictation"
+    or slot_names.any(slot => path.count(step => step == slot) > 1)
+}
+
+test "a nested pattern reads back, unless a path is silent, begins with text or fills a slot twice" {
   var rng = random.new(1), refused = 0
-  for _ in 0..1000 {
+  for _ in 0..1500 {
     sample = random_sample(edit rng, 4)
-    if sample.paths.any(
-      path => path.is_empty() or slot_names.any(slot => path.count(step => step == slot) > 1)
-    ) {
+    if sample.paths.any(path => is_refused(path)) {
       expect parse(sample.text) fails ParseError { .. }
       refused += 1
     } else {
@@ -117,5 +128,5 @@ test "a nested pattern reads back, unless a way through it is silent or fills a 
     }
   }
 
-  expect 200 < refused < 800
+  expect 300 < refused < 1200
 }

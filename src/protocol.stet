@@ -36,7 +36,7 @@ pub type ErrorCode = bad_request | bad_grammar | name_taken | not_allowed | over
 // Why a request was turned down. Such a request changes nothing.
 pub data Error { code: ErrorCode, message: Text }
 
-pub type Value = number(Int) | name(Text)
+pub type Value = number(Int) | string(Text)
 pub Value is Json { tag = :untagged }
 
 // One parsed phrase. `place` is how many commands come before it in the utterance.

@@ -12,7 +12,7 @@ spec fn has_taken_number(longer: [Parse], parse: Parse, slot: Str, number: Numbe
 }
 
 spec fn has_taken_name(longer: [Parse], parse: Parse, slot: Str, name: Name) -> Bool {
-  has_stepped(longer, parse, Slot { name: slot, value: :name(name.value) }, name.end)
+  has_stepped(longer, parse, Slot { name: slot, value: :string(name.value) }, name.end)
 }
 
 proof fn step_hides_nothing(
