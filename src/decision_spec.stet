@@ -1,14 +1,15 @@
 // What an utterance can mean, said of the grammars themselves and not of what a search finds.
 part of decision
 
-// A connected tool has a rule that matches these words, and that the focus allows.
+// A connected tool has a rule that matches these words, and that the focus allows. No other way
+// that the tool has to match them puts fewer into text slots.
 spec fn Contenders.allows(self, candidate: Candidate, spoken: Utterance) -> Bool {
   Candidate { phrase, tool, parse } = candidate
   @tools.get(tool) is some(grammar)
     and phrase.is_focused == (@focus == tool)
     and phrase.start < spoken.words.size
     and phrase.end == parse.end
-    and matcher.is_parse_at(grammar.value, phrase.is_focused, spoken, phrase.start, parse)
+    and matcher.counts_at(grammar.value, phrase.is_focused, spoken, phrase.start, parse)
 }
 
 // The phrases follow one another from the first word, with no gap or overlap.

@@ -562,6 +562,32 @@ test "a pattern goes on after a text slot only if I say unquote" {
   })
 }
 
+test "of one tool's ways to match the same words, the one that dictates fewest wins" {
+  with_dictation(() => {
+    expect meaning_of("search for cats") == `editor.search(t="cats")`
+    expect meaning_of("search for for loops") == `editor.search(t="for loops")`
+    expect meaning_of("search next") == "editor.next()"
+    expect meaning_of("search next unquote") == `editor.search(t="next")`
+    expect meaning_of("search next save")
+      == `editor.search(t="next save") OR editor.next() editor.save()`
+  })
+}
+
+test "dictation is displaced only by a rule of the same tool that could act" {
+  with_dictation(() => {
+    expect ask("mic", :focus(Focus { tool: "terminal" })) == ok
+    expect meaning_of("search next") == "editor.next()"
+    subscribe("editor", dictating_editor.map(rule => rule.replace("next =", "next! =")))
+    expect meaning_of("search next") == `editor.search(t="next")`
+
+    subscribe("editor", dictating_editor)
+    subscribe("terminal", dictating_terminal + ["search = search <t:text>"])
+    expect meaning_of("search next") == `terminal.search(t="next")`
+    expect ask("mic", :blur(Focus { tool: "terminal" })) == ok
+    expect meaning_of("search next") == `editor.next() OR terminal.search(t="next")`
+  })
+}
+
 test "the focus can't cut another tool's dictation" {
   with_dictation(() => {
     commit = `terminal.commit(message="delete line")`

@@ -2,6 +2,8 @@
 //
 // All the partial parses of a rule move through its pattern together, and at most two are kept for
 // each end position. Two show an ambiguity, and keeping them all would take exponential time.
+// They're from those that have dictated the fewest words so far, since the same words can follow
+// them all.
 part matcher_spec, proofs/matcher
 
 import ./grammar { Grammar, Rule }
@@ -15,8 +17,13 @@ pub type SlotValue = number(Int) | string(Str)
 pub data Slot { name: Str, value: SlotValue }
 
 // The slots are sorted by name, so parses that mean the same are equal. `end` is the position after
-// the last word.
-pub type Parse { pub readonly rule: Str, pub readonly slots: List<Slot>, pub readonly end: Size }
+// the last word, and `dictated` is how many of the words are in text slots.
+pub type Parse {
+  pub readonly rule: Str,
+  pub readonly slots: List<Slot>,
+  pub readonly end: Size,
+  pub readonly dictated: Size,
+}
   claim every j in 0..@slots.size {
     every i in 0..j { @slots[i].name <= @slots[j].name }
   }
@@ -44,7 +51,8 @@ fn Parse.long_value_steps(self) -> Int {
   @slots.sum(slot => if slot.value is :string(value) { value.size / 256 } else { 0 })
 }
 
-// Returns up to two different parses of each phrase that begins at `start`.
+// Returns up to two different parses of each phrase that begins at `start`. They're from those
+// that put the fewest of its words into text slots.
 pub fn parses_at(
   grammar: Grammar,
   has_focus: Bool,
@@ -55,7 +63,15 @@ pub fn parses_at(
   from grammar, spoken
   claim if succeeds {
     has_no_repeats(result)
-      and every parse in result { is_parse_at(grammar, has_focus, spoken, start, parse) }
+      and every parse in result { counts_at(grammar, has_focus, spoken, start, parse) }
+  }
+
+  claim if succeeds {
+    every parse: Parse {
+      if counts_at(grammar, has_focus, spoken, start, parse) {
+        result.has(parse) or is_ambiguous_at(result, parse.end)
+      }
+    }
   }
 
   claim if succeeds {
@@ -67,7 +83,7 @@ pub fn parses_at(
   var found = List<Parse>()
   for rule in grammar.rules.value {
     if rule.needs_focus and not has_focus { continue }
-    empty = Parse { rule: rule.name, slots: [], end: start }
+    empty = Parse { rule: rule.name, slots: [], end: start, dictated: 0 }
     keep_all(edit found, advance(rule.pattern, [empty], grammar, spoken, edit budget), edit budget)
   }
 
@@ -167,7 +183,7 @@ fn after_word(word: Text, parses: [Parse], spoken: [Text], edit budget: Budget) 
   for at, parse in parses {
     invariant every i in 0..at {
       if spoken.get(parses[i].end) == word {
-        has_stepped(longer, parses[i], none, parses[i].end + 1)
+        has_stepped(longer, parses[i], none, parses[i].end + 1, 0)
       }
     }
 
@@ -198,7 +214,7 @@ fn after_number(
 
   var longer = List<Parse>()
   for at, parse in parses {
-    invariant has_no_repeats(longer)
+    invariant is_tidy(longer)
     invariant every i in 0..at {
       every number: Number {
         if speech.is_number_at(spoken, parses[i].end, number) and low <= number.value <= high {
@@ -279,26 +295,30 @@ fn after_text(slot: Str, parses: [Parse], spoken: Utterance, edit budget: Budget
   var longer = List<Parse>()
   for parse in parses {
     dictation = spoken.dictation_at(parse.end) else continue
-    keep(edit longer, parse.filling(slot, :string(dictation.text), dictation.end), edit budget)
+    keep(
+      edit longer,
+      parse.filling(slot, :string(dictation.text), dictation.end, dictation.word_count),
+      edit budget,
+    )
   }
 
   longer
 }
 
-fn Parse.filling(self, slot: Str, value: SlotValue, end: Size) -> Parse {
-  claim is_step(self, result, Slot { name: slot, value }, end)
+fn Parse.filling(self, slot: Str, value: SlotValue, end: Size, dictated: Size = 0) -> Parse {
+  claim is_step(self, result, Slot { name: slot, value }, end, dictated)
 
   var slots = @slots
   slots.insert(@slots.partition_point(other => other.name < slot), Slot { name: slot, value })
-  Parse { rule: @rule, slots, end }
+  Parse { rule: @rule, slots, end, dictated: @dictated + dictated }
 }
 
 inline fn keep_all(edit parses: List<Parse>, take more: List<Parse>, edit budget: Budget)
     fails OverBudget {
   from more
 
-  proved require has_no_repeats(parses)
-  claim has_no_repeats(parses)
+  proved require is_tidy(parses)
+  claim is_tidy(parses)
   claim every parse in parses { (old parses).has(parse) or (old more).has(parse) }
   claim if succeeds {
     every parse: Parse {
@@ -315,14 +335,28 @@ inline fn keep_all(edit parses: List<Parse>, take more: List<Parse>, edit budget
   }
 }
 
-// Adds a parse unless it's already there, or two others end at the same word.
+// Adds a parse unless it's already there, or is crowded out. It displaces any that end at the same
+// word and dictate more.
 fn keep(edit parses: List<Parse>, take parse: Parse, edit budget: Budget) fails OverBudget {
-  proved require has_no_repeats(parses)
-  claim has_no_repeats(parses)
-  claim parses == old parses or parses == old parses + [old parse]
+  proved require is_tidy(parses)
+  claim is_tidy(parses)
+  claim every kept in parses { (old parses).has(kept) or kept == old parse }
+  claim every other: Parse {
+    if accounts_for(old parses, other) { accounts_for(parses, other) }
+  }
+
   claim if succeeds { accounts_for(parses, old parse) }
 
   budget.spend(allocation_steps + (parses.size + parse.slots.size) / 4 + parse.long_value_steps())
-  if parses.count(other => other.end == parse.end) >= 2 { return }
-  if not parses.any(other => other.end == parse.end and other == parse) { parses.push(parse) }
+  end = parse.end
+  if parses.first_where(other => other.end == end) is some(rival) {
+    if rival.dictated < parse.dictated { return }
+    if rival.dictated > parse.dictated {
+      parses.retain(other => other.end != end)
+    } else if parses.count(other => other.end == end) >= 2 or rival == parse {
+      return
+    }
+  }
+
+  parses.push(parse)
 }

@@ -47,6 +47,31 @@ test "two ways to match a rule are one parse if they fill the slots alike" {
   expect matches([swapped], "one two").size == 2
 }
 
+test "only the ways that dictate the fewest words count, wherever they're found" {
+  (text, word) = ("a = go <t:text>", "b = go on")
+  expect matches([text, word], "go on") == ["b /2"]
+  expect matches([word, text], "go on") == ["b /2"]
+  expect matches([text, "c = go <u:text>", word], "go on") == ["b /2"]
+  expect matches(["a = go (<t:text> | <u:text> | on <v:text>)"], "go on up") == ["a v=up /3"]
+  expect matches(["a = go (<t:text> | <t:@names>)"], "go Main") == ["a t=main /2"]
+}
+
+test "the words of all of a phrase's text slots are counted, but not their unquotes" {
+  rules = ["a = go <s:text> <t:text>", "b = go <s:text> x y"]
+  expect matches(rules, "go w unquote x y") == ["b s=w /5"]
+  expect matches(["a = go <t:text> y", "b = go x unquote <t:text>"], "go x unquote y")
+    == ["a t=x /4", "b t=y /4"]
+}
+
+test "dictated words fill a slot alike wherever they were, and like a name with that value" {
+  either = "a = go [x unquote] <t:text> [x unquote]"
+  expect matches([either], "go x unquote x unquote") == ["a t=x /5", "a t=x /3"]
+  expect matches([either], "go X unquote x unquote") == ["a t=X /5", "a t=x /5", "a t=X /3"]
+
+  swapped = "a = go (<s:@names> unquote <t:text> | <s:text> <t:@names>)"
+  expect matches([swapped], "go main unquote main") == ["a s=main t=main /4"]
+}
+
 fn optional_numbers(count: Size) -> Text { List.filled_by(count, i => "[<n{i}:number>]").join(" ") }
 
 test "a rule with millions of parses is found to be ambiguous" {

@@ -1,6 +1,23 @@
 // What it means for a pattern to match, with no limit on the number of parses or on the work.
 part of matcher
 
+// No other parse of the very same words, by any rule that the focus allows, dictates fewer of them.
+pub spec fn counts_at(
+  grammar: Grammar,
+  has_focus: Bool,
+  spoken: Utterance,
+  start: Size,
+  parse: Parse,
+) -> Bool {
+  opaque
+
+  is_parse_at(grammar, has_focus, spoken, start, parse) and every other: Parse {
+    if is_parse_at(grammar, has_focus, spoken, start, other) and other.end == parse.end {
+      parse.dictated <= other.dictated
+    }
+  }
+}
+
 // One of the rules that the focus allows matches the words from `start`, and gives this parse.
 pub spec fn is_parse_at(
   grammar: Grammar,
@@ -25,7 +42,7 @@ spec fn matches_rule(
 ) -> Bool {
   matches_pattern(
     rule.pattern,
-    Parse { rule: rule.name, slots: [], end: start },
+    Parse { rule: rule.name, slots: [], end: start, dictated: 0 },
     parse,
     grammar,
     spoken,
@@ -74,7 +91,7 @@ spec fn matches_parts(
 }
 
 spec fn matches_word(word: Text, before: Parse, after: Parse, spoken: [Text]) -> Bool {
-  spoken.get(before.end) == word and is_step(before, after, none, before.end + 1)
+  spoken.get(before.end) == word and is_step(before, after, none, before.end + 1, 0)
 }
 
 spec fn matches_number(
@@ -88,30 +105,40 @@ spec fn matches_number(
   any number: Number {
     speech.is_number_at(spoken, before.end, number)
       and low <= number.value <= high
-      and is_step(before, after, Slot { name: slot, value: :number(number.value) }, number.end)
+      and is_step(before, after, Slot { name: slot, value: :number(number.value) }, number.end, 0)
   }
 }
 
 spec fn matches_name(slot: Str, list: Names, before: Parse, after: Parse, spoken: [Text]) -> Bool {
   any name: Name {
     list.has_at(spoken, before.end, name)
-      and is_step(before, after, Slot { name: slot, value: :string(name.value) }, name.end)
+      and is_step(before, after, Slot { name: slot, value: :string(name.value) }, name.end, 0)
   }
 }
 
 spec fn matches_text(slot: Str, before: Parse, after: Parse, spoken: Utterance) -> Bool {
   any dictation: Dictation {
     utterance.is_dictation(spoken.words, spoken.written, before.end, dictation)
-      and is_step(before, after, Slot { name: slot, value: :string(dictation.text) }, dictation.end)
+      and is_step(
+        before,
+        after,
+        Slot { name: slot, value: :string(dictation.text) },
+        dictation.end,
+        dictation.word_count,
+      )
   }
 }
 
-// `after` is `before`, carried on to `end`, and with one more slot if one was filled.
-spec fn is_step(before: Parse, after: Parse, filled: Slot?, end: Int) -> Bool {
-  after.rule == before.rule and after.end == end and match filled {
-    some(slot) => after.slots == with_slot(before.slots, slot)
-    none => after.slots == before.slots
-  }
+// `after` is `before`, carried on to `end`, and with one more slot if one was filled. It puts
+// `dictated` more words into text slots.
+spec fn is_step(before: Parse, after: Parse, filled: Slot?, end: Int, dictated: Int) -> Bool {
+  after.rule == before.rule
+    and after.end == end
+    and after.dictated == before.dictated + dictated
+    and match filled {
+      some(slot) => after.slots == with_slot(before.slots, slot)
+      none => after.slots == before.slots
+    }
 }
 
 spec fn with_slot(slots: [Slot], slot: Slot) -> [Slot] {
@@ -136,9 +163,20 @@ spec fn carries_on(parses: [Parse], longer: [Parse], leads_to: fn(Parse, Parse) 
     }
 }
 
-// The parse was kept, or else two others were that end at the same word.
+// The parse was kept, or else others were that make it needless.
 pub spec fn accounts_for(parses: [Parse], parse: Parse) -> Bool {
-  parses.has(parse) or is_ambiguous_at(parses, parse.end)
+  parses.has(parse) or is_crowded_out(parses, parse.end, parse.dictated)
+}
+
+// Of the parses that end here, one dictates fewer words than this, or two dictate just as many.
+spec fn is_crowded_out(parses: [Parse], end: Int, dictated: Int) -> Bool {
+  any first in parses {
+    first.end == end
+      and (first.dictated < dictated
+        or (first.dictated == dictated and any second in parses {
+          first != second and second.end == end and second.dictated == dictated
+        }))
+  }
 }
 
 pub spec fn is_ambiguous_at(parses: [Parse], end: Int) -> Bool {
@@ -150,5 +188,12 @@ pub spec fn is_ambiguous_at(parses: [Parse], end: Int) -> Bool {
 pub spec fn has_no_repeats(parses: [Parse]) -> Bool {
   every j in 0..parses.size {
     every i in 0..j { parses[i] != parses[j] }
+  }
+}
+
+// No parse is there twice, and none dictates more than another that ends at the same word.
+spec fn is_tidy(parses: [Parse]) -> Bool {
+  has_no_repeats(parses) and every first in parses {
+    every second in parses { first.end != second.end or first.dictated == second.dictated }
   }
 }

@@ -1,18 +1,20 @@
 // Why two parses for each end are enough: whatever can follow a parse that was dropped can also
-// follow the two that were kept, and they're still different afterward.
+// follow those that were kept, and adds as many dictated words to each. So one that dictated fewer
+// still does afterward, and two that were different still are.
 part of matcher
 
 // `longer` accounts for this parse, taken one step further.
-spec fn has_stepped(longer: [Parse], parse: Parse, filled: Slot?, end: Int) -> Bool {
-  is_ambiguous_at(longer, end) or any next in longer { is_step(parse, next, filled, end) }
+spec fn has_stepped(longer: [Parse], parse: Parse, filled: Slot?, end: Int, dictated: Int) -> Bool {
+  is_crowded_out(longer, end, parse.dictated + dictated)
+    or any next in longer { is_step(parse, next, filled, end, dictated) }
 }
 
 spec fn has_taken_number(longer: [Parse], parse: Parse, slot: Str, number: Number) -> Bool {
-  has_stepped(longer, parse, Slot { name: slot, value: :number(number.value) }, number.end)
+  has_stepped(longer, parse, Slot { name: slot, value: :number(number.value) }, number.end, 0)
 }
 
 spec fn has_taken_name(longer: [Parse], parse: Parse, slot: Str, name: Name) -> Bool {
-  has_stepped(longer, parse, Slot { name: slot, value: :string(name.value) }, name.end)
+  has_stepped(longer, parse, Slot { name: slot, value: :string(name.value) }, name.end, 0)
 }
 
 proof fn step_hides_nothing(
@@ -22,14 +24,15 @@ proof fn step_hides_nothing(
   after: Parse,
   filled: Slot?,
   end: Int,
+  dictated: Int,
 ) {
   about accounts_for(parses, before),
-    is_step(before, after, filled, end),
+    is_step(before, after, filled, end, dictated),
     accounts_for(longer, after)
 
-  require accounts_for(parses, before), is_step(before, after, filled, end)
+  require accounts_for(parses, before), is_step(before, after, filled, end, dictated)
   require every parse in parses {
-    if parse.end == before.end { has_stepped(longer, parse, filled, after.end) }
+    if parse.end == before.end { has_stepped(longer, parse, filled, after.end, dictated) }
   }
 
   claim accounts_for(longer, after)
