@@ -9,8 +9,13 @@ import ./samples { grammar_of, said }
 // A kind of slot, as a pattern writes it, and all that can be said for it.
 data SlotKind { notation: Text, meanings: List<(Text, Value)> }
 
-// What the random patterns are made from, besides a few plain words.
-data Vocabulary { numbers: List<SlotKind>, names: List<(Text, Text)> }
+// What the random patterns are made from.
+data Vocabulary {
+  numbers: List<SlotKind>,
+  names: List<(Text, Text)>,
+  words: List<Text> = ["go", "up", "one", "red"],
+  has_text: Bool = false,
+}
 
 // No other number up to 21 is ever spoken with this one.
 fn small_vocabulary() -> Vocabulary {
@@ -50,6 +55,17 @@ fn large_vocabulary() -> Vocabulary {
   Vocabulary { numbers, names }
 }
 
+// It has few words, so that one tool's rules often match the same ones.
+fn dictating_vocabulary() -> Vocabulary {
+  Vocabulary {
+    ..small_vocabulary(),
+    names: [("go", "go"), ("up", "c"), ("up", "d"), ("up unquote", "up")],
+    words: ["go", "go", "up", "up", "unquote"],
+    has_text: true,
+  }
+}
+
+// A text slot is written as one word, such as "<s1", until there's an utterance to fill it from.
 data Saying { words: List<Text>, slots: Map<Text, Value> = Map() }
 
 // A pattern's text, and all that it matches.
@@ -69,14 +85,15 @@ fn SlotKind.fragment(self, slot: Str) -> Fragment {
 }
 
 fn Vocabulary.random_atom(self, edit rng: Rng, slot: Str) -> Fragment {
-  match rng.below(6) {
+  match rng.below(if @has_text { 9 } else { 6 }) {
     0 => @numbers[rng.below(@numbers.size)].fragment(slot)
     1 => {
       meanings = @names.map(((say, value)) => (say, Value.string(value)))
       SlotKind { notation: "@names", meanings }.fragment(slot)
     }
+    6..=8 => Fragment { text: "<{slot}:text>", sayings: [Saying { words: ["<{slot}"] }] }
     else => {
-      word = ["go", "up", "one", "red"][rng.below(4)]
+      word = @words[rng.below(@words.size)]
       Fragment { text: word, sayings: [Saying { words: [word] }] }
     }
   }
@@ -114,7 +131,8 @@ fn Vocabulary.random_pattern(self, edit rng: Rng) -> Fragment {
     pattern = pattern.then(@random_part(edit rng, "s{i}", required != i))
   }
 
-  pattern
+  if not pattern.sayings.any(saying => saying.words[0].starts_with("<")) { return pattern }
+  Fragment { text: "go", sayings: [Saying { words: ["go"] }] }.then(pattern)
 }
 
 // Returns some tools, and every command that they could be given under their focus.
@@ -148,12 +166,76 @@ fn Vocabulary.random_desk(self, edit rng: Rng) -> (Contenders, List<Command>) {
   (contenders, commands)
 }
 
-fn all_readings(commands: [Command], spoken: [Text], place: Size) -> List<List<Command>> {
-  if spoken.is_empty() { return [[]] }
+// One way to match some words, and how many of them it puts into text slots.
+data Way { command: Command, dictated: Int }
+
+// Matches a command with the start of these words, which go on to the end of the utterance.
+fn way_to_match(template: Command, written: [Text]) -> Way? {
+  var way = Way { command: Command { ..template, words: [] }, dictated: 0 }
+  for expected in template.words {
+    rest = written[way.command.words.size..]
+    slot = expected.strip_prefix("<") else {
+      if (try rest.first()).lower_ascii() != expected { return none }
+      way.command.words.push(expected)
+      continue
+    }
+
+    var taken = List<Text>()
+    for word in rest {
+      way.command.words.push(word.lower_ascii())
+      if word.lower_ascii() == "unquote" { break }
+      taken.push(word)
+    }
+
+    if taken.is_empty() { return none }
+    way.command.slots[slot] = :string(taken.join(" "))
+    way.dictated += taken.size
+  }
+
+  way
+}
+
+fn Way.displaces(self, other: Way) -> Bool {
+  @command.tool == other.command.tool
+    and @command.words == other.command.words
+    and @dictated < other.dictated
+}
+
+// Item n of the result has the commands that can begin after the first n words.
+fn options_in(written: [Text], templates: [Command]) -> List<List<Command>> {
+  List.filled_by(written.size, start => {
+    ways = templates.filter_map(template => way_to_match(template, written[start..]))
+    var commands = List<Command>()
+    for way in ways {
+      if not ways.any(other => other.displaces(way)) { commands.push_unique(way.command) }
+    }
+
+    commands
+  })
+}
+
+// Puts a few words in place of each text slot, and usually an "unquote".
+fn speak(edit rng: Rng, template: [Text]) -> List<Text> {
+  var written = List<Text>()
+  for word in template {
+    if not word.starts_with("<") {
+      written.push(word)
+      continue
+    }
+
+    for _ in 0..1 + rng.below(2) { written.push(["go", "Go", "up", "Hi!"][rng.below(4)]) }
+    if rng.below(4) > 0 { written.push(["unquote", "Unquote"][rng.below(2)]) }
+  }
+
+  written
+}
+
+fn all_readings(options: [List<Command>], place: Size) -> List<List<Command>> {
+  if options.is_empty() { return [[]] }
   var readings = List<List<Command>>()
-  for command in commands {
-    if spoken.first_items(command.words.size) != command.words { continue }
-    for rest in all_readings(commands, spoken[command.words.size..], place + 1) {
+  for command in options[0] {
+    if command.words.size > options.size { continue }
+    for rest in all_readings(options[command.words.size..], place + 1) {
       readings.push([Command { ..command, place }] + rest)
     }
   }
@@ -188,19 +270,20 @@ fn is_cut(reading: [Command], best: [Command], focus: Text?) -> Bool {
 }
 
 // Checks one random utterance, and returns the kind of outcome that it had.
-fn compare(edit rng: Rng) -> Str {
-  (contenders, commands) = small_vocabulary().random_desk(edit rng)
+fn compare(edit rng: Rng, vocabulary: Vocabulary, max_words: Size) -> Str {
+  (contenders, commands) = vocabulary.random_desk(edit rng)
   var spoken = List<Text>()
   for _ in 0..1 + rng.below(3) {
     if rng.below(6) > 0 and rng.choice(commands) is some(command) {
-      spoken.extend(command.words)
+      spoken.extend(speak(edit rng, command.words))
     } else {
       spoken.push(["go", "up", "one", "twenty"][rng.below(4)])
     }
   }
 
-  spoken.truncate(6)  // The model takes exponential time.
-  readings = all_readings(commands, spoken, 0)
+  spoken.truncate(max_words)  // The model takes exponential time.
+  options = options_in(spoken, commands)
+  readings = all_readings(options, 0)
   most = readings.map(reading => focused_words(reading, contenders.focus)).max()
   best = readings.filter(reading => most == focused_words(reading, contenders.focus))
   if best is [winner] {
@@ -225,7 +308,7 @@ fn compare(edit rng: Rng) -> Str {
 
     expect best.is_empty()
     var understood = spoken.size
-    while all_readings(commands, spoken[..understood], 0).is_empty() { understood -= 1 }
+    while all_readings(options[..understood], 0).is_empty() { understood -= 1 }
     expect rejection is :unmatched(unmatched) and unmatched.understood == understood
     return "unmatched"
   }
@@ -236,19 +319,29 @@ fn compare(edit rng: Rng) -> Str {
 
 test "decisions agree with the model" {
   var rng = random.new(1), outcomes = Map<Text, Int>()
-  for _ in 0..2000 { outcomes.increment(compare(edit rng)) }
+  for _ in 0..2000 { outcomes.increment(compare(edit rng, small_vocabulary(), 6)) }
   for outcome in ["accepted", "ambiguous", "unmatched"] { expect outcomes[outcome] > 200 }
   expect outcomes["cut"] > 20
+}
+
+test "so do decisions with text slots" {
+  var rng = random.new(3), outcomes = Map<Text, Int>()
+  for _ in 0..4000 {
+    outcomes.increment(compare(edit rng, dictating_vocabulary(), 8))
+  }
+
+  for outcome in ["accepted", "ambiguous", "unmatched"] { expect outcomes[outcome] > 400 }
+  expect outcomes["cut"] > 40
 }
 
 // A long utterance has too many readings to list, so this model only counts the best, up to two.
 data Tally { focused_words: Int, readings: Int }
 
 // Item n of the result is about the first n words, and is none if they have no reading.
-fn tally_readings(commands: [Command], spoken: [Text], focus: Text?) -> List<Tally?> {
-  var arrivals = List.filled(spoken.size + 1, List<Tally>()), tallies = List<Tally?>()
+fn tally_readings(options: [List<Command>], focus: Text?) -> List<Tally?> {
+  var arrivals = List.filled(options.size + 1, List<Tally>()), tallies = List<Tally?>()
   arrivals[0].push(Tally { focused_words: 0, readings: 1 })
-  for start in 0..=spoken.size {
+  for start in 0..=options.size {
     most = arrivals[start].map(tally => tally.focused_words).max() else {
       tallies.push(none)
       continue
@@ -257,8 +350,8 @@ fn tally_readings(commands: [Command], spoken: [Text], focus: Text?) -> List<Tal
     best = arrivals[start].filter(tally => tally.focused_words == most)
     readings = min(2, best.sum(tally => tally.readings))
     tallies.push(Tally { focused_words: most, readings })
-    for command in commands {
-      if spoken[start..].first_items(command.words.size) != command.words { continue }
+    if start == options.size { break }
+    for command in options[start] {
       longer = Tally { focused_words: most + focused_words([command], focus), readings }
       arrivals[start + command.words.size].push(longer)
     }
@@ -268,36 +361,38 @@ fn tally_readings(commands: [Command], spoken: [Text], focus: Text?) -> List<Tal
 }
 
 // A command is in some reading if the words before it have a reading, and so do those after it.
-fn has_cut_reading(commands: [Command], spoken: [Text], best: [Command], focus: Text?) -> Bool {
+fn has_cut_reading(options: [List<Command>], best: [Command], focus: Text?) -> Bool {
   taken = focus_by_word(best, focus)
-  for start, before in tally_readings(commands, spoken, focus) {
+  for start, before in tally_readings(options, focus) {
     if before is none { continue }
-    for command in commands {
-      if spoken[start..].first_items(command.words.size) != command.words { continue }
+    if start == options.size { break }
+    for command in options[start] {
       if not is_cut_command(command, taken[start..], focus) { continue }
-      rest = spoken[start + command.words.size..]
-      if tally_readings(commands, rest, focus)[rest.size] is not none { return true }
+      rest = options[start + command.words.size..]
+      if tally_readings(rest, focus)[rest.size] is not none { return true }
     }
   }
 
   false
 }
 
-fn check_is_reading(reading: [Command], commands: [Command], spoken: [Text]) {
-  expect reading.flat_map(command => command.words) == spoken
+fn check_is_reading(reading: [Command], options: [List<Command>], spoken: [Text]) {
+  expect reading.flat_map(command => command.words) == spoken.map(word => word.lower_ascii())
+  var start = 0
   for place, command in reading {
-    expect command.place == place and commands.has(Command { ..command, place: 0 })
+    expect command.place == place and options[start].has(Command { ..command, place: 0 })
+    start += command.words.size
   }
 }
 
 fn check_is_best(
   reading: [Command],
-  commands: [Command],
+  options: [List<Command>],
   spoken: [Text],
   focus: Text?,
   best: Tally,
 ) {
-  check_is_reading(reading, commands, spoken)
+  check_is_reading(reading, options, spoken)
   expect focused_words(reading, focus) == best.focused_words
 }
 
@@ -307,7 +402,7 @@ fn long_utterance(edit rng: Rng, commands: [Command]) -> List<Text> {
   size = 20 + rng.below(81)
   var spoken = List<Text>()
   loop {
-    words = favorites[rng.below(3)]
+    words = speak(edit rng, favorites[rng.below(3)])
     if spoken.size + words.size > size { break }
     spoken.extend(words)
   }
@@ -322,7 +417,8 @@ fn long_utterance(edit rng: Rng, commands: [Command]) -> List<Text> {
 fn compare_long(edit rng: Rng, vocabulary: Vocabulary) -> Str {
   (contenders, commands) = vocabulary.random_desk(edit rng)
   spoken = long_utterance(edit rng, commands)
-  tallies = tally_readings(commands, spoken, contenders.focus)
+  options = options_in(spoken, commands)
+  tallies = tally_readings(options, contenders.focus)
   best = tallies[spoken.size] else {
     understood = tallies.find_last_where(tally => tally is not none)
     expect contenders.decide(said(spoken.join(" "))) fails :unmatched(report)
@@ -333,20 +429,20 @@ fn compare_long(edit rng: Rng, vocabulary: Vocabulary) -> Str {
   decided = contenders.decide(said(spoken.join(" "))) catch :ambiguous(report) {
     [first, second] = report.readings else panic("a report has two readings")
     expect first != second
-    check_is_best(first, commands, spoken, contenders.focus, best)
+    check_is_best(first, options, spoken, contenders.focus, best)
     if best.readings == 2 {
-      check_is_best(second, commands, spoken, contenders.focus, best)
+      check_is_best(second, options, spoken, contenders.focus, best)
       return "ambiguous"
     }
 
-    check_is_reading(second, commands, spoken)
+    check_is_reading(second, options, spoken)
     expect is_cut(second, first, contenders.focus)
     return "cut"
   }
 
   expect best.readings == 1
-  check_is_best(decided, commands, spoken, contenders.focus, best)
-  expect not has_cut_reading(commands, spoken, decided, contenders.focus)
+  check_is_best(decided, options, spoken, contenders.focus, best)
+  expect not has_cut_reading(options, decided, contenders.focus)
   "accepted"
 }
 
@@ -354,6 +450,16 @@ test "so do decisions on up to 100 words, with large numbers and names that soun
   vocabulary = large_vocabulary()
   var rng = random.new(2), outcomes = Map<Text, Int>()
   for _ in 0..500 { outcomes.increment(compare_long(edit rng, vocabulary)) }
+  for outcome in ["accepted", "ambiguous", "unmatched"] { expect outcomes[outcome] > 50 }
+  expect outcomes["cut"] > 5
+}
+
+test "so do decisions on up to 100 words, with text slots" {
+  var rng = random.new(4), outcomes = Map<Text, Int>()
+  for _ in 0..1000 {
+    outcomes.increment(compare_long(edit rng, dictating_vocabulary()))
+  }
+
   for outcome in ["accepted", "ambiguous", "unmatched"] { expect outcomes[outcome] > 50 }
   expect outcomes["cut"] > 5
 }
