@@ -55,6 +55,32 @@ def largest_grammar_and_list(mic):
     return editor
 
 
+def longest_dictation(mic):
+    """Each of 100 words begins a rule of every client's, and together they have 4,096 bytes."""
+    words = [f"W{i}".ljust(40, '"') for i in range(100)]
+    words[-1] = words[-1][:-3]
+    assert len(" ".join(words)) == 4096
+    starts = words + [f"w{i}" for i in range(900)]
+    patterns = [f"{word} <t:text>" for word in starts]
+    clients = [Client(role, f"{role}{i}").subscribe(patterns)
+               for role in ("tool", "observer") for i in range(64)]
+    mic.do(type="focus", tool="tool0")
+    reply = mic.timed_say(" ".join(words))
+    assert [command["slots"] for command in reply["commands"]] == [{"t": " ".join(words[1:])}]
+    assert clients[0].receive() == {**reply, "type": "act"}
+    for client in clients[1:]:
+        assert client.receive() == {**reply, "type": "heard"}
+
+
+def countless_ways_to_dictate(mic):
+    """Each of 25 stretches can be dictated or not, and the way that dictates none of them wins."""
+    parts = [f"(<t{i}:text>|a b unquote|a <u{i}:text>)" for i in range(25)]
+    editor = Client("tool", "editor").subscribe(["go " + " ".join(parts) + " <last:text>"])
+    reply = mic.timed_say("go " + "a b unquote " * 25 + "x " * 24)
+    assert [command["slots"] for command in reply["commands"]] == [{"last": " ".join("x" * 24)}]
+    assert editor.receive() == {**reply, "type": "act"}
+
+
 def most_tools_and_observers(mic):
     tools = [Client("tool", f"tool{t}").subscribe([f"t{t}r{r} [now]" for r in range(1000)])
              for t in range(64)]
@@ -141,6 +167,7 @@ def steps_bound_the_time(mic):
     grammars = {
         "numbers": ("|".join(["<n:1..1>"] * 110), 3, 1),
         "names": ("|".join(["<n:@a>"] * 140), 1, 1),
+        "text": (f"<n:@a> ({'|'.join(['<t:text>'] * 110)})", 5, 18),
         "rivals": (f"({slots('stuvwxy', 'a')} | {slots('stuvwxz', 'b')})" + "[z]" * 300, 1, 7),
     }
     limit = 2 * seconds_to_run_out("|".join("z" * 500), 10, 1)
@@ -280,6 +307,8 @@ def run(check, **settings):
 
 
 run(largest_grammar_and_list)
+run(longest_dictation)
+run(countless_ways_to_dictate)
 run(most_tools_and_observers)
 run(countless_readings)
 run(countless_cut_readings)
