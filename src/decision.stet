@@ -242,7 +242,7 @@ fn add_candidates(
   claim every other: Candidate {
     if accounts_for(old candidates, other)
         or (is_from(other, tool, start, is_focused)
-          and matcher.accounts_for(old parses, other.parse)) {
+          and matcher.has_or_ties(old parses, other.parse)) {
       accounts_for(candidates, other)
     }
   }

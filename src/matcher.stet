@@ -68,9 +68,7 @@ pub fn parses_at(
 
   claim if succeeds {
     every parse: Parse {
-      if counts_at(grammar, has_focus, spoken, start, parse) {
-        result.has(parse) or is_ambiguous_at(result, parse.end)
-      }
+      if counts_at(grammar, has_focus, spoken, start, parse) { has_or_ties(result, parse) }
     }
   }
 
@@ -81,12 +79,24 @@ pub fn parses_at(
   }
 
   var found = List<Parse>()
-  for rule in grammar.rules.value {
+  for at, rule in grammar.rules.value {
+    invariant is_tidy(found)
+    invariant every parse in found { is_parse_at(grammar, has_focus, spoken, start, parse) }
+    invariant every i in 0..at {
+      every parse: Parse {
+        if (has_focus or not grammar.rules.value[i].needs_focus)
+            and matches_rule(grammar.rules.value[i], start, parse, grammar, spoken) {
+          accounts_for(found, parse)
+        }
+      }
+    }
+
     if rule.needs_focus and not has_focus { continue }
     empty = Parse { rule: rule.name, slots: [], end: start, dictated: 0 }
     keep_all(edit found, advance(rule.pattern, [empty], grammar, spoken, edit budget), edit budget)
   }
 
+  proof only_the_fewest_are_kept(found, grammar, has_focus, spoken, start)
   found
 }
 
@@ -231,6 +241,14 @@ fn after_number(
         any before in parses { matches_number(slot, low, high, before, after, spoken) }
       }
 
+      invariant every i in 0..at {
+        every earlier: Number {
+          if speech.is_number_at(spoken, parses[i].end, earlier) and low <= earlier.value <= high {
+            has_taken_number(longer, parses[i], slot, earlier)
+          }
+        }
+      }
+
       invariant every i in 0..done {
         if low <= numbers[i].value <= high { has_taken_number(longer, parse, slot, numbers[i]) }
       }
@@ -293,7 +311,20 @@ fn after_text(slot: Str, parses: [Parse], spoken: Utterance, edit budget: Budget
   }
 
   var longer = List<Parse>()
-  for parse in parses {
+  for at, parse in parses {
+    invariant is_tidy(longer)
+    invariant every after in longer {
+      any before in parses { matches_text(slot, before, after, spoken) }
+    }
+
+    invariant every i in 0..at {
+      every dictation: Dictation {
+        if utterance.is_dictation(spoken.words, spoken.written, parses[i].end, dictation) {
+          has_taken_text(longer, parses[i], slot, dictation)
+        }
+      }
+    }
+
     dictation = spoken.dictation_at(parse.end) else continue
     keep(
       edit longer,
@@ -345,15 +376,20 @@ fn keep(edit parses: List<Parse>, take parse: Parse, edit budget: Budget) fails 
     if accounts_for(old parses, other) { accounts_for(parses, other) }
   }
 
+  claim every end: Size {
+    every dictated: Size {
+      if is_crowded_out(old parses, end, dictated) { is_crowded_out(parses, end, dictated) }
+    }
+  }
+
   claim if succeeds { accounts_for(parses, old parse) }
 
   budget.spend(allocation_steps + (parses.size + parse.slots.size) / 4 + parse.long_value_steps())
-  end = parse.end
-  if parses.first_where(other => other.end == end) is some(rival) {
+  if parses.first_where(other => other.end == parse.end) is some(rival) {
     if rival.dictated < parse.dictated { return }
     if rival.dictated > parse.dictated {
-      parses.retain(other => other.end != end)
-    } else if parses.count(other => other.end == end) >= 2 or rival == parse {
+      parses.retain(other => other.end != parse.end)
+    } else if parses.count(other => other.end == parse.end) >= 2 or rival == parse {
       return
     }
   }

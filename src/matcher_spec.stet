@@ -179,6 +179,11 @@ spec fn is_crowded_out(parses: [Parse], end: Int, dictated: Int) -> Bool {
   }
 }
 
+// The parse was kept, or else two others were that end at the same word.
+pub spec fn has_or_ties(parses: [Parse], parse: Parse) -> Bool {
+  parses.has(parse) or is_ambiguous_at(parses, parse.end)
+}
+
 pub spec fn is_ambiguous_at(parses: [Parse], end: Int) -> Bool {
   any first in parses {
     any second in parses { first != second and first.end == end and second.end == end }

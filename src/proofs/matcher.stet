@@ -17,6 +17,11 @@ spec fn has_taken_name(longer: [Parse], parse: Parse, slot: Str, name: Name) -> 
   has_stepped(longer, parse, Slot { name: slot, value: :string(name.value) }, name.end, 0)
 }
 
+spec fn has_taken_text(longer: [Parse], parse: Parse, slot: Str, dictation: Dictation) -> Bool {
+  filled = Slot { name: slot, value: :string(dictation.text) }
+  has_stepped(longer, parse, filled, dictation.end, dictation.word_count)
+}
+
 proof fn step_hides_nothing(
   parses: [Parse],
   longer: [Parse],
@@ -42,6 +47,25 @@ proof fn dropped_names_hide_nothing(longer: [Parse], parse: Parse, slot: Str, fo
   require every name in found { has_taken_name(longer, parse, slot, name) }
   claim every name: Name {
     if names.accounts_for(found, name) { has_taken_name(longer, parse, slot, name) }
+  }
+}
+
+proof fn only_the_fewest_are_kept(
+  found: [Parse],
+  grammar: Grammar,
+  has_focus: Bool,
+  spoken: Utterance,
+  start: Size,
+) {
+  require is_tidy(found)
+  require every parse in found { is_parse_at(grammar, has_focus, spoken, start, parse) }
+  require every parse: Parse {
+    if is_parse_at(grammar, has_focus, spoken, start, parse) { accounts_for(found, parse) }
+  }
+
+  claim every parse in found { counts_at(grammar, has_focus, spoken, start, parse) }
+  claim every parse: Parse {
+    if counts_at(grammar, has_focus, spoken, start, parse) { has_or_ties(found, parse) }
   }
 }
 
