@@ -4,7 +4,7 @@
 // each end position. Two show an ambiguity, and keeping them all would take exponential time.
 // They're from those that have dictated the fewest words so far, since the same words can follow
 // them all.
-part matcher_spec, proofs/matcher
+part matcher_spec, proofs/dictation, proofs/matcher
 
 import ./grammar { Grammar, Rule }
 import ./names { Name, Names }

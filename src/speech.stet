@@ -32,6 +32,8 @@ pub data Number { value: Int, end: Size }
 // Returns every number that begins at `start`. "twenty one" gives both 20 and 21, since "one" might
 // begin the next command.
 pub fn numbers_at(spoken: [Text], start: Size) -> List<Number> {
+  claim every number in result { number.end > start }
+
   word = spoken.get(start) else return []
   if word == "zero" { return [Number { value: 0, end: start + 1 }] }
   if word.parse_digits(10) is some(value) and value <= max_number {
@@ -48,6 +50,7 @@ pub spec fn is_number_at(spoken: [Text], start: Size, number: Number) -> Bool {
 
 // Finds the numbers that use only these scales, which are in falling order.
 fn positive_numbers_at(spoken: [Text], start: Size, scales: [Scale]) -> List<Number> {
+  claim every number in result { number.end > start }
   claim terminates
 
   scale = scales.first() else return below_hundred_at(spoken, start)
