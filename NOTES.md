@@ -1,5 +1,9 @@
 # Notes
 
+## Open question
+- Should the error for an unknown kind of slot mention `text`? It still says "expected number, LOW..HIGH
+  or @LIST", because every answer has to be as before where no client has a text slot.
+
 ## Rules that must always hold
 1. The commands from an utterance use all of my words, once each and in order.
 2. If any part of what I said is unmatched or ambiguous, no tool acts on any of it.
