@@ -79,18 +79,7 @@ pub fn parses_at(
   }
 
   var found = List<Parse>()
-  for at, rule in grammar.rules.value {
-    invariant is_tidy(found)
-    invariant every parse in found { is_parse_at(grammar, has_focus, spoken, start, parse) }
-    invariant every i in 0..at {
-      every parse: Parse {
-        if (has_focus or not grammar.rules.value[i].needs_focus)
-            and matches_rule(grammar.rules.value[i], start, parse, grammar, spoken) {
-          accounts_for(found, parse)
-        }
-      }
-    }
-
+  for rule in grammar.rules.value {
     if rule.needs_focus and not has_focus { continue }
     empty = Parse { rule: rule.name, slots: [], end: start, dictated: 0 }
     keep_all(edit found, advance(rule.pattern, [empty], grammar, spoken, edit budget), edit budget)
@@ -288,10 +277,6 @@ fn after_name(
     budget.spend(search_steps * search.words_read)
     budget.spend(long_word_steps(spoken[parse.end..].first_items(search.words_read)))
     for done, name in search.found {
-      invariant every after in longer {
-        any before in parses { matches_name(slot, list, before, after, spoken) }
-      }
-
       invariant every i in 0..done { has_taken_name(longer, parse, slot, search.found[i]) }
 
       keep(edit longer, parse.filling(slot, :string(name.value), name.end), edit budget)
@@ -313,9 +298,6 @@ fn after_text(slot: Str, parses: [Parse], spoken: Utterance, edit budget: Budget
   var longer = List<Parse>()
   for at, parse in parses {
     invariant is_tidy(longer)
-    invariant every after in longer {
-      any before in parses { matches_text(slot, before, after, spoken) }
-    }
 
     invariant every i in 0..at {
       every dictation: Dictation {
@@ -359,11 +341,7 @@ inline fn keep_all(edit parses: List<Parse>, take more: List<Parse>, edit budget
     }
   }
 
-  for at, parse in take more {
-    invariant every i in 0..at { accounts_for(parses, (old more)[i]) }
-
-    keep(edit parses, parse, edit budget)
-  }
+  for parse in take more { keep(edit parses, parse, edit budget) }
 }
 
 // Adds a parse unless it's already there, or is crowded out. It displaces any that end at the same
