@@ -1,11 +1,14 @@
 # Notes
 
 ## Open question
-- Should the error for an unknown kind of slot mention `text`? It still says "expected number, LOW..HIGH
-  or @LIST", because every answer has to be as before where no client has a text slot.
+- Should a text slot drop a lone mark that the recognizer put at its start or end? The broker can't tell
+  that from one that I dictated, so by rule 9 it's kept. "Search , cats ." looks for ", cats .", and
+  "Search ." looks for ".". That last is a reading like any other, so it competes with another tool's
+  plain `search`, where "Search." wouldn't.
 
 ## Rules that must always hold
-1. The commands from an utterance use all of my words, once each and in order.
+1. The commands from an utterance use all of my words, once each and in order. Outside a text slot, they
+   leave out the *marks* (`.` `,` `;` `:` `?` `!`) that end a word or stand alone.
 2. If any part of what I said is unmatched or ambiguous, no tool acts on any of it.
 3. The focused tool is preferred, and beyond that and rule 10 the broker never guesses. It acts on the one
    best reading whenever there is one, and tells me when there are two, or when the best would break rule 7.
@@ -17,9 +20,11 @@
 8. A request that's refused only for a field's size changes nothing. After the hello, it costs no client
    its connection.
 9. A text slot gets every word from its start up to "unquote" or the utterance's end, in order and as
-   written. None of those words is also carried out as another command.
+   written, with all of their marks. None of those words is also carried out as another command.
 10. Of the ways that one tool can match the very same words, by rules that could act, only those with the
     fewest words in text slots count. That never compares two tools, or phrases that begin or end apart.
+11. Marks at the ends of my words matter no more than capitals do to which tools act, by which rules, and
+    who gets a copy.
 
 ## Other rules that a user would notice
 - A tool without the focus may act, unless its rule says `needs_focus`.
@@ -36,16 +41,26 @@
 - A tool's rules and lists go when it disconnects. Nothing is kept or sent again for it.
 - Two connected tools can't share a name. The names of observers and recognizers aren't used.
 - A client has one role. A program that both speaks and acts opens two connections.
-- Words are split at whitespace. Punctuation is part of a word, so "save." and "twenty-one" match only
-  themselves, and "unquote." is dictated like any other word.
-- The "unquote" that ends a text slot isn't one of the words in it, when rule 10 counts them.
+- Words are split at whitespace. Only the six ASCII characters are marks, so "save…" and "twenty-one" match
+  only themselves.
+- A lone mark doesn't stop a match, or end a command or a number. It isn't in `words`, and isn't counted in
+  `understood` or when readings are ranked. It does count toward an utterance's 100 words.
+- An utterance of nothing but marks is `unmatched`, so it takes a number. A blank one is a `bad_request`.
+- A text slot starts just after the word before it, and lone marks are enough to fill it. The marks on the
+  end of its "unquote" are dropped.
+- When rule 10 counts a slot's words, it leaves out lone marks and the closing "unquote". A slot with only
+  marks counts as half a word, so with `commit [<message:text>]`, "Commit ." has no message.
+- For a copy, the lone marks after a command's last word are its own only if they fill one of its slots by
+  themselves. So `save <t:text>` gets no copy of a plain "Save .".
+- A name of nothing but marks can't be spoken, but counts toward the 50,000. A blank one is refused.
 - A number can be counted in hundreds up to 9,999, as in "twelve hundred", and "and" may follow "hundred",
   "thousand" or "million". Digits don't mix with words, so "42 hundred" isn't a number.
 - A list that was never set is empty, and `subscribe` keeps the lists.
 - Two rules that match the same words, or two values that are spoken alike, are ambiguous. Two ways to
   match one rule aren't, if they fill its slots alike. A dictated string is like a name's equal value.
 - A pattern is refused if it can match no words at all, can begin with a text slot, can fill a slot twice,
-  or nests brackets over 31 deep. A client's rules need different names.
+  has a word of nothing but marks, or nests brackets over 31 deep. A bracket ends a word, so `save [file].`
+  is refused. A client's rules need different names.
 - A copy has the winner's tool, rule and slots, not the receiver's. `needs_focus` doesn't stop a copy.
 - No command from an old grammar or list arrives after the `ok` for the new one.
 - A tool that's behind still competes for phrases, so its commands never go to another tool instead.
