@@ -98,7 +98,7 @@ fn parse_slot(edit input: Scanner) -> Pattern {
 
   start = input.offset()
   low = input.eat_word(digits).to_int()
-    else fail input.error_at(start, "expected number, LOW..HIGH or @LIST")
+    else fail input.error_at(start, "expected number, text, LOW..HIGH or @LIST")
   input.expect_token("..")
   if input.eat_word(digits).to_int() is some(high) and low <= high <= speech.max_number {
     return :number(slot, low, high)

@@ -11,6 +11,11 @@ expect parse("say < t : text >") == :sequence([:word("say"), :text("t")])
 expect parse("up <n:number> | <n:number> up").slots().keys() == ["n"]
 expect parse("go <n:number> [<n:@names>]") fails ParseError { column: 15, .. }
 
+expect parse("say <t:txt>") fails ParseError {
+  message: "expected number, text, LOW..HIGH or @LIST",
+  ..,
+}
+
 test "a bad pattern is refused" {
   text = each(
     "",
