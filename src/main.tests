@@ -524,7 +524,7 @@ fn meaning_of(words: Str) -> Text {
 test "a text slot takes the words as they were written, even ones that make commands" {
   with_dictation(() => {
     batch = `"utterance":1,"commands":[{"place":0,"tool":"editor","rule":"type",`
-      + `"words":["type","hello,","world!","twenty","one"],`
+      + `"words":["type","hello","world","twenty","one"],`
       + `"slots":{"t":"Hello, World! twenty one"}}]}`
       + "\n"
     expect ask("mic", :say(Say { words: "Type  Hello, World! twenty one" }))
@@ -641,6 +641,84 @@ test "1,000 rules with text slots are within the steps, on the longest utterance
     subscribe("terminal", List.filled_by(1000, i => "rule{i + 1} = w{i + 1} <t:text>"))
     words = List.filled_by(100, i => "w{i + 1}")
     expect meaning_of(words.join(" ")) == "terminal.rule1(t=\"{words[1..].join(" ")}\")"
+  })
+}
+
+const punctuated_editor: List<Text> = [
+  "save = save [file]",
+  "delete = delete line",
+  "line = line <n:number>",
+  "move = [<n:1..99>] (up | down)",
+  "open = open <f:@files>",
+  "next = search next",
+  "search = search <t:text>",
+]
+
+// Runs a scenario for a recognizer that writes sentences. The editor has the focus.
+fn with_sentences(scenario: fn()) {
+  with_broker(() => {
+    join("recognizer", "mic")
+    for tool in ["editor", "terminal"] { join("tool", tool) }
+    subscribe("editor", punctuated_editor)
+    expect ask("editor", file_list(["main.py", ".env", "Dr. Who"])) == ok
+    subscribe("terminal", ["test = run test"])
+    expect ask("mic", :focus(Focus { tool: "editor" })) == ok
+    scenario()
+  })
+}
+
+test "the marks at the end of a word are ignored, and left out of a command's words" {
+  with_sentences(() => {
+    expect meaning_of("Save file.") == "editor.save()"
+    expect split_of("Save file.") == "editor: save file"
+    expect split_of("Delete line, down; RUN TEST?!")
+      == "editor: delete line, editor: down, terminal: run test"
+  })
+}
+
+test "a mark doesn't show where a number ends" {
+  with_sentences(() => {
+    expect meaning_of("Line 42.") == "editor.line(n=42)"
+    expect meaning_of("Line two hundred, and five...") == "editor.line(n=205)"
+    expect say("Line twenty, two down.") == ["rejected ambiguous"]
+    expect split_of("Line twenty, two down.") == split_of("line twenty two down")
+    expect meaning_of("Line 1,200.") == "unmatched after 0"
+    expect meaning_of("Line twenty-one.") == "unmatched after 0"
+  })
+}
+
+test "a name keeps its other marks, and sounds like one that differs only at its words' ends" {
+  with_sentences(() => {
+    expect meaning_of("Open main.py.") == `editor.open(f="main.py")`
+    expect meaning_of("Open .env,") == `editor.open(f=".env")`
+    expect meaning_of("Open env") == "unmatched after 0"
+    spellings = ["open dr who", "Open Dr. Who?"]
+    for words in spellings { expect meaning_of(words) == `editor.open(f="Dr. Who")` }
+    _ = receive("editor")
+    expect ask("editor", file_list(["main.py", ".env", "Dr. Who", "dr who"])) == ok
+    for words in spellings { expect say(words) == ["rejected ambiguous"] }
+  })
+}
+
+test "a mark doesn't hide an unquote or a rule, but stays on a dictated word" {
+  with_sentences(() => {
+    expect meaning_of("Search next.") == "editor.next()"
+    expect meaning_of("Search red cats unquote. Save.")
+      == `editor.search(t="red cats") editor.save()`
+    expect meaning_of("Search: Red, cats!") == `editor.search(t="Red, cats!")`
+  })
+}
+
+test "marks make no difference to who gets a copy" {
+  words = each("Save, run test.", "save run test")
+  with_sentences(() => {
+    join("observer", "log")
+    subscribe("log", ["any = run test!"])
+    expect say(words) == ["accepted 0:editor.save 1:terminal.test"]
+    expect receive("log")
+      == `{"type":"heard","utterance":1,"commands":[`
+        + `{"place":1,"tool":"terminal","rule":"test","words":["run","test"],"slots":{}}]}`
+        + "\n"
   })
 }
 

@@ -166,6 +166,12 @@ fn Vocabulary.random_desk(self, edit rng: Rng) -> (Contenders, List<Command>) {
   (contenders, commands)
 }
 
+fn plain(word: Str) -> Text {
+  var letters = word.lower_ascii()
+  while letters.bytes.last() is some('.' | ',' | ';' | ':' | '?' | '!') { _ = letters.pop() }
+  letters
+}
+
 // One way to match some words, and how many of them it puts into text slots.
 data Way { command: Command, dictated: Int }
 
@@ -175,15 +181,15 @@ fn way_to_match(template: Command, written: [Text]) -> Way? {
   for expected in template.words {
     rest = written[way.command.words.size..]
     slot = expected.strip_prefix("<") else {
-      if (try rest.first()).lower_ascii() != expected { return none }
+      if plain(try rest.first()) != expected { return none }
       way.command.words.push(expected)
       continue
     }
 
     var taken = List<Text>()
     for word in rest {
-      way.command.words.push(word.lower_ascii())
-      if word.lower_ascii() == "unquote" { break }
+      way.command.words.push(plain(word))
+      if plain(word) == "unquote" { break }
       taken.push(word)
     }
 
@@ -377,7 +383,7 @@ fn has_cut_reading(options: [List<Command>], best: [Command], focus: Text?) -> B
 }
 
 fn check_is_reading(reading: [Command], options: [List<Command>], spoken: [Text]) {
-  expect reading.flat_map(command => command.words) == spoken.map(word => word.lower_ascii())
+  expect reading.flat_map(command => command.words) == spoken.map(word => plain(word))
   var start = 0
   for place, command in reading {
     expect command.place == place and options[start].has(Command { ..command, place: 0 })

@@ -1,6 +1,5 @@
 // The notation for a rule's phrases, such as `(go | jump) [to] line <line:number>`.
 import scan { ParseError, Scanner }
-import unicode
 import ./speech
 
 pub type Pattern =
@@ -85,7 +84,7 @@ fn parse_part(edit input: Scanner) -> Pattern {
     c => not c.is_space() and c is not '(' | ')' | '[' | ']' | '<' | '>' | '|'
   )
   if word.is_empty() { fail input.error("expected a word, a slot or a bracket") }
-  :word(unicode.name_key(word))
+  :word(speech.key(word))
 }
 
 // Reads `count:number`, `count:1..99`, `file:@files` or `message:text`.

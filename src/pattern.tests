@@ -2,6 +2,7 @@ import random { Rng }
 
 expect parse(" Save ") == :word("save")
 expect parse("save\u{a0}café") == :sequence([:word("save"), :word("café")])
+expect parse("Save, .env!?") == :sequence([:word("save"), :word(".env")])
 expect parse("up|down") == :choice([:word("up"), :word("down")])
 expect parse("go [to]") == :sequence([:word("go"), :choice([:word("to"), nothing])])
 expect parse("<n:number>") == :number("n", 0, 999_999_999)

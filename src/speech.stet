@@ -20,10 +20,20 @@ const all_scales: List<Scale> = [
   Scale { word: "hundred", value: 100 },
 ]
 
-// Splits text into words that can be compared with `==`, whatever their case.
-pub fn words(text: Str) -> List<Text> { unicode.words(text).map(word => unicode.name_key(word)) }
+// The punctuation that a recognizer adds as it writes sentences.
+const marks = ascii_set(".,;:?!")
 
-// The same words, with their capitals and accents as they were written.
+// Words can be compared by their keys, whatever their case and the marks at their ends.
+pub fn key(word: Str) -> Text {
+  // The marks go first, since `name_key` turns a Greek question mark into a semicolon.
+  bare = word.trim_end_chars(marks)
+  unicode.name_key(if bare.is_empty() { word } else { bare })
+}
+
+// Splits text into words that can be compared with `==`.
+pub fn words(text: Str) -> List<Text> { unicode.words(text).map(word => key(word)) }
+
+// The same words, with their capitals, accents and marks as they were written.
 pub fn written_words(text: Str) -> List<Text> { unicode.words(text).map(word => "{word}") }
 
 // A number, and the position after its last word.

@@ -11,6 +11,7 @@ expect dictated("type  Hello,\tWorld!\u{a0}twenty one ", 1) == "Hello, World! tw
 expect dictated("type Cafe\u{301}", 1) == "Cafe\u{301} (1) /2"
 expect dictated("type a b UnQuote c unquote", 1) == "a b (2) /4"
 expect dictated("type a b UnQuote c unquote", 4) == "c (1) /6"
-expect dictated("type a unquote. unquoted", 1) == "a unquote. unquoted (3) /4"
+expect dictated("type a unquote. unquoted", 1) == "a (1) /3"
+expect dictated("type: a, .unquote unquoted.", 1) == "a, .unquote unquoted. (3) /4"
 expect dictated("type unquote a", 1) == "nothing"
 expect dictated("type", 1) == "nothing"
