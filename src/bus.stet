@@ -205,13 +205,12 @@ pub fn Bus.handle(edit self, edit tx: Tx, client: Client, request: Request) -> M
   // A recognizer's 1 to 100 words are always heard, just as they were said and as things stood.
   claim before Bus.hear(bus, _, spoken) {
     request is :say(say)
-      and spoken.words == speech.words(say.words)
       and spoken.written == speech.written_words(say.words)
       and identical(bus, old self)
   }
 
   claim if client is :recognizer(_) and request is :say(say) {
-    if 1 <= speech.words(say.words).size <= 100 { Bus.hear called } else { fails }
+    if 1 <= speech.written_words(say.words).size <= 100 { Bus.hear called } else { fails }
   }
 
   match request {
@@ -246,16 +245,16 @@ fn Bus.edit_grammar(edit self, client: Client, change: fn(edit Grammar) fails Er
 }
 
 fn read_utterance(text: Str) -> Utterance fails Error {
-  words = speech.words(text)
-  if words.is_empty() {
+  written = speech.written_words(text)
+  if written.is_empty() {
     fail Error { code: :bad_request, message: "an utterance needs a word" }
   }
 
-  if words.size > max_words {
+  if written.size > max_words {
     fail Error { code: :over_limit, message: "an utterance can have at most {max_words} words" }
   }
 
-  Utterance(words, speech.written_words(text))
+  Utterance(written)
 }
 
 spec fn Bus.is_behind(self, tool: Text) -> Bool {
@@ -303,7 +302,7 @@ fn Bus.hear(edit self, edit tx: Tx, spoken: Utterance) -> Message {
 
   batch = Batch { utterance, commands }
   @hand_out(edit tx, batch)
-  @send_copies(edit tx, batch)
+  @send_copies(edit tx, batch, spoken)
   @tell_observers_of_everything(edit tx, :heard(batch))
   :accepted(batch)
 }
@@ -342,9 +341,8 @@ fn Bus.hand_out(edit self, edit tx: Tx, batch: Batch) {
   }
 }
 
-fn Bus.send_copies(edit self, edit tx: Tx, batch: Batch) {
-  // Each command's words are matched by themselves. How they were written makes no difference.
-  phrases = batch.commands.map(command => Utterance(command.words, command.words))
+fn Bus.send_copies(edit self, edit tx: Tx, batch: Batch, spoken: Utterance) {
+  phrases = phrases_of(batch.commands, spoken)
   subscribers = @contenders.tools.map((name, grammar) => (Client.tool(name), grammar))
     + @observers.map((id, grammar) => (Client.observer(id), grammar))
   for (client, grammar) in subscribers {
@@ -357,6 +355,18 @@ fn Bus.send_copies(edit self, edit tx: Tx, batch: Batch) {
       @outboxes.inform(edit tx, client, :heard(Batch { utterance: batch.utterance, commands }))
     }
   }
+}
+
+// For a copy, each command's words are matched by themselves.
+fn phrases_of(commands: [Command], spoken: Utterance) -> List<Utterance> {
+  var phrases = List<Utterance>(), start = 0
+  for command in commands {
+    end = start + command.words.size
+    phrases.push(spoken.excerpt(start, end))
+    start = end
+  }
+
+  phrases
 }
 
 // A client is interested in other tools' commands whose words are one of its own phrases.

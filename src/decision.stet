@@ -51,8 +51,9 @@ pub fn Contenders.decide(self, spoken: Utterance) -> List<Command> fails Rejecti
     }
   }
 
-  // It's called unmatched only if it has no reading at all.
-  claim if fails :unmatched(_) {
+  // Marks with no words are unmatched. Words are called that only if they have no reading at all.
+  claim if spoken.words.is_empty() { fails :unmatched(report) and report.understood == 0 }
+  claim if fails :unmatched(_) and not spoken.words.is_empty() {
     every reading: List<Candidate> { not @is_reading(reading, spoken) }
   }
 
@@ -62,6 +63,7 @@ pub fn Contenders.decide(self, spoken: Utterance) -> List<Command> fails Rejecti
       or (rejection is :too_complex(_) and matcher.parses_at failed _)
   }
 
+  if spoken.words.is_empty() { fail Rejection.unmatched(Unmatched { understood: 0 }) }
   candidates = @candidates(spoken)
   (first, second) = match @choose(candidates, spoken) {
     :chosen(best) => match @find_cut_reading(candidates, best, spoken) {

@@ -709,8 +709,63 @@ test "a mark doesn't hide an unquote or a rule, but stays on a dictated word" {
   })
 }
 
+test "lone marks are passed over, and aren't counted or reported" {
+  with_sentences(() => {
+    join("observer", "display")
+    rejected = `{"type":"rejected","reason":"unmatched",`
+    for (words, report) in [
+      ("Save , banana .", `"utterance":1,"words":["save","banana"],"understood":1}`),
+      (". ?", `"utterance":2,"words":[],"understood":0}`),
+    ] {
+      expect ask("mic", :say(Say { words })) == "{rejected}{report}\n"
+      expect receive("display") == "{rejected}{report}\n"
+    }
+
+    expect receive("editor") == "" and receive("terminal") == ""
+    expect split_of("... Delete , line . Run test !") == "editor: delete line, terminal: run test"
+    expect meaning_of("Line two hundred . and , five") == "editor.line(n=205)"
+    expect meaning_of("Search , next .") == "editor.next()"
+  })
+}
+
+test "lone marks count toward an utterance's 100 words" {
+  with_sentences(() => {
+    expect say("save" + " .".repeat(99)) == ["accepted 0:editor.save"]
+    expect say("save" + " .".repeat(100)) == ["error over_limit"]
+    expect say(". ".repeat(101)) == ["error over_limit"]
+  })
+}
+
+test "a text slot keeps its lone marks" {
+  with_sentences(() => {
+    expect meaning_of("Search , red ; cats !") == `editor.search(t=", red ; cats !")`
+    expect meaning_of("Search cats ? unquote . Save .") == `editor.search(t="cats ?") editor.save()`
+    expect split_of("Search cats ? unquote .") == "editor: search cats unquote"
+  })
+}
+
+test "a lone mark in a name is passed over, and a name of just marks can't be spoken" {
+  with_sentences(() => {
+    expect ask("editor", file_list(["..", "what ? now", "main.py"])) == ok
+    expect meaning_of("Open what now") == `editor.open(f="what ? now")`
+    expect meaning_of("Open ..") == "unmatched after 0"
+  })
+}
+
+test "a pattern is refused for a lone mark, or a kind of slot that's unknown" {
+  with_sentences(() => {
+    expect summary(ask("terminal", subscription(["help = help ?"]))) == ["error bad_grammar"]
+    expect meaning_of("Run test.") == "terminal.test()"
+    expect received("terminal") == ["act 0:terminal.test"]
+    expect json.decode<Message>(ask("terminal", subscription(["say = say <t:txt>"])))
+        is :error(error)
+      and error.code == :bad_grammar
+      and error.message.contains("text")
+  })
+}
+
 test "marks make no difference to who gets a copy" {
-  words = each("Save, run test.", "save run test")
+  words = each("Save, run test.", "save run test", ". Save , run ; test .")
   with_sentences(() => {
     join("observer", "log")
     subscribe("log", ["any = run test!"])

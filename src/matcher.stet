@@ -301,7 +301,7 @@ fn after_text(slot: Str, parses: [Parse], spoken: Utterance, edit budget: Budget
 
     invariant every i in 0..at {
       every dictation: Dictation {
-        if utterance.is_dictation(spoken.words, spoken.written, parses[i].end, dictation) {
+        if spoken.has_dictation(parses[i].end, dictation) {
           has_taken_text(longer, parses[i], slot, dictation)
         }
       }

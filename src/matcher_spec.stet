@@ -118,7 +118,7 @@ spec fn matches_name(slot: Str, list: Names, before: Parse, after: Parse, spoken
 
 spec fn matches_text(slot: Str, before: Parse, after: Parse, spoken: Utterance) -> Bool {
   any dictation: Dictation {
-    utterance.is_dictation(spoken.words, spoken.written, before.end, dictation)
+    spoken.has_dictation(before.end, dictation)
       and is_step(
         before,
         after,

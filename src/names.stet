@@ -48,8 +48,9 @@ pub fn Names.new(sources: [NameSource]) -> Names fails Error {
         and entry.value == (sources[i].value else sources[i].say)
     }
 
+    // A name such as ".." is kept, though it has no words and so is never found.
     spoken = speech.words(source.say)
-    if spoken.is_empty() {
+    if spoken.is_empty() and speech.written_words(source.say).is_empty() {
       fail Error { code: :bad_grammar, message: "names[{index}] has no words to say" }
     }
 

@@ -21,4 +21,5 @@ expect found(files, "notes") == ["a/notes to 2", "b/notes to 2"]
 expect found(files, "test").is_empty()
 expect found(files, "").is_empty()
 expect found([], "main").is_empty()
+expect found([NameSource { say: ".." }, NameSource { say: "; a ;" }], ".. a") == ["; a ; to 2"]
 expect Names([NameSource { say: " " }]) fails Error { code: :bad_grammar, .. }

@@ -80,11 +80,12 @@ fn parse_part(edit input: Scanner) -> Pattern {
     return slot
   }
 
+  start = input.offset()
   word = input.eat_chars_while(
     c => not c.is_space() and c is not '(' | ')' | '[' | ']' | '<' | '>' | '|'
   )
   if word.is_empty() { fail input.error("expected a word, a slot or a bracket") }
-  :word(speech.key(word))
+  :word(speech.key(word) else fail input.error_at(start, "a word can't be nothing but marks"))
 }
 
 // Reads `count:number`, `count:1..99`, `file:@files` or `message:text`.

@@ -11,6 +11,7 @@ expect parse("<file:@files>") == :name("file", "files")
 expect parse("say < t : text >") == :sequence([:word("say"), :text("t")])
 expect parse("up <n:number> | <n:number> up").slots().keys() == ["n"]
 expect parse("go <n:number> [<n:@names>]") fails ParseError { column: 15, .. }
+expect parse("help ?") fails ParseError { column: 6, .. }
 
 expect parse("say <t:txt>") fails ParseError {
   message: "expected number, text, LOW..HIGH or @LIST",
@@ -28,6 +29,8 @@ test "a bad pattern is refused" {
     "go to]",
     "(go]",
     "go >",
+    "go (on | ...)",
+    "go [on].",
     "<n>",
     "<:number>",
     "<n:files>",

@@ -33,7 +33,7 @@ pub fn grammar_of(rules: [Str], names: [Str] = []) -> Grammar {
   grammar
 }
 
-pub fn said(text: Str) -> Utterance { Utterance(speech.words(text), speech.written_words(text)) }
+pub fn said(text: Str) -> Utterance { Utterance(speech.written_words(text)) }
 
 pub fn describe(commands: [Command]) -> Text {
   commands.map(command => "{command.tool}: {command.words.join(" ")}").join(", ")

@@ -23,17 +23,18 @@ const all_scales: List<Scale> = [
 // The punctuation that a recognizer adds as it writes sentences.
 const marks = ascii_set(".,;:?!")
 
-// Words can be compared by their keys, whatever their case and the marks at their ends.
-pub fn key(word: Str) -> Text {
+// Words can be compared by their keys, whatever their case and the marks at their ends. A *lone
+// mark* is a word of nothing but marks, and has no key.
+pub fn key(word: Str) -> Text? {
   // The marks go first, since `name_key` turns a Greek question mark into a semicolon.
   bare = word.trim_end_chars(marks)
-  unicode.name_key(if bare.is_empty() { word } else { bare })
+  if bare.is_empty() { none } else { unicode.name_key(bare) }
 }
 
-// Splits text into words that can be compared with `==`.
-pub fn words(text: Str) -> List<Text> { unicode.words(text).map(word => key(word)) }
+// Splits text into words that can be compared with `==`, and passes over the lone marks.
+pub fn words(text: Str) -> List<Text> { unicode.words(text).filter_map(word => key(word)) }
 
-// The same words, with their capitals, accents and marks as they were written.
+// The words as they were written, with their capitals, accents and marks, and the lone marks too.
 pub fn written_words(text: Str) -> List<Text> { unicode.words(text).map(word => "{word}") }
 
 // A number, and the position after its last word.

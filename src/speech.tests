@@ -4,6 +4,7 @@ import ./numerals
 expect words("  Open\tREADME \u{a0}Cafe\u{301} ") == ["open", "readme", "café"]
 expect words(" ").is_empty()
 expect words("A. b, c; d: e? f! g?!...") == ["a", "b", "c", "d", "e", "f", "g"]
+expect words("... a , ?! b - .") == ["a", "b", "-"]
 expect words(".env, Main.py. 1,200 a.) a… a。") == [".env", "main.py", "1,200", "a.)", "a…", "a。"]
 
 // A Greek question mark isn't a mark, though its key is a semicolon.

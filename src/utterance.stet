@@ -1,52 +1,86 @@
 // What was said, and what a text slot would take from each place in it.
+import ./speech
 
 const closing_word = "unquote"
 
 // What a text slot takes. `end` is the position after its last word, or after its "unquote".
 pub data Dictation { text: Text, word_count: Size, end: Size }
 
-// `words` are for comparing, and `written` are the same words as the recognizer wrote them. Each
-// dictation is found just once, however many rules ask for it.
+// `written` is all that the recognizer wrote, split at whitespace. `words` are for comparing, and
+// leave out the lone marks, so only a text slot ever sees those. `places` says where each word is
+// in `written`. Each dictation is found just once, however many rules ask for it.
 pub type Utterance {
-  pub readonly words: List<Text>,
   pub readonly written: List<Text>,
+  pub readonly words: List<Text>,
+  places: List<Size>,
   dictations: List<Dictation?>,
 }
-  claim @written.size == @words.size and @dictations.size == @words.size
-  claim every start in 0..@words.size {
+  claim are_words_of(@written, @words, @places)
+  claim @dictations.size == @words.size
+  claim every start in 0..@dictations.size {
     every dictation: Dictation {
-      (@dictations[start] == dictation) == is_dictation(@words, @written, start, dictation)
+      (@dictations[start] == dictation) == is_dictation(@written, @words, @places, start, dictation)
     }
   }
 
-pub fn Utterance.new(take words: List<Text>, take written: List<Text>) -> Utterance {
-  require words.size == written.size
-  claim result.words == old words and result.written == old written
+// The words are the keys of all that's written, apart from the lone marks, once each and in order.
+spec fn are_words_of(written: [Text], words: [Text], places: [Size]) -> Bool {
+  places.size == words.size
+    and every i, place in places {
+      place < written.size and speech.key(written[place]) == words[i]
+    }
+    and every j in 0..places.size {
+      every i in 0..j { places[i] < places[j] }
+    }
+    and every place, word in written { places.has(place) or speech.key(word) is none }
+}
 
-  dictations = List.filled_by(words.size, start => find_dictation(words, written, start))
-  Utterance { words, written, dictations }
+pub fn Utterance.new(take written: List<Text>) -> Utterance {
+  claim result.written == old written
+
+  var words = List<Text>(), places = List<Size>()
+  for place, word in written {
+    words.push(speech.key(word) else continue)
+    places.push(place)
+  }
+
+  dictations = List.filled_by(words.size, start => find_dictation(written, words, places, start))
+  Utterance { written, words, places, dictations }
+}
+
+// The words from `start` up to `end`, and the lone marks between them.
+pub fn Utterance.excerpt(self, start: Size, end: Size) -> Utterance {
+  Utterance(@written[@places[start]..@places[end - 1] + 1])
 }
 
 pub fn Utterance.dictation_at(self, start: Size) -> read Dictation? {
-  claim every dictation: Dictation {
-    (result == dictation) == is_dictation(@words, @written, start, dictation)
-  }
+  claim every dictation: Dictation { (result == dictation) == @has_dictation(start, dictation) }
 
   try @dictations.get(start)
 }
 
-// It has one or more words, as they were written, and stops only at the first "unquote" or the end.
-pub spec fn is_dictation(
-  words: [Text],
+pub spec fn Utterance.has_dictation(self, start: Size, dictation: Dictation) -> Bool {
+  is_dictation(@written, @words, @places, start, dictation)
+}
+
+// It stops only at the first "unquote" or the end. Its text is all that was written between the
+// word before it and there.
+spec fn is_dictation(
   written: [Text],
+  words: [Text],
+  places: [Size],
   start: Size,
   dictation: Dictation,
 ) -> Bool {
   stop = start + dictation.word_count
-  start < stop <= words.size
-    and written.size == words.size
+  if stop > words.size or places.size != words.size { return false }
+
+  first = if start == 0 { 0 } else { places[start - 1] + 1 }
+  after_last = places.get(stop) else written.size
+  start < stop
+    and first < after_last <= written.size
     and every i in start..stop { words[i] != "unquote" }
-    and dictation.text == written[start..stop].join(" ")
+    and dictation.text == written[first..after_last].join(" ")
     and if stop == words.size {
       dictation.end == stop
     } else {
@@ -54,14 +88,16 @@ pub spec fn is_dictation(
     }
 }
 
-fn find_dictation(words: [Text], written: [Text], start: Size) -> Dictation? {
+fn find_dictation(written: [Text], words: [Text], places: [Size], start: Size) -> Dictation? {
   rest = words[start..]
   word_count = rest.find(closing_word) else rest.size
   if word_count == 0 { return none }
 
   stop = start + word_count
+  first = if start == 0 { 0 } else { places[start - 1] + 1 }
+  taken = written[first..(places.get(stop) else written.size)]
   Dictation {
-    text: written[start..stop].join(" "),
+    text: taken.join(" "),
     word_count,
     end: if stop < words.size { stop + 1 } else { stop },
   }

@@ -13,5 +13,7 @@ expect dictated("type a b UnQuote c unquote", 1) == "a b (2) /4"
 expect dictated("type a b UnQuote c unquote", 4) == "c (1) /6"
 expect dictated("type a unquote. unquoted", 1) == "a (1) /3"
 expect dictated("type: a, .unquote unquoted.", 1) == "a, .unquote unquoted. (3) /4"
+expect dictated(". type , a ; b ! unquote ?", 1) == ", a ; b ! (2) /4"
+expect dictated("type a unquote ? b . .", 3) == "? b . . (1) /4"
 expect dictated("type unquote a", 1) == "nothing"
 expect dictated("type", 1) == "nothing"

@@ -38,7 +38,7 @@ pub spec fn is_filled_from(
   :string(string) = slot.value else return true
   is_listed(string, grammar, spoken) or any first: Size {
     any dictation: Dictation {
-      utterance.is_dictation(spoken.words, spoken.written, first, dictation)
+      spoken.has_dictation(first, dictation)
         and dictation.text == string
         and start <= first
         and dictation.end <= end
