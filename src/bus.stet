@@ -357,12 +357,16 @@ fn Bus.send_copies(edit self, edit tx: Tx, batch: Batch, spoken: Utterance) {
   }
 }
 
-// For a copy, each command's words are matched by themselves.
+// For a copy, each command's words are matched by themselves. The lone marks that end an utterance
+// are among them only if they fill one of the command's slots.
 fn phrases_of(commands: [Command], spoken: Utterance) -> List<Utterance> {
   var phrases = List<Utterance>(), start = 0
   for command in commands {
     end = start + command.words.size
-    phrases.push(spoken.excerpt(start, end))
+    has_final_marks = end == spoken.words.size
+      and spoken.dictation_at(end) is some(marks)
+      and command.slots.any((_, value) => value is :string(text) and text == marks.text)
+    phrases.push(if has_final_marks { spoken.rest(start) } else { spoken.excerpt(start, end) })
     start = end
   }
 

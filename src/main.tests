@@ -744,6 +744,27 @@ test "a text slot keeps its lone marks" {
   })
 }
 
+test "marks can be dictated by themselves, but a final one doesn't fill a slot that's optional" {
+  with_dictation(() => {
+    expect meaning_of("type ?") == `editor.type(t="?")`
+    expect split_of("type ?") == "editor: type"
+    expect meaning_of("replace , unquote with ;") == `editor.replace(new=";" old=",")`
+    expect meaning_of("Commit .") == "terminal.commit()"
+    expect meaning_of("Type?") == "unmatched after 0"
+  })
+}
+
+test "a text slot gets a copy of marks that were dictated, and not of a final full stop" {
+  with_dictation(() => {
+    join("observer", "log")
+    subscribe("log", ["any = (type | save) <t:text>"])
+    for words in ["save , type ; unquote save .", "save . type ?"] {
+      _ = say(words)
+      expect received("log") == ["heard 1:editor.type"]
+    }
+  })
+}
+
 test "a lone mark in a name is passed over, and a name of just marks can't be spoken" {
   with_sentences(() => {
     expect ask("editor", file_list(["..", "what ? now", "main.py"])) == ok

@@ -17,7 +17,7 @@ pub type SlotValue = number(Int) | string(Str)
 pub data Slot { name: Str, value: SlotValue }
 
 // The slots are sorted by name, so parses that mean the same are equal. `end` is the position after
-// the last word, and `dictated` is how many of the words are in text slots.
+// the last word, and `dictated` is how much is in text slots, in half words.
 pub type Parse {
   pub readonly rule: Str,
   pub readonly slots: List<Slot>,
@@ -82,11 +82,21 @@ pub fn parses_at(
   for rule in grammar.rules.value {
     if rule.needs_focus and not has_focus { continue }
     empty = Parse { rule: rule.name, slots: [], end: start, dictated: 0 }
-    keep_all(edit found, advance(rule.pattern, [empty], grammar, spoken, edit budget), edit budget)
+    matched = advance(rule.pattern, [empty], grammar, spoken, edit budget)
+    keep_all(edit found, ending_by(spoken.words.size, matched), edit budget)
   }
 
   proof only_the_fewest_are_kept(found, grammar, has_focus, spoken, start)
   found
+}
+
+// A phrase has the same words whether or not it dictates the marks after the last of them.
+fn ending_by(word_count: Size, take parses: List<Parse>) -> List<Parse> {
+  from parses
+  claim carries_on(old parses, result, (before, after) => ends_by(word_count, before, after))
+
+  for edit parse in parses { parse.end = min(parse.end, word_count) }
+  parses
 }
 
 // Returns true if one of the rules matches exactly these words, whether or not it needs the focus.
@@ -222,6 +232,7 @@ fn after_number(
       }
     }
 
+    if parse.end > spoken.size { continue }  // A text slot took the final marks.
     numbers = speech.numbers_at(spoken, parse.end)
     budget.spend(allocation_steps * (numbers.size + 1))
     budget.spend(long_word_steps(spoken[parse.end..].first_items(1)))
@@ -273,6 +284,7 @@ fn after_name(
       }
     }
 
+    if parse.end > spoken.size { continue }  // A text slot took the final marks.
     search = list.search(spoken, parse.end)
     budget.spend(search_steps * search.words_read)
     budget.spend(long_word_steps(spoken[parse.end..].first_items(search.words_read)))
@@ -310,7 +322,7 @@ fn after_text(slot: Str, parses: [Parse], spoken: Utterance, edit budget: Budget
     dictation = spoken.dictation_at(parse.end) else continue
     keep(
       edit longer,
-      parse.filling(slot, :string(dictation.text), dictation.end, dictation.word_count),
+      parse.filling(slot, :string(dictation.text), dictation.end, dictation.half_words()),
       edit budget,
     )
   }

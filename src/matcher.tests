@@ -72,6 +72,22 @@ test "dictated words fill a slot alike wherever they were, and like a name with 
   expect matches([swapped], "go main unquote main") == ["a s=main t=main /4"]
 }
 
+test "lone marks aren't counted among a slot's words" {
+  expect matches(["a = go <t:text> y", "b = go x unquote <t:text>"], "go x , , unquote y .")
+    == ["a t=x , , /4", "b t=y . /4"]
+}
+
+test "a slot of just marks counts for more than no slot, and less than a word" {
+  expect matches(["a = go [<t:text>]"], "go .") == ["a /1"]
+  expect matches(["a = go [to] <t:text>"], "go to ?") == ["a t=? /2"]
+}
+
+test "nothing can follow a slot that took the final marks" {
+  next = each("<u:text>", "<u:number>", "<u:@names>", "main")
+  expect matches(["a = go <t:text> {next}"], each("go ?", "go x ?")).is_empty()
+  expect matches(["a = go <t:text> [{next}]"], "go ?") == ["a t=? /1"]
+}
+
 fn optional_numbers(count: Size) -> Text { List.filled_by(count, i => "[<n{i}:number>]").join(" ") }
 
 test "a rule with millions of parses is found to be ambiguous" {

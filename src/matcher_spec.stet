@@ -40,13 +40,16 @@ spec fn matches_rule(
   grammar: Grammar,
   spoken: Utterance,
 ) -> Bool {
-  matches_pattern(
-    rule.pattern,
-    Parse { rule: rule.name, slots: [], end: start, dictated: 0 },
-    parse,
-    grammar,
-    spoken,
-  )
+  empty = Parse { rule: rule.name, slots: [], end: start, dictated: 0 }
+  any matched: Parse {
+    matches_pattern(rule.pattern, empty, matched, grammar, spoken)
+      and ends_by(spoken.words.size, matched, parse)
+  }
+}
+
+// `after` is `before`, but doesn't end past the last word.
+spec fn ends_by(word_count: Size, before: Parse, after: Parse) -> Bool {
+  is_step(before, after, none, min(before.end, word_count), 0)
 }
 
 // The pattern matches the words that come next after `before`, and makes it into `after`.
@@ -124,13 +127,13 @@ spec fn matches_text(slot: Str, before: Parse, after: Parse, spoken: Utterance) 
         after,
         Slot { name: slot, value: :string(dictation.text) },
         dictation.end,
-        dictation.word_count,
+        if dictation.word_count == 0 { 1 } else { 2 * dictation.word_count },
       )
   }
 }
 
 // `after` is `before`, carried on to `end`, and with one more slot if one was filled. It puts
-// `dictated` more words into text slots.
+// `dictated` more half words into text slots.
 spec fn is_step(before: Parse, after: Parse, filled: Slot?, end: Int, dictated: Int) -> Bool {
   after.rule == before.rule
     and after.end == end

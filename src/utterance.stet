@@ -3,8 +3,13 @@ import ./speech
 
 const closing_word = "unquote"
 
-// What a text slot takes. `end` is the position after its last word, or after its "unquote".
+// What a text slot takes. `word_count` leaves out its lone marks. `end` is the position after its
+// last word, or after its "unquote". If it takes the marks that follow the utterance's last word,
+// `end` is one further, so that the next slot can't take them again.
 pub data Dictation { text: Text, word_count: Size, end: Size }
+
+// Marks by themselves count for more than nothing, and less than a word.
+pub fn Dictation.half_words(self) -> Size { max(2 * @word_count, 1) }
 
 // `written` is all that the recognizer wrote, split at whitespace. `words` are for comparing, and
 // leave out the lone marks, so only a text slot ever sees those. `places` says where each word is
@@ -16,7 +21,7 @@ pub type Utterance {
   dictations: List<Dictation?>,
 }
   claim are_words_of(@written, @words, @places)
-  claim @dictations.size == @words.size
+  claim @dictations.size == @words.size + 1
   claim every start in 0..@dictations.size {
     every dictation: Dictation {
       (@dictations[start] == dictation) == is_dictation(@written, @words, @places, start, dictation)
@@ -44,7 +49,8 @@ pub fn Utterance.new(take written: List<Text>) -> Utterance {
     places.push(place)
   }
 
-  dictations = List.filled_by(words.size, start => find_dictation(written, words, places, start))
+  dictations =
+    List.filled_by(words.size + 1, start => find_dictation(written, words, places, start))
   Utterance { written, words, places, dictations }
 }
 
@@ -52,6 +58,9 @@ pub fn Utterance.new(take written: List<Text>) -> Utterance {
 pub fn Utterance.excerpt(self, start: Size, end: Size) -> Utterance {
   Utterance(@written[@places[start]..@places[end - 1] + 1])
 }
+
+// All that's written from the word at `start` on.
+pub fn Utterance.rest(self, start: Size) -> Utterance { Utterance(@written[@places[start]..]) }
 
 pub fn Utterance.dictation_at(self, start: Size) -> read Dictation? {
   claim every dictation: Dictation { (result == dictation) == @has_dictation(start, dictation) }
@@ -77,12 +86,11 @@ spec fn is_dictation(
 
   first = if start == 0 { 0 } else { places[start - 1] + 1 }
   after_last = places.get(stop) else written.size
-  start < stop
-    and first < after_last <= written.size
+  first < after_last <= written.size
     and every i in start..stop { words[i] != "unquote" }
     and dictation.text == written[first..after_last].join(" ")
     and if stop == words.size {
-      dictation.end == stop
+      dictation.end == if places.has(written.size - 1) { stop } else { stop + 1 }
     } else {
       words[stop] == "unquote" and dictation.end == stop + 1
     }
@@ -91,14 +99,15 @@ spec fn is_dictation(
 fn find_dictation(written: [Text], words: [Text], places: [Size], start: Size) -> Dictation? {
   rest = words[start..]
   word_count = rest.find(closing_word) else rest.size
-  if word_count == 0 { return none }
-
   stop = start + word_count
   first = if start == 0 { 0 } else { places[start - 1] + 1 }
   taken = written[first..(places.get(stop) else written.size)]
+  if taken.is_empty() { return none }
+
+  ends_at_last_word = stop == words.size and places.last() == written.size - 1
   Dictation {
     text: taken.join(" "),
     word_count,
-    end: if stop < words.size { stop + 1 } else { stop },
+    end: if ends_at_last_word { stop } else { stop + 1 },
   }
 }

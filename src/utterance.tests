@@ -14,6 +14,9 @@ expect dictated("type a b UnQuote c unquote", 4) == "c (1) /6"
 expect dictated("type a unquote. unquoted", 1) == "a (1) /3"
 expect dictated("type: a, .unquote unquoted.", 1) == "a, .unquote unquoted. (3) /4"
 expect dictated(". type , a ; b ! unquote ?", 1) == ", a ; b ! (2) /4"
-expect dictated("type a unquote ? b . .", 3) == "? b . . (1) /4"
+expect dictated("type a unquote ? b . .", 3) == "? b . . (1) /5"
+expect dictated("type ? ! unquote a", 1) == "? ! (0) /2"
+expect dictated("type ? !", 1) == "? ! (0) /2"
+expect dictated("type ? !", 2) == "nothing"
 expect dictated("type unquote a", 1) == "nothing"
 expect dictated("type", 1) == "nothing"

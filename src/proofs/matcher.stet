@@ -19,7 +19,7 @@ spec fn has_taken_name(longer: [Parse], parse: Parse, slot: Str, name: Name) -> 
 
 spec fn has_taken_text(longer: [Parse], parse: Parse, slot: Str, dictation: Dictation) -> Bool {
   filled = Slot { name: slot, value: :string(dictation.text) }
-  has_stepped(longer, parse, filled, dictation.end, dictation.word_count)
+  has_stepped(longer, parse, filled, dictation.end, dictation.half_words())
 }
 
 proof fn step_hides_nothing(
