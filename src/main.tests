@@ -1087,14 +1087,16 @@ fn take_turn(edit desk: Desk, edit rng: Rng) {
 }
 
 test "each client gets just what a plain model says, as all of them come, change and go" {
-  var rng = random.new(each(1, 2, 3)), desk = Desk(), verdicts = Map<Text, Int>()
+  (seed, mark) = each((1, ""), (2, ""), (3, ""), (4, "?!"), (5, " ,"))
+  var rng = random.new(seed), desk = Desk(), verdicts = Map<Text, Int>()
   with_broker(() => {
     join("recognizer", "mic")
     for _ in 0..500 {
       take_turn(edit desk, edit rng)
       verbs = List.filled_by(1 + rng.below(3), _ => Verb.all[rng.below(Verb.all.size)])
       verdict = desk.say(verbs)
-      expect say(verbs.map(verb => verb.words).join(" ")) == [verdict]
+      expect say(verbs.map(verb => verb.words.replace(" ", "{mark} ") + mark).join(" "))
+        == [verdict]
       verdicts.increment(if verdict.starts_with("accepted") { "accepted" } else { verdict })
     }
 

@@ -15,6 +15,7 @@ data Vocabulary {
   names: List<(Text, Text)>,
   words: List<Text> = ["go", "up", "one", "red"],
   has_text: Bool = false,
+  has_marks: Bool = false,  // in patterns, names and utterances
 }
 
 // No other number up to 21 is ever spoken with this one.
@@ -94,7 +95,8 @@ fn Vocabulary.random_atom(self, edit rng: Rng, slot: Str) -> Fragment {
     6..=8 => Fragment { text: "<{slot}:text>", sayings: [Saying { words: ["<{slot}"] }] }
     else => {
       word = @words[rng.below(@words.size)]
-      Fragment { text: word, sayings: [Saying { words: [word] }] }
+      text = if @has_marks { with_marks(edit rng, word) } else { word }
+      Fragment { text, sayings: [Saying { words: [word] }] }
     }
   }
 }
@@ -138,7 +140,11 @@ fn Vocabulary.random_pattern(self, edit rng: Rng) -> Fragment {
 // Returns some tools, and every command that they could be given under their focus.
 fn Vocabulary.random_desk(self, edit rng: Rng) -> (Contenders, List<Command>) {
   var contenders = Contenders { focus: "tool{rng.below(4)}" }, commands = List<Command>()
-  names = @names.map(((say, value)) => "{say} = {value}")
+  names = @names.map(((say, value)) => {
+    written = @punctuate(edit rng, say.words().map(word => "{word}"))
+    "{written.join(" ")} = {value}"
+  })
+
   for tool_number in 0..1 + rng.below(3) {
     tool = "tool{tool_number}"
     var rules = List<Text>()
@@ -172,30 +178,54 @@ fn plain(word: Str) -> Text {
   letters
 }
 
+fn plain_words(written: [Text]) -> List<Text> {
+  written.map(word => plain(word)).filter(word => word != "")
+}
+
+const sample_marks: List<Text> = [".", ",", ";", ":", "?", "!", "?!", "..."]
+
+fn with_marks(edit rng: Rng, word: Str) -> Text {
+  if rng.below(3) == 0 { word + sample_marks[rng.below(sample_marks.size)] } else { word }
+}
+
+// Puts marks at the ends of some words, and before, between and after them.
+fn Vocabulary.punctuate(self, edit rng: Rng, words: [Text]) -> List<Text> {
+  if not @has_marks { return words }
+  var written = List<Text>()
+  for word in words {
+    written += [with_marks(edit rng, ""), with_marks(edit rng, word)]
+  }
+
+  written.push(with_marks(edit rng, ""))
+  written.filter(word => word != "")
+}
+
 // One way to match some words, and how many of them it puts into text slots.
-data Way { command: Command, dictated: Int }
+data Way { command: Command, dictated: F64 }
 
 // Matches a command with the start of these words, which go on to the end of the utterance.
 fn way_to_match(template: Command, written: [Text]) -> Way? {
-  var way = Way { command: Command { ..template, words: [] }, dictated: 0 }
+  var way = Way { command: Command { ..template, words: [] }, dictated: 0.0 }, rest = written
   for expected in template.words {
-    rest = written[way.command.words.size..]
     slot = expected.strip_prefix("<") else {
-      if plain(try rest.first()) != expected { return none }
+      while plain(try rest.first()) == "" { rest = rest[1..] }
+      if plain(rest[0]) != expected { return none }
       way.command.words.push(expected)
+      rest = rest[1..]
       continue
     }
 
     var taken = List<Text>()
-    for word in rest {
-      way.command.words.push(plain(word))
+    while rest.first() is some(word) {
+      rest = rest[1..]
+      way.command.words += plain_words([word])
       if plain(word) == "unquote" { break }
       taken.push(word)
     }
 
     if taken.is_empty() { return none }
     way.command.slots[slot] = :string(taken.join(" "))
-    way.dictated += taken.size
+    way.dictated += max(F64(plain_words(taken).size), 0.5)
   }
 
   way
@@ -209,7 +239,8 @@ fn Way.displaces(self, other: Way) -> Bool {
 
 // Item n of the result has the commands that can begin after the first n words.
 fn options_in(written: [Text], templates: [Command]) -> List<List<Command>> {
-  List.filled_by(written.size, start => {
+  starts = List.filled_by(written.size, i => i).filter(i => plain(written[i]) != "")
+  starts.map(start => {
     ways = templates.filter_map(template => way_to_match(template, written[start..]))
     var commands = List<Command>()
     for way in ways {
@@ -221,7 +252,7 @@ fn options_in(written: [Text], templates: [Command]) -> List<List<Command>> {
 }
 
 // Puts a few words in place of each text slot, and usually an "unquote".
-fn speak(edit rng: Rng, template: [Text]) -> List<Text> {
+fn Vocabulary.speak(self, edit rng: Rng, template: [Text]) -> List<Text> {
   var written = List<Text>()
   for word in template {
     if not word.starts_with("<") {
@@ -229,7 +260,10 @@ fn speak(edit rng: Rng, template: [Text]) -> List<Text> {
       continue
     }
 
-    for _ in 0..1 + rng.below(2) { written.push(["go", "Go", "up", "Hi!"][rng.below(4)]) }
+    for _ in 0..1 + rng.below(2) {
+      written.push(["go", "Go", "up", "Hi!", "?", "."][rng.below(if @has_marks { 6 } else { 4 })])
+    }
+
     if rng.below(4) > 0 { written.push(["unquote", "Unquote"][rng.below(2)]) }
   }
 
@@ -281,13 +315,14 @@ fn compare(edit rng: Rng, vocabulary: Vocabulary, max_words: Size) -> Str {
   var spoken = List<Text>()
   for _ in 0..1 + rng.below(3) {
     if rng.below(6) > 0 and rng.choice(commands) is some(command) {
-      spoken.extend(speak(edit rng, command.words))
+      spoken.extend(vocabulary.speak(edit rng, command.words))
     } else {
       spoken.push(["go", "up", "one", "twenty"][rng.below(4)])
     }
   }
 
   spoken.truncate(max_words)  // The model takes exponential time.
+  spoken = vocabulary.punctuate(edit rng, spoken)
   options = options_in(spoken, commands)
   readings = all_readings(options, 0)
   most = readings.map(reading => focused_words(reading, contenders.focus)).max()
@@ -313,7 +348,7 @@ fn compare(edit rng: Rng, vocabulary: Vocabulary, max_words: Size) -> Str {
     }
 
     expect best.is_empty()
-    var understood = spoken.size
+    var understood = options.size
     while all_readings(options[..understood], 0).is_empty() { understood -= 1 }
     expect rejection is :unmatched(unmatched) and unmatched.understood == understood
     return "unmatched"
@@ -338,6 +373,14 @@ test "so do decisions with text slots" {
 
   for outcome in ["accepted", "ambiguous", "unmatched"] { expect outcomes[outcome] > 400 }
   expect outcomes["cut"] > 40
+}
+
+test "so do decisions with marks" {
+  vocabulary = Vocabulary { ..each(small_vocabulary(), dictating_vocabulary()), has_marks: true }
+  var rng = random.new(5), outcomes = Map<Text, Int>()
+  for _ in 0..2000 { outcomes.increment(compare(edit rng, vocabulary, 7)) }
+  for outcome in ["accepted", "ambiguous", "unmatched"] { expect outcomes[outcome] > 200 }
+  expect outcomes["cut"] > 20
 }
 
 // A long utterance has too many readings to list, so this model only counts the best, up to two.
@@ -383,7 +426,7 @@ fn has_cut_reading(options: [List<Command>], best: [Command], focus: Text?) -> B
 }
 
 fn check_is_reading(reading: [Command], options: [List<Command>], spoken: [Text]) {
-  expect reading.flat_map(command => command.words) == spoken.map(word => plain(word))
+  expect reading.flat_map(command => command.words) == plain_words(spoken)
   var start = 0
   for place, command in reading {
     expect command.place == place and options[start].has(Command { ..command, place: 0 })
@@ -403,12 +446,12 @@ fn check_is_best(
 }
 
 // Chains a few of the commands over and over, since many different ones would nearly always tie.
-fn long_utterance(edit rng: Rng, commands: [Command]) -> List<Text> {
+fn Vocabulary.long_utterance(self, edit rng: Rng, commands: [Command]) -> List<Text> {
   favorites = List.filled_by(3, _ => rng.choice(commands)?.words else ["go"])
   size = 20 + rng.below(81)
   var spoken = List<Text>()
   loop {
-    words = speak(edit rng, favorites[rng.below(3)])
+    words = @speak(edit rng, favorites[rng.below(3)])
     if spoken.size + words.size > size { break }
     spoken.extend(words)
   }
@@ -422,10 +465,10 @@ fn long_utterance(edit rng: Rng, commands: [Command]) -> List<Text> {
 
 fn compare_long(edit rng: Rng, vocabulary: Vocabulary) -> Str {
   (contenders, commands) = vocabulary.random_desk(edit rng)
-  spoken = long_utterance(edit rng, commands)
+  spoken = vocabulary.punctuate(edit rng, vocabulary.long_utterance(edit rng, commands))
   options = options_in(spoken, commands)
   tallies = tally_readings(options, contenders.focus)
-  best = tallies[spoken.size] else {
+  best = tallies[options.size] else {
     understood = tallies.find_last_where(tally => tally is not none)
     expect contenders.decide(said(spoken.join(" "))) fails :unmatched(report)
       and understood == report.understood
@@ -468,4 +511,11 @@ test "so do decisions on up to 100 words, with text slots" {
 
   for outcome in ["accepted", "ambiguous", "unmatched"] { expect outcomes[outcome] > 50 }
   expect outcomes["cut"] > 5
+}
+
+test "so do decisions on up to 100 words, with marks" {
+  vocabulary = Vocabulary { ..each(large_vocabulary(), dictating_vocabulary()), has_marks: true }
+  var rng = random.new(6), outcomes = Map<Text, Int>()
+  for _ in 0..250 { outcomes.increment(compare_long(edit rng, vocabulary)) }
+  for outcome in ["accepted", "ambiguous", "unmatched"] { expect outcomes[outcome] > 15 }
 }
