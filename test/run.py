@@ -81,6 +81,26 @@ def countless_ways_to_dictate(mic):
     assert editor.receive() == {**reply, "type": "act"}
 
 
+def most_marks(mic):
+    """Marks fill the largest grammar and list, and the longest names and utterances."""
+    editor = Client("tool", "editor")
+    editor.subscribe([f"verb{i}".ljust(950, "!") + " <f:@files> [<t:text>]" for i in range(1000)])
+    editor.do(type="list", list="files", names=[{"say": f"{i}. ?"} for i in range(49_900)])
+    editor.do(type="list", list="unspoken", names=[{"say": "? " * 2048, "value": f"{i}"}
+                                                   for i in range(100)])
+    marks = " ".join(["." * 40] * 97)
+    for words, slots in [
+        ("verb999 49899".ljust(4096, "?"), {}),
+        (f"verb999 {marks} 49899 !".ljust(4096, "!"), {}),
+        (f"verb999 49899 {marks} unquote".ljust(4096, "!"), {"t": marks}),
+    ]:
+        reply = mic.timed_say(words)
+        assert [command["slots"] for command in reply["commands"]] == [{"f": "49899. ?", **slots}]
+        assert editor.receive() == {**reply, "type": "act"}
+    reply = mic.timed_say(f"{marks} , ; :".ljust(4096, ":"))
+    assert (reply["reason"], reply["understood"], reply["words"]) == ("unmatched", 0, [])
+
+
 def most_tools_and_observers(mic):
     tools = [Client("tool", f"tool{t}").subscribe([f"t{t}r{r} [now]" for r in range(1000)])
              for t in range(64)]
@@ -309,6 +329,7 @@ def run(check, **settings):
 run(largest_grammar_and_list)
 run(longest_dictation)
 run(countless_ways_to_dictate)
+run(most_marks)
 run(most_tools_and_observers)
 run(countless_readings)
 run(countless_cut_readings)
