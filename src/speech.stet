@@ -26,10 +26,20 @@ const marks = ascii_set(".,;:?!")
 // Words can be compared by their keys, whatever their case and the marks at their ends. A *lone
 // mark* is a word of nothing but marks, and has no key.
 pub fn key(word: Str) -> Text? {
+  // It depends only on what comes before the last run of marks.
+  claim (result is none) == every byte in word.bytes { is_mark(byte) }
+  claim every size in 1..=word.size {
+    if not is_mark(word[size - 1]) and every i in size..word.size { is_mark(word[i]) } {
+      word.slice(0, size) is some(bare) and result == unicode.name_key(bare)
+    }
+  }
+
   // The marks go first, since `name_key` turns a Greek question mark into a semicolon.
   bare = word.trim_end_chars(marks)
   if bare.is_empty() { none } else { unicode.name_key(bare) }
 }
+
+spec fn is_mark(byte: u8) -> Bool { byte is '.' | ',' | ';' | ':' | '?' | '!' }
 
 // Splits text into words that can be compared with `==`, and passes over the lone marks.
 pub fn words(text: Str) -> List<Text> { unicode.words(text).filter_map(word => key(word)) }

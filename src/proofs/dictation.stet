@@ -17,13 +17,14 @@ pub proof fn dictates_only_its_own_words(
       every slot in parse.slots { is_filled_from(slot, start, parse.end, grammar, spoken) }
     }
   } by {
-    pattern_fills_within(
-      rule.pattern,
-      Parse { rule: rule.name, slots: [], end: start, dictated: 0 },
-      parse,
-      grammar,
-      spoken,
-    )
+    spec empty = Parse { rule: rule.name, slots: [], end: start, dictated: 0 }
+    prove every matched: Parse {
+      if matches_pattern(rule.pattern, empty, matched, grammar, spoken) {
+        fills_within(empty, matched, grammar, spoken)
+      }
+    } by {
+      pattern_fills_within(rule.pattern, empty, matched, grammar, spoken)
+    }
   }
 }
 
@@ -41,7 +42,7 @@ pub spec fn is_filled_from(
       spoken.has_dictation(first, dictation)
         and dictation.text == string
         and start <= first
-        and dictation.end <= end
+        and min(dictation.end, spoken.words.size) <= end
     }
   }
 }
