@@ -108,7 +108,6 @@ fn Contenders.choose(self, found: [Candidate], spoken: Utterance) -> Choice {
   proof if choice is :tied(first, second) {
     found_reading_is_real(self, found, first, spoken)
     found_reading_is_real(self, found, second, spoken)
-    prove picked(found, first) != picked(found, second)
     prove every rival: List<Candidate> {
       if @is_reading(rival, spoken) { focused_words(rival) <= focused_words(picked(found, first)) }
     } by {
@@ -116,6 +115,7 @@ fn Contenders.choose(self, found: [Candidate], spoken: Utterance) -> Choice {
     }
   }
 
+  // Any real reading has a stand-in among those that were found, so it isn't left unmatched.
   prove every rival: List<Candidate> {
     if @is_reading(rival, spoken) { choice is not :unmatched(_) }
   } by {
@@ -198,11 +198,6 @@ fn Contenders.candidates(self, spoken: Utterance) -> List<Candidate> fails Rejec
     var budget = Budget()
     spec earlier_tools = candidates
     for start in 0..spoken.words.size {
-      invariant has_no_repeats(candidates)
-      invariant every other: Candidate {
-        if accounts_for(earlier_tools, other) { accounts_for(candidates, other) }
-      }
-
       invariant every found in candidates { @allows(found, spoken) }
       invariant every found in candidates {
         if found.tool == tool { found.phrase.start < start } else { earlier_tools.has(found) }

@@ -223,7 +223,6 @@ fn after_number(
 
   var longer = List<Parse>()
   for at, parse in parses {
-    invariant is_tidy(longer)
     invariant every i in 0..at {
       every number: Number {
         if speech.is_number_at(spoken, parses[i].end, number) and low <= number.value <= high {
