@@ -86,3 +86,75 @@ README.md or NOTES.md allows each of these, but they could hurt.
    all of its commands, and one that began at 3.5 s got 336 of 1,992. That's the server library's way of
    stopping, so it isn't listed as a bug.
 9. **Without `TOKENS`, any program on the machine can speak, or hear all that I dictate.**
+
+## 2027-01-08, a second review, at 3bff0b4
+
+The code is the same as in the review above. Everything here was seen on the built broker, over sockets.
+
+### What was tried
+- Filling 512 MB and 1 GB with six kinds of large grammar and list. Observers that hoard memory or stop in
+  the middle of a 1 MB line, and the largest `act` copied to 64 observers.
+- Clients that connect, quit or restart while the broker is busy, and scripts that connect just to move the focus.
+- Signals during a long match, and freezing the broker for 130 s in the middle of one.
+- The timeouts on a real clock: 140 s of silence, half a line, a tool that wakes after 55 s or 65 s, and
+  one that reads five lines a second. All were as NOTES.md says.
+- 20,000 numbers spelled out from their values, which all came back right.
+- Words in other languages, badly written `TOKENS`, an HTTP request, and huge or deeply nested JSON.
+
+### Bugs, worst first
+They're numbered on from the first review's.
+
+**4. In the 512 MB that README.md advises, observers can get the focused tool disconnected, and its accepted
+command is lost.** This takes grammars that are within the limits, but far larger than usual.
+
+Start with `STET_MEMORY=512M`. The *large grammar* has `close tab`, and 990 rules whose pattern is `go` and
+then `[a]` 340 times. Two observers, the terminal and the focused editor each subscribe with it, in that
+order, and all get `ok`. Then the editor sends the same `subscribe` again.
+- Right: `ok`, as it is without the observers, or at worst `over_limit` with the connection left open.
+  README.md says that rules are refused when memory is short, and warns of a disconnection only below
+  512 MB. It also says that observers can't get a tool's rules refused by taking the memory.
+- Seen: the editor's connection is reset, with no error. My next "close tab" goes to the terminal, and
+  without the observers to the editor. That was so in 5 runs of 5.
+
+Now give the terminal `run test` too. Say "close tab run test", and straight afterwards send the newline
+that ends the editor's second `subscribe`.
+- Right: both tools get an `act`. By NOTES.md, a client that's cut off is first sent all that was queued for it.
+- Seen: the utterance is `accepted` and the terminal gets its `act`, but the editor gets only the reset.
+  That was so in 5 runs of 5.
+
+Tools alone can cause the reset too. If each sends a list of 250 names of about 2,000 words, the 18th is
+reset. Lists of ordinary names rightly got `over_limit`, and no client was reset in 1 GB.
+
+**5. A busy broker takes a new connection out of order.** This is like bug 1, so try it with that one's fix.
+
+Use bug 1's tools and 64 observers. At 0 s the recognizer says "up" ten times. At 0.1 s a window manager's
+script connects as a recognizer, and sends its hello and a `focus` on the terminal together. At 0.6 s I say
+"close tab".
+- Right: it goes to the terminal, as it does with no observers.
+- Seen: it goes to the editor, in 5 runs of 5.
+
+Or else, with `up` as the terminal's rule, the editor sends two short `list` requests at 0.1 s and closes
+its connection. At 0.6 s it has restarted, and says hello.
+- Right: `ok`, since no editor has been connected for half a second.
+- Seen: `name_taken`, in 5 runs of 5. After just one `list`, it gets `ok`.
+
+**6. `words` can have a spelling that's in neither the pattern nor the utterance.**
+
+A tool has `schrift (größer | kleiner)`, and I say "schrift größer".
+- Right: `words` is "schrift" and "größer". README.md says only that words are put in lower case and lose
+  their marks, and the owner's tools read `words` to see which choice was said.
+- Seen: the `act` has "grösser", which is neither choice. Likewise, "τέλος" arrives as "τέλοσ".
+
+### For the owner to decide
+These could hurt too, though each is allowed or could fairly be wanted.
+
+10. **One file's name can disconnect the editor.** Python writes a name that isn't UTF-8 as "caf\udce9". A
+    `list` with that name gets `bad_request`, and the connection closes, which leads to gap 3. So does a
+    `value` that's a number.
+11. **Other punctuation hides an "unquote", and the next command is typed.** `type "hello unquote" save`
+    and `type hello unquote… save` are each one dictation that ends in "save". Nothing is saved.
+12. **A pattern that spells out its "unquote" is accepted, but needs it said twice.** With
+    `quote <t:text> unquote`, "quote hello unquote" is `unmatched`.
+13. **Some of a recognizer's spellings never match.** "Don’t save", with a curly apostrophe, doesn't match
+    `don't save`. The Turkish capitals in "İptal." and "Işık" don't match `iptal` and `ışık`.
+14. **Dictation passes on control characters,** such as escape and Ctrl-C, which a terminal might then type.
