@@ -310,7 +310,9 @@ def empty_tokens():
     command = [os.environ["PROGRAM"], "--port", str(PORT)]
     settings = os.environ | {"TOKENS": ""}
     broker = subprocess.run(command, env=settings, capture_output=True, timeout=10)
-    assert broker.returncode == 2 and b"TOKENS" in broker.stderr
+    error = broker.stderr.decode()
+    assert broker.returncode == 2 and "isn't set" not in error, error
+    assert all(part in error for part in ["TOKENS", "empty", "unset it", "ROLE:TOKEN"]), error
 
 
 def run(check, **settings):
