@@ -5,6 +5,7 @@
 
 import cli
 import net
+import settings
 import tasks
 import server/config
 import server/listener
@@ -32,9 +33,7 @@ data Options is cli.Cli {
 // The exit code is 2 for a bad option, and 1 for any other failure.
 fn main() {
   options = cli.read<Options>("spoken-bus")
-
-  // `settings.has` would take an empty TOKENS for none at all, and let everyone in.
-  tokens = if Env.names().has("TOKENS") { config.tokens_from_env("TOKENS") } else { none }
+  tokens = read_tokens()
   with Shared = bus.new() {
     has_listened = listener.serve(
       "127.0.0.1",
@@ -46,4 +45,18 @@ fn main() {
     )
     if not has_listened { tasks.quit(1) }
   }
+}
+
+fn read_tokens() -> config.Tokens? {
+  if settings.has("TOKENS") { return config.tokens_from_env("TOKENS") }
+
+  // `settings.has` takes an empty TOKENS for none at all, which would let everyone in.
+  if Env.names().has("TOKENS") {
+    fail settings.invalid(
+      "TOKENS",
+      "it's empty. Either unset it, or give ROLE:TOKEN pairs with commas between them",
+    )
+  }
+
+  none
 }
