@@ -397,6 +397,48 @@ test "a name of the wrong size leaves the connection open, but an unknown field 
   })
 }
 
+// Runs a scenario with a recognizer, and two tools that share "close tab". The editor has the
+// focus.
+fn with_tabs(scenario: fn()) {
+  with_broker(() => {
+    join("recognizer", "mic")
+    for tool in ["editor", "terminal"] { join("tool", tool) }
+    subscribe("editor", ["close = close tab", "up = up", "open = open <f:@files>"])
+    expect ask("editor", file_list(["main = old.py"])) == ok
+    subscribe("terminal", ["close = close tab", "test = run test"])
+    expect ask("mic", :focus(Focus { tool: "editor" })) == ok
+    scenario()
+  })
+}
+
+fn check_bad_line(sender: Str, line: [u8]) {
+  reply = write_bytes(sender, concat([line, "\n"]), 1s)
+  expect summary(reply.bytes().utf8_lossy()) == ["error bad_request"] and not reply.is_closed()
+}
+
+fn check_editor_still_acts() {
+  expect meaning_of("close tab") == "editor.close()"
+  expect meaning_of("open main") == `editor.open(f="old.py")`
+  expect received("editor") == ["act 0:editor.close", "act 0:editor.open"]
+}
+
+test "an editor that lists a file whose name isn't UTF-8 gets an error, and carries on" {
+  with_tabs(() => {
+    names = `{"type":"list","list":"files","names":[{"say":"caf`
+    check_bad_line("editor", names + `e","value":"caf\udce9"}]}`)
+    check_bad_line("editor", names + `e","value":1}]}`)
+    check_bad_line("editor", concat([names, [0xe9], `"}]}`]))
+    check_bad_line("editor", `{"type":"dance"}`)
+    check_bad_line("editor", `{"type":"focus","tool":"terminal","now":true}`)
+    check_bad_line("editor", "not json")
+    check_bad_line("editor", "")
+    check_editor_still_acts()
+
+    reply = write_bytes("stranger", "not json\n", 1s)
+    expect error_code(reply.bytes()) == "bad_request" and reply.is_closed()
+  })
+}
+
 // Every field that has a size of its own, apart from a pattern. In a request, it's written "@".
 data SizedField { path: Text, least: Size, most: Size, request: Text }
 
