@@ -439,6 +439,50 @@ test "an editor that lists a file whose name isn't UTF-8 gets an error, and carr
   })
 }
 
+fn is_request(line: [u8]) -> Bool {
+  _ = json.decode_strict<Request>(line) catch _ { return false }
+  true
+}
+
+// Cuts a request short, or changes, adds or removes one of its bytes.
+fn damaged(edit rng: Rng, request: Request) -> List<u8> {
+  var line = json.encode(request).into_bytes()
+  (at, byte) = (rng.below(line.size), u8(rng.below(256)))
+  match rng.below(4) {
+    0 => line.truncate(at)
+    1 => line[at] = byte
+    2 => line.insert(at, byte)
+    else => line.remove(at)
+  }
+
+  line
+}
+
+test "after the hello, any line that isn't a request gets one error, and changes nothing" {
+  requests = [
+    subscription(["close = close window"]),
+    file_list(["main = new.py"]),
+    Request.focus(Focus { tool: "terminal" }),
+    Request.blur(Focus { tool: "editor" }),
+    Request.say(Say { words: "run test" }),
+    Request.hello(Hello { role: :tool, name: "editor" }),
+  ]
+  sender = each("editor", "display", "mic")
+  var rng = random.new(1)
+  with_tabs(() => {
+    join("observer", "display")
+    for line in ["GET / HTTP/1.1", "\r", "\0", "[".repeat(5000)] { check_bad_line(sender, line) }
+    for _ in 0..300 {
+      line = damaged(edit rng, requests[rng.below(requests.size)])
+      if line.has('\n') or is_request(line) { continue }
+      check_bad_line(sender, line)
+    }
+
+    for client in ["editor", "terminal", "display"] { expect receive(client) == "" }
+    check_editor_still_acts()
+  })
+}
+
 // Every field that has a size of its own, apart from a pattern. In a request, it's written "@".
 data SizedField { path: Text, least: Size, most: Size, request: Text }
 
