@@ -17,8 +17,8 @@
 5. Each command is given to exactly one tool to act on, once.
 6. A command means what its tool's grammar and lists said at the moment that I spoke.
 7. The focused tool never wins just part of a command that another reading gives to another tool.
-8. A request that's refused only for a field's size changes nothing. After the hello, it costs no client
-   its connection.
+8. A line that's refused, for a field's size or because it isn't a request, changes nothing. After the
+   hello, it costs no client its connection, unless it's over 1 MiB.
 9. A text slot gets every word from its start up to "unquote" or the utterance's end, in order and as
    written, with all of their marks. None of those words is also carried out as another command.
 10. Of the ways that one tool can match the very same words, by rules that could act, only those with the
@@ -64,9 +64,8 @@
 - A copy has the winner's tool, rule and slots, not the receiver's. `needs_focus` doesn't stop a copy.
 - No command from an old grammar or list arrives after the `ok` for the new one.
 - A tool that's behind still competes for phrases, so its commands never go to another tool instead.
-- A line that isn't a request, such as one with an unknown type or field, closes the connection
-  after an error, whatever its fields' sizes. So do a line over 1 MiB and a refused first hello, which gets
-  `bad_request` for a name of the wrong size. Other errors leave it open, even for a second hello.
+- A line that isn't a request, such as one with an unknown type or field, gets `bad_request` whatever its
+  fields' sizes. So does a first hello with a name of the wrong size. A second hello gets `not_allowed`.
 - A field of the wrong size is reported ahead of the sender's role or a shortage of memory. Of several,
   only one is reported. A pattern's size is checked later, with its grammar.
 - A client that's cut off, or that closes its sending side, is first sent all that was queued for it.

@@ -126,7 +126,7 @@ test "a client is dropped after 60 s of silence before its hello, or in the midd
   })
 }
 
-test "a line that isn't a request closes the connection" {
+test "a line that isn't a request closes the connection only if it's the first" {
   line = each(
     "save file",
     "",
@@ -138,7 +138,7 @@ test "a line that isn't a request closes the connection" {
     if has_joined { join("tool", "editor") }
     reply = write_bytes("editor", "{line}\n", 1s)
     expect error_code(reply.bytes()) == "bad_request"
-    expect reply.is_closed()
+    expect reply.is_closed() == not has_joined
   })
 }
 
@@ -376,7 +376,7 @@ test "an utterance that's too long takes no number, and no observer hears of it"
   })
 }
 
-test "a name of the wrong size leaves the connection open, but an unknown field doesn't" {
+test "a name of the wrong size leaves the connection open, and so does an unknown field" {
   with_rivals("editor", () => {
     for template in [
       `{"type":"subscribe","rules":[{"name":"@","pattern":"test"}]}`,
@@ -392,8 +392,7 @@ test "a name of the wrong size leaves the connection open, but an unknown field 
     expect received("editor") == ["act 0:editor.close"]
     expect received("terminal") == ["act 1:terminal.test", "heard 0:editor.close"]
 
-    reply = write_bytes("terminal", `{"type":"focus","tool":"menu","now":true}` + "\n", 1s)
-    expect error_code(reply.bytes()) == "bad_request" and reply.is_closed()
+    check_bad_line("terminal", `{"type":"focus","tool":"menu","now":true}`)
   })
 }
 
@@ -544,8 +543,7 @@ test "a field's size doesn't excuse a line that's no request for another reason"
   fault = each(`,"now":true`, `,`)
   with_broker(() => {
     join("tool", "editor")
-    reply = write_bytes("editor", field.line(field.most + 1, fault) + "\n", 1s)
-    expect error_code(reply.bytes()) == "bad_request" and reply.is_closed()
+    check_bad_line("editor", field.line(field.most + 1, fault))
   })
 }
 
@@ -1094,8 +1092,9 @@ test "an utterance that races a tool's bad line goes to all of the right tools, 
     )
     accepted = summary(replies).count(verdict => verdict.starts_with("accepted "))
     expect received("shell").size == accepted
-    expect summary(to_editor).count(message => message.starts_with("act ")) == accepted
-    expect summary(to_editor).last() == "error bad_request"
+    messages = summary(to_editor + receive("editor"))
+    expect messages.count(message => message.starts_with("act ")) == accepted
+    expect messages.filter(message => not message.starts_with("act ")) == ["error bad_request"]
   })
 }
 

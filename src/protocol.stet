@@ -20,7 +20,7 @@ pub data SetList { list: Text, names: List<NameSource> }
 pub data Focus { tool: Text }
 pub data Say { words: Text }
 
-// A line that doesn't fit these types closes the connection, so sizes go in `check_sizes` instead.
+// A line that doesn't fit these types is a `bad_request`, so sizes go in `check_sizes` instead.
 pub type Request =
   | hello(Hello)
   | subscribe(SetRules)

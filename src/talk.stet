@@ -64,13 +64,10 @@ pub fn handle_connection(edit connection: listener.Connection, tokens: config.To
     return connection.send(Message.error(e).line())
   }
 
-  error = serve(edit connection, member.client) catch reason {
+  serve(edit connection, member.client) catch reason {
     if reason is not :aborted { sign_off(edit connection, take member) }
     fail reason
   }
-
-  sign_off(edit connection, take member)
-  connection.send(Message.error(error).line())
 }
 
 // Other tools may already have their shares of an utterance that's still in this outbox. The client
@@ -92,8 +89,8 @@ fn sign_off(edit connection: listener.Connection, take member: Member) {
   connection.mark_idle()
 }
 
-// Answers the hello and then each request. It returns the error for a line that isn't one.
-fn serve(edit connection: listener.Connection, client: Client) -> Error {
+// Answers the hello and then each line, until the connection ends.
+fn serve(edit connection: listener.Connection, client: Client) -> never {
   connection.send(Message.ok.line())
 
   // A client may be silent all day, though not in the middle of a line.
@@ -111,9 +108,7 @@ fn serve(edit connection: listener.Connection, client: Client) -> Error {
     // Tools are leaving, so an utterance could now go to the wrong one.
     if listener.is_draining() { fail listener.EndReason.draining }
 
-    // A bad line closes the connection, since the client may be speaking some other protocol.
-    request = protocol.parse_request(line) catch e { return e }
-    reply = run_request(client, request) catch e { :error(e) }
+    reply = run_request(client, protocol.parse_request(line)) catch e { :error(e) }
     send_reply(edit connection, client, reply)
   }
 }

@@ -285,7 +285,7 @@ def recognizers_at_once(_mic):
 def ways_to_leave(mic):
     """However a connection ends, a client that reads to the end has all that was queued for it."""
     endings = {
-        "a bad line": lambda link: link.sendall(b"oops\n"),
+        "a bad last line": lambda link: (link.sendall(b"oops\n"), link.shutdown(socket.SHUT_WR)),
         "a long line": lambda link: link.sendall(b" " * (MAX_LINE + 2)),
         "the end of its input": lambda link: link.shutdown(socket.SHUT_WR),
         "half a line": lambda link: (link.sendall(b"{"), link.shutdown(socket.SHUT_WR)),
