@@ -882,6 +882,29 @@ test "marks make no difference to who gets a copy" {
   })
 }
 
+test "words aren't respelled, though they match as their capitals would" {
+  (said, words) = each(
+    ("Schrift Größer.", `["schrift","größer"]`),
+    ("Schrift Gro\u{308}ßer.", `["schrift","größer"]`),
+    ("SCHRIFT GRÖSSER", `["schrift","grösser"]`),
+    ("τέλος", `["τέλος"]`),
+    ("ΤΈΛΟΣ", `["τέλος"]`),
+  )
+  with_tabs(() => {
+    subscribe("editor", ["font = schrift (größer | kleiner)", "end = τέλος"])
+    join("observer", "log")
+    subscribe("log", ["any = schrift grösser | τέλοσ"])
+    reply = ask("mic", :say(Say { words: said }))
+    expect reply.starts_with(`{"type":"accepted"`) and reply.contains(`"words":` + words)
+    expect receive("editor") == reply.replace("accepted", "act")
+    expect receive("log") == reply.replace("accepted", "heard")
+
+    expect ask("mic", :say(Say { words: "Groß" }))
+      == `{"type":"rejected","reason":"unmatched","utterance":2,"words":["groß"],"understood":0}`
+        + "\n"
+  })
+}
+
 test "one tool's blur and the next one's focus can arrive in either order" {
   with_desk(() => {
     expect ask("editor", :focus(Focus { tool: "editor" })) == ok
