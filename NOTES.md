@@ -25,6 +25,7 @@
     fewest words in text slots count. That never compares two tools, or phrases that begin or end apart.
 11. Marks at the ends of my words matter no more than capitals do to which tools act, by which rules, and
     who gets a copy.
+12. `words` never respells what I said.
 
 ## Other rules that a user would notice
 - A tool without the focus may act, unless its rule says `needs_focus`.

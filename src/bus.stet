@@ -262,7 +262,8 @@ spec fn Bus.is_behind(self, tool: Text) -> Bool {
 }
 
 fn Bus.hear(edit self, edit tx: Tx, spoken: Utterance) -> Message {
-  claim if result is :accepted(batch) { decision.uses_all_words(batch.commands, spoken.words) }
+  claim if result is :accepted(batch) { decision.uses_all_words(batch.commands, spoken.spellings) }
+  claim if result is :rejected(report) { report.words == spoken.spellings }
 
   // The grammars and the focus alone decide the verdict, unless a tool that has to act is behind.
   spec decided = (old @contenders).decide(spoken)
@@ -295,7 +296,7 @@ fn Bus.hear(edit self, edit tx: Tx, spoken: Utterance) -> Message {
   utterance = @utterances_heard
   commands = @deliverable_commands(spoken) catch rejection {
     report =
-      Message.rejected(Rejected { utterance, words: spoken.words, why: format.Flat(rejection) })
+      Message.rejected(Rejected { utterance, words: spoken.spellings, why: format.Flat(rejection) })
     @tell_observers_of_everything(edit tx, report)
     return report
   }

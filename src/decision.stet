@@ -14,7 +14,7 @@ data Candidate { phrase: Phrase, tool: Str, parse: Parse }
 
 pub fn Contenders.decide(self, spoken: Utterance) -> List<Command> fails Rejection {
   // The commands use all of the words, once each and in order.
-  claim if succeeds { uses_all_words(result, spoken.words) }
+  claim if succeeds { uses_all_words(result, spoken.spellings) }
 
   // They're the one reading that beats every other that the grammars allow. It never gives the
   // focused tool just part of a command that another reading gives to another tool.
@@ -22,7 +22,7 @@ pub fn Contenders.decide(self, spoken: Utterance) -> List<Command> fails Rejecti
     any reading: List<Candidate> {
       @beats_all_others(reading, spoken)
         and @cuts_no_reading(reading, spoken)
-        and follows(result, reading, spoken.words)
+        and follows(result, reading, spoken.spellings)
     }
   }
 
@@ -42,9 +42,9 @@ pub fn Contenders.decide(self, spoken: Utterance) -> List<Command> fails Rejecti
       any second: List<Candidate> {
         first != second
           and @is_unbeaten(first, spoken)
-          and follows(one, first, spoken.words)
+          and follows(one, first, spoken.spellings)
           and @is_reading(second, spoken)
-          and follows(other, second, spoken.words)
+          and follows(other, second, spoken.spellings)
           and (@is_unbeaten(second, spoken)
             or (@beats_all_others(first, spoken) and cuts(first, second)))
       }
@@ -68,7 +68,7 @@ pub fn Contenders.decide(self, spoken: Utterance) -> List<Command> fails Rejecti
   (first, second) = match @choose(candidates, spoken) {
     :chosen(best) => match @find_cut_reading(candidates, best, spoken) {
       some(cut) => (best, cut)
-      none => return commands_of(best, candidates, spoken.words)
+      none => return commands_of(best, candidates, spoken.spellings)
     }
     :tied(first, second) => (first, second)
     :unmatched(understood) => fail Rejection.unmatched(Unmatched { understood })
@@ -76,8 +76,8 @@ pub fn Contenders.decide(self, spoken: Utterance) -> List<Command> fails Rejecti
 
   fail Rejection.ambiguous(Ambiguous {
     readings: [
-      commands_of(first, candidates, spoken.words),
-      commands_of(second, candidates, spoken.words),
+      commands_of(first, candidates, spoken.spellings),
+      commands_of(second, candidates, spoken.spellings),
     ],
   })
 }

@@ -39,6 +39,17 @@ pub fn key(word: Str) -> Text? {
   if bare.is_empty() { none } else { unicode.name_key(bare) }
 }
 
+// How a word is written in a message. Its key won't do, since that turns "größer" into "grösser".
+pub fn spelling(word: Str) -> Text {
+  claim every size in 1..=word.size {
+    if not is_mark(word[size - 1]) and every i in size..word.size { is_mark(word[i]) } {
+      word.slice(0, size) is some(bare) and result == unicode.nfc(unicode.lower(bare))
+    }
+  }
+
+  unicode.nfc(unicode.lower(word.trim_end_chars(marks)))
+}
+
 spec fn is_mark(byte: u8) -> Bool { byte is '.' | ',' | ';' | ':' | '?' | '!' }
 
 // Splits text into words that can be compared with `==`, and passes over the lone marks.

@@ -12,15 +12,19 @@ pub data Dictation { text: Text, word_count: Size, end: Size }
 pub fn Dictation.half_words(self) -> Size { max(2 * @word_count, 1) }
 
 // `written` is all that the recognizer wrote, split at whitespace. `words` are for comparing, and
-// leave out the lone marks, so only a text slot ever sees those. `places` says where each word is
-// in `written`. Each dictation is found just once, however many rules ask for it.
+// leave out the lone marks, so only a text slot ever sees those. `spellings` are the same words,
+// for messages. `places` says where each word is in `written`. Each dictation is found just once,
+// however many rules ask for it.
 pub type Utterance {
   pub readonly written: List<Text>,
   pub readonly words: List<Text>,
+  pub readonly spellings: List<Text>,
   places: List<Size>,
   dictations: List<Dictation?>,
 }
   claim are_words_of(@written, @words, @places)
+  claim @spellings.size == @words.size
+    and every i, place in @places { @spellings[i] == speech.spelling(@written[place]) }
   claim @dictations.size == @words.size + 1
   claim every start in 0..@dictations.size {
     every dictation: Dictation {
@@ -49,9 +53,10 @@ pub fn Utterance.new(take written: List<Text>) -> Utterance {
     places.push(place)
   }
 
+  spellings = places.map(place => speech.spelling(written[place]))
   dictations =
     List.filled_by(words.size + 1, start => find_dictation(written, words, places, start))
-  Utterance { written, words, places, dictations }
+  Utterance { written, words, spellings, places, dictations }
 }
 
 // The words from `start` up to `end`, and the lone marks between them.
