@@ -8,41 +8,7 @@ import time
 from concurrent.futures import ThreadPoolExecutor
 from itertools import product
 
-PORT = int(os.environ["PORT"])
-MAX_LINE = 1 << 20
-
-
-class Client:
-    def __init__(self, role, name):
-        self.socket = socket.create_connection(("127.0.0.1", PORT), timeout=60)
-        self.lines = self.socket.makefile("rb")
-        self.do(type="hello", role=role, name=name)
-
-    def receive(self):
-        return json.loads(self.lines.readline())
-
-    def ask(self, **request):
-        self.socket.sendall(json.dumps(request, separators=(",", ":")).encode() + b"\n")
-        return self.receive()
-
-    def do(self, **request):
-        reply = self.ask(**request)
-        assert reply == {"type": "ok"}, reply
-
-    def subscribe(self, patterns):
-        rules = [{"name": f"rule{i}", "pattern": pattern} for i, pattern in enumerate(patterns)]
-        self.do(type="subscribe", rules=rules)
-        return self
-
-    def leave(self):
-        self.socket.shutdown(socket.SHUT_WR)
-        self.lines.read()
-
-    def timed_say(self, words):
-        started = time.monotonic()
-        reply = self.ask(type="say", words=words)
-        print(f"  {reply['type']} in {1000 * (time.monotonic() - started):.1f} ms")
-        return reply
+from harness import MAX_LINE, PORT, Client, run
 
 
 def largest_grammar_and_list(mic):
@@ -313,19 +279,6 @@ def empty_tokens():
     error = broker.stderr.decode()
     assert broker.returncode == 2 and "isn't set" not in error, error
     assert all(part in error for part in ["TOKENS", "empty", "unset it", "ROLE:TOKEN"]), error
-
-
-def run(check, **settings):
-    print(check.__name__)
-    command = [os.environ["PROGRAM"], "--port", str(PORT)]
-    with subprocess.Popen(command, stdout=subprocess.PIPE, env=os.environ | settings) as broker:
-        try:
-            assert broker.stdout.readline().startswith(b"listening on ")
-            check(Client("recognizer", "mic"))
-            broker.terminate()
-            assert broker.wait(10) == 0
-        finally:
-            broker.kill()
 
 
 run(largest_grammar_and_list)
