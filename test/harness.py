@@ -7,28 +7,42 @@ import time
 
 PORT = int(os.environ["PORT"])
 MAX_LINE = 1 << 20
+OK = {"type": "ok"}
+
+
+def line(request):
+    return json.dumps(request, separators=(",", ":")).encode() + b"\n"
+
+
+def subscription(patterns):
+    rules = [{"name": f"rule{i}", "pattern": pattern} for i, pattern in enumerate(patterns)]
+    return {"type": "subscribe", "rules": rules}
 
 
 class Client:
-    def __init__(self, role, name):
+    def __init__(self, role=None, name=None):
         self.socket = socket.create_connection(("127.0.0.1", PORT), timeout=60)
+        self.socket.setsockopt(socket.IPPROTO_TCP, socket.TCP_NODELAY, 1)
         self.lines = self.socket.makefile("rb")
-        self.do(type="hello", role=role, name=name)
+        if role:
+            self.do(type="hello", role=role, name=name)
+
+    def send(self, *requests):
+        self.socket.sendall(b"".join(map(line, requests)))
+        return self
 
     def receive(self):
         return json.loads(self.lines.readline())
 
     def ask(self, **request):
-        self.socket.sendall(json.dumps(request, separators=(",", ":")).encode() + b"\n")
-        return self.receive()
+        return self.send(request).receive()
 
     def do(self, **request):
         reply = self.ask(**request)
-        assert reply == {"type": "ok"}, reply
+        assert reply == OK, reply
 
     def subscribe(self, patterns):
-        rules = [{"name": f"rule{i}", "pattern": pattern} for i, pattern in enumerate(patterns)]
-        self.do(type="subscribe", rules=rules)
+        self.do(**subscription(patterns))
         return self
 
     def leave(self):
@@ -40,6 +54,34 @@ class Client:
         reply = self.ask(type="say", words=words)
         print(f"  {reply['type']} in {1000 * (time.monotonic() - started):.1f} ms")
         return reply
+
+
+EDITOR = ["close tab", "up", "open <f:@files>"]
+TERMINAL = ["close tab", "run test"]
+
+
+def say(words):
+    return {"type": "say", "words": words}
+
+
+def focus(tool):
+    return {"type": "focus", "tool": tool}
+
+
+def files(value):
+    return {"type": "list", "list": "files", "names": [{"say": "main", "value": value}]}
+
+
+def tools_of(reply):
+    return [command["tool"] for command in reply["commands"]]
+
+
+def desk(editor_rules=EDITOR, terminal_rules=TERMINAL):
+    """Connects an editor, which gets the focus, and a terminal."""
+    editor = Client("tool", "editor").subscribe(editor_rules)
+    editor.do(**files("old.py"))
+    editor.do(**focus("editor"))
+    return editor, Client("tool", "terminal").subscribe(terminal_rules)
 
 
 def run(check, **settings):
