@@ -84,14 +84,15 @@ def desk(editor_rules=EDITOR, terminal_rules=TERMINAL):
     return editor, Client("tool", "terminal").subscribe(terminal_rules)
 
 
-def run(check, **settings):
+def run(check, *arguments, **settings):
     print(check.__name__)
     command = [os.environ["PROGRAM"], "--port", str(PORT)]
     with subprocess.Popen(command, stdout=subprocess.PIPE, env=os.environ | settings) as broker:
         try:
             assert broker.stdout.readline().startswith(b"listening on ")
-            check(Client("recognizer", "mic"))
+            result = check(Client("recognizer", "mic"), *arguments)
             broker.terminate()
             assert broker.wait(10) == 0
+            return result
         finally:
             broker.kill()

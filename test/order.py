@@ -1,8 +1,12 @@
 #!/usr/bin/env python3
 """Sends requests while costly observers keep the built broker busy, which a scene can't do."""
+import json
+import random
+import socket
 import time
 
-from harness import EDITOR, OK, TERMINAL, Client, desk, files, focus, run, say, tools_of
+from harness import (EDITOR, OK, TERMINAL, Client, desk, files, focus, run, say, subscription,
+                     tools_of)
 
 
 def costly_observers():
@@ -80,4 +84,60 @@ def requests_keep_their_order(mic):
             client.leave()
 
 
+def random_steps(seed):
+    """Each step names a client, and has what it sends at once, or else None if it leaves."""
+    rng, connected, steps = random.Random(seed), {"mic", "editor", "terminal"}, []
+    for i in range(40):
+        name = rng.choice(["mic", "mic", "script", "editor", "terminal"])
+        if name in ("editor", "terminal"):
+            role, choices = "tool", [files(f"{i}.py"), subscription(rng.sample(EDITOR, 2))]
+        else:
+            role, choices = "recognizer", [say("close tab"), say("open main")]
+        choices += [focus(rng.choice(["editor", "terminal"])), {"type": "dance"}]
+        requests = rng.choices(choices, [3, 3, 2, 1], k=rng.randint(1, 3))
+        if name not in connected:
+            connected.add(name)
+            requests.insert(0, {"type": "hello", "role": role, "name": name})
+        elif name != "mic" and rng.random() < 0.3:
+            connected.remove(name)
+            requests = None
+        steps.append((name, requests))
+    return steps + [(name, None) for name in sorted(connected)]
+
+
+def transcripts(mic, steps, is_busy):
+    """Returns all that each connection gets. An idle broker finishes each step before the next."""
+    _observers = costly_observers() if is_busy else []
+    editor, terminal = desk()
+    clients = {"mic": mic, "editor": editor, "terminal": terminal}
+    received = {client: [] for client in clients.values()}
+    for name, requests in [("mic", [say("up " * 10)] * 2)] + steps:
+        if name not in clients:
+            clients[name] = Client()
+        client = clients[name]
+        messages = received.setdefault(client, [])
+        if requests:
+            client.send(*requests)
+        else:
+            clients.pop(name).socket.shutdown(socket.SHUT_WR)
+        if is_busy:
+            time.sleep(0.08)
+        elif requests:
+            for _ in requests:
+                messages.append(client.receive())
+                while messages[-1]["type"] in ("act", "heard"):
+                    messages.append(client.receive())
+        else:
+            messages += map(json.loads, client.lines)
+    return [messages + list(map(json.loads, client.lines)) for client, messages in received.items()]
+
+
+def being_busy_changes_nothing(seed):
+    """Every client gets just what it would if nobody observed, and each step were waited for."""
+    steps = random_steps(seed)
+    idle, busy = [run(transcripts, steps, is_busy) for is_busy in (False, True)]
+    assert busy == idle, f"a busy broker sent other messages, with seed {seed}"
+
+
 run(requests_keep_their_order)
+being_busy_changes_nothing(seed=1)
