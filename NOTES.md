@@ -15,7 +15,9 @@
 4. A tool that only observes never affects which parse wins, whatever text slots it has, and is never told
    to act.
 5. Each command is given to exactly one tool to act on, once.
-6. A command means what its tool's grammar and lists said at the moment that I spoke.
+6. An utterance is decided under the focus, rules and lists that held when it reached the broker, whatever
+   observers do. Requests, hellos and leavings take effect in the order that they arrived, within the two
+   limits that README.md gives.
 7. The focused tool never wins just part of a command that another reading gives to another tool.
 8. A line that's refused, for a field's size or because it isn't a request, changes nothing. After the
    hello, it costs no client its connection, unless it's over 1 MiB.
@@ -35,8 +37,7 @@
 - Each tool gets its own commands in order, with their places in the utterance. The broker doesn't wait for
   one tool before it tells the next, and notices a hung tool only once it's behind, as README.md defines.
 - Costly observers may delay a command, within the limit that README.md gives.
-- A whole utterance is parsed under the focus and lists that held when it arrived. A command that moves
-  the focus doesn't affect the words after it.
+- A command that moves the focus doesn't affect the words after it in the same utterance.
 - Only the focused tool's words rank readings: not the longest phrase, and not who subscribed first.
 - The focus is a name. It can name a tool that isn't connected, and it outlasts a tool's restart.
 - A tool's rules and lists go when it disconnects. Nothing is kept or sent again for it.
@@ -69,9 +70,10 @@
   fields' sizes. So does a first hello with a name of the wrong size. A second hello gets `not_allowed`.
 - A field of the wrong size is reported ahead of the sender's role or a shortage of memory. Of several,
   only one is reported. A pattern's size is checked later, with its grammar.
-- A client that's cut off, or that closes its sending side, is first sent all that was queued for it.
+- A client that's cut off, or that closes its sending side, is first answered, and sent all that was queued
+  for it. The requests that were read from it are carried out even if its connection then breaks.
 - A client may be silent forever after its hello. It's dropped after 60 s of silence before its hello
   or in the middle of a line, or after 60 s of not reading what's being written to it.
 - The name of a slot is at most 64 bytes, and the line of the first hello at most 4,096.
-- At shutdown the broker takes no more requests, and sends what it had accepted to each client that
-  reads it within 4 s.
+- At shutdown the broker starts no more requests, even those that are waiting, and sends what it had
+  accepted to each client that reads it within 4 s.

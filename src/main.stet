@@ -4,24 +4,28 @@
 // If TOKENS is set, to ROLE:TOKEN pairs with commas between them, each client needs a token.
 
 import cli
+import cores
 import net
 import settings
 import tasks
 import server/config
 import server/listener
-import ./bus { Bus, Shared }
+import ./bus { Bus }
 import ./outboxes { Outboxes }
 import ./protocol { Request }
+import ./switchboard { Board, Switchboard }
 import ./talk
+import ./worker
 
 // An "act" reaches an outbox only by way of these three, so their claims cover it.
 claim never uses Outboxes.post except [Bus.hand_out, Outboxes.inform]
 claim never uses Bus.hand_out except [Bus.hear]
 claim never uses Bus.hear except [Bus.handle]
 
-// It's taken only to be sent, and it's dropped only with a client that couldn't be signed off.
-claim never uses Outboxes.take_output except [talk.send_outbox, talk.sign_off]
-claim never uses Outboxes.close except [talk.sign_off, talk.leave]
+// It's taken only to be sent, and none of it is left when its client leaves.
+claim never uses Outboxes.take_output except [worker.send_outbox, worker.sign_off]
+claim never uses Outboxes.close except [worker.sign_off]
+claim never uses Board.take_output except [talk.send_output]
 
 // A request with a field of the wrong size never reaches the bus, so it changes nothing.
 claim before Bus.handle(_, _, _, request) { Request.check_sizes(request) returned _ }
@@ -34,17 +38,23 @@ data Options is cli.Cli {
 fn main() {
   options = cli.read<Options>("spoken-bus")
   tokens = read_tokens()
-  with Shared = bus.new() {
-    has_listened = listener.serve(
-      "127.0.0.1",
-      options.port,
-      talk.options,
-      port => Console.line("listening on 127.0.0.1:{port}"),
-      connection => talk.handle_connection(edit connection, tokens),
-      talk.send_goodbye,
-    )
-    if not has_listened { tasks.quit(1) }
+  with Board = Switchboard() {
+    cores.each(2, core => if core == 0 { listen(options.port, tokens) } else { worker.run() })
   }
+}
+
+// Once the connections have ended, the worker has nobody left to work for.
+fn listen(port: net.Port, tokens: config.Tokens?) {
+  has_listened = listener.serve(
+    "127.0.0.1",
+    port,
+    talk.options,
+    number => Console.line("listening on 127.0.0.1:{number}"),
+    connection => talk.handle_connection(edit connection, tokens),
+    talk.send_goodbye,
+    background: talk.wake_all_at_shutdown,
+  )
+  tasks.quit(if has_listened { 0 } else { 1 })
 }
 
 fn read_tokens() -> config.Tokens? {

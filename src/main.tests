@@ -242,6 +242,22 @@ test "utterances that arrive at once reach every tool once, in the same order" {
   })
 }
 
+test "a client that sends more requests than can wait gets every reply, in order" {
+  with_desk(() => {
+    pair = json.encode(Request.focus(Focus { tool: "editor" })) + "\noops\n"
+    replies = write_bytes("editor", pair.repeat(1100), 1s).bytes().utf8_lossy()
+    expect summary(replies).join(",") == List.filled(1100, "ok,error bad_request").join(",")
+  })
+}
+
+test "what's sent along with a refused hello isn't carried out" {
+  with_desk(() => {
+    lines = hello("tool", "editor") + "\n" + json.encode(Request.focus(Focus { tool: "shell" }))
+    expect summary(send("impostor", lines)) == ["error name_taken"]
+    expect say("close") == ["rejected ambiguous"]
+  })
+}
+
 test "a tool's grammar goes when it disconnects" {
   with_desk(() => {
     close("shell")

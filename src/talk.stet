@@ -1,34 +1,24 @@
-// Handles one connection: it reads the client's hello, and then takes turns between its
-// requests and its outbox.
+// Handles one connection: it checks the client's hello, and then passes lines to the switchboard
+// and back. Nothing here takes long, so each line gets its place as soon as it arrives.
 import net
-import runtime
-import shared_state
-import tasks
 import server/auth_throttle
 import server/config
 import server/listener
-import ./bus { Bus, Shared }
-import ./outboxes { Client }
-import ./protocol { Error, Hello, Message, Request }
+import ./inbox
+import ./protocol { Error, Hello, Message }
+import ./switchboard { Board, LinkId }
 
 const max_hello_size = 4096
-const max_line_size = 1 << 20
+const max_silence = 60s
 
 pub const options: listener.Options = listener.Options {
-  // The grammars' steps bound an utterance's work, to about 10 s. If this stopped it first, costly
-  // observers could keep the tools from acting.
-  limits: tasks.Limits { cpu: :per_slice(2m) },
   shutdown_timeout: 4s,
   files_per_connection: 0,
-  memory_per_connection: max_line_size,
+  memory_per_connection: inbox.max_line_size,
 }
 
 // However the connection ends, even in a panic, its client leaves the bus.
-unique type Member { client: Client } cleanup leave(client)
-
-fn leave(client: Client) {
-  shared_state.change(Shared, (state, _) => state.leave(client))
-}
+unique type Member { link: LinkId } cleanup Board.close(link)
 
 fn join(socket: net.Conn, line: [u8], tokens: config.Tokens?) -> Member fails Error {
   request = protocol.parse_request(line)
@@ -37,7 +27,7 @@ fn join(socket: net.Conn, line: [u8], tokens: config.Tokens?) -> Member fails Er
   request.check_sizes() catch e { fail Error { ..e, code: :bad_request } }
   :hello(hello) = request else fail Error { code: :not_allowed, message: "say hello first" }
   if tokens is some(required) { check_token(socket, hello, required) }
-  Member { client: shared_state.change(Shared, (state, _) => state.join(hello)) }
+  Member { link: Board.open(hello) }
 }
 
 // A token's name is the one role that it admits, so an observer's can't be used to act or speak.
@@ -52,10 +42,9 @@ fn check_token(socket: net.Conn, hello: Hello, tokens: config.Tokens) fails Erro
 }
 
 pub fn handle_connection(edit connection: listener.Connection, tokens: config.Tokens?) {
-  // Unless its connection broke, a client that joined is signed off, and so is sent all of its
-  // outbox.
+  // Unless its connection broke, a client that joined is sent all of its output.
   claim if not (fails :aborted) {
-    after join(_, _, _) returned _ { sign_off called }
+    after join(_, _, _) returned _ { Board.is_finished returned true }
   }
 
   connection.mark_idle()
@@ -64,97 +53,99 @@ pub fn handle_connection(edit connection: listener.Connection, tokens: config.To
     return connection.send(Message.error(e).line())
   }
 
-  serve(edit connection, member.client) catch reason {
-    if reason is not :aborted { sign_off(edit connection, take member) }
+  serve(edit connection, member.link) catch reason {
+    if reason is not :aborted {
+      sign_off(edit connection, member.link) catch _ { fail listener.EndReason.aborted }
+    }
+
     fail reason
   }
 }
 
-// Other tools may already have their shares of an utterance that's still in this outbox. The client
-// leaves before that's sent, since more could be queued for it during the wait.
-fn sign_off(edit connection: listener.Connection, take member: Member) {
-  claim before Bus.sign_off(_, owner) { owner == (old member).client }
-  claim shared_state.change<Bus, Text> called
-  claim after shared_state.change<Bus, Text>(_, _) returned lines {
-    listener.Connection.send(_, lines.bytes) called
+// It returns only if the worker refuses the hello. It never marks the connection as idle, since a
+// shutdown would then cancel it while the worker may still have commands for it.
+fn serve(edit connection: listener.Connection, link: LinkId) fails listener.EndReason {
+  claim if succeeds { Board.is_finished(link) returned true }
+
+  var silence = 0s
+  while not Board.is_finished(link) {
+    if listener.is_stopping() { fail listener.EndReason.draining }
+    if Board.has_output(link) {
+      send_output(edit connection, link)
+    } else if Board.can_receive(link) {
+      receive_input(edit connection, link, edit silence)
+    } else {
+      _ = connection.wait_for(
+        link.changed(),
+        forever,
+        () => needs_serving(link) or Board.can_receive(link),
+      )
+    }
+  }
+}
+
+// A client may be silent all day, though not in the middle of a line.
+fn receive_input(edit connection: listener.Connection, link: LinkId, edit silence: Duration) {
+  timeout = if Board.is_mid_line(link) { max_silence - silence } else { forever }
+  started = Clock.monotonic()
+  match connection.wait_for_more_input_or(link.changed(), timeout, () => needs_serving(link)) {
+    :input => {
+      silence = 0s
+      size = Board.receive(link, connection.buffered()) catch _ { fail listener.EndReason.too_long }
+      connection.skip(size)
+    }
+    :condition_met => silence += Clock.monotonic() - started
+    :timed_out => fail listener.EndReason.idle
+  }
+}
+
+fn needs_serving(link: LinkId) -> Bool { has_news(link) or listener.is_stopping() }
+
+pub fn wake_all_at_shutdown() {
+  if Signal.wait_for_term() is :stop { Board.wake_links() }
+}
+
+// The client's requests are answered first, and it's sent all that's queued for it until then.
+fn sign_off(edit connection: listener.Connection, link: LinkId) {
+  claim if succeeds { Board.is_finished(link) returned true }
+
+  Board.hang_up(link)
+  while not Board.is_finished(link) {
+    _ = connection.wait_for(link.changed(), forever, () => has_news(link))
+    send_output(edit connection, link)
   }
 
-  claim listener.Connection.send.calls.size <= 1
-
-  client = member.client
-  unsent = shared_state.change(Shared, (state, _) => state.sign_off(client))
-  member.cancel_cleanup()
-  connection.send(unsent)
-  connection.flush()
   connection.mark_idle()
 }
 
-// Answers the hello and then each line, until the connection ends.
-fn serve(edit connection: listener.Connection, client: Client) -> never {
-  connection.send(Message.ok.line())
+fn has_news(link: LinkId) -> Bool { Board.has_output(link) or Board.is_finished(link) }
 
-  // A client may be silent all day, though not in the middle of a line.
-  connection.read_timeout = connection.idle_timeout
-  connection.idle_timeout = forever
-  loop {
-    send_outbox(edit connection, client)
-    connection.mark_idle()
-    line = connection.read_line_or(
-      max_line_size,
-      client.output_added(),
-      () => shared_state.read(Shared, state => state.has_output(client)),
-    ) else continue
-
-    // Tools are leaving, so an utterance could now go to the wrong one.
-    if listener.is_draining() { fail listener.EndReason.draining }
-
-    reply = run_request(client, protocol.parse_request(line)) catch e { :error(e) }
-    send_reply(edit connection, client, reply)
-  }
-}
-
-fn run_request(client: Client, request: Request) -> Message fails Error {
-  request.check_sizes()
-  adds_data = match request {
-    :subscribe(subscription) => not subscription.rules.is_empty()
-    :list(update) => not update.names.is_empty()
-    else => false
+fn send_output(edit connection: listener.Connection, link: LinkId) {
+  // What's taken is this link's own, and is all given to its connection, once and in order.
+  claim before Board.take_output(id) { id == link }
+  claim before Net.write_some(_, bytes) {
+    any Board.take_output(_) returned taken { bytes == taken.bytes }
   }
 
-  if adds_data and not has_memory_for(client) {
-    fail Error { code: :over_limit, message: "the broker is short of memory" }
+  claim if succeeds {
+    after Net.write_some(_, bytes) returned written {
+      written is :sent(size)
+        and (size == bytes.size or listener.Connection.send(_, bytes[size..]) called)
+    }
   }
 
-  shared_state.change(Shared, (state, tx) => state.handle(edit tx, client, request))
-}
-
-// A tool whose change is refused keeps its old grammar, so observers mustn't use up its room. Tools
-// can add data until 70% of the memory is in use, and observers until 25% is.
-fn has_memory_for(client: Client) -> Bool {
-  limit = runtime.read(:memory_limit) else 0
-  config.has_memory_for_growth(if client is :observer(_) { limit / 100 * (70 - 25) } else { 0 })
-}
-
-// What's waiting goes first, so a command from an old grammar never follows the new one's "ok".
-fn send_reply(edit connection: listener.Connection, client: Client, reply: Message) {
-  send_outbox(edit connection, client)
-  connection.send(reply.line())
-}
-
-fn send_outbox(edit connection: listener.Connection, client: Client) {
-  // It always looks, and takes whatever it finds.
-  claim shared_state.read<Bus, Bool> returned false or shared_state.change<Bus, Text> called
-
-  // What's taken is this client's own, and is all given to its connection, once.
-  claim before Bus.take_output(_, owner) { owner == client }
-  claim after shared_state.change<Bus, Text>(_, _) returned lines {
-    listener.Connection.send(_, lines.bytes) called
-  }
-
+  claim Board.take_output.calls.size == 1 and Net.write_some.calls.size == 1
   claim listener.Connection.send.calls.size <= 1
 
-  if shared_state.read(Shared, state => state.has_output(client)) {
-    connection.send(shared_state.change(Shared, (state, _) => state.take_output(client)))
+  lines = Board.take_output(link)
+
+  // The worker has to know whether the socket is full, which `send` wouldn't say.
+  :sent(size) = Net.write_some(connection.socket, lines) else fail listener.EndReason.aborted
+  if size < lines.size {
+    Board.set_full(link, true)
+    connection.send(lines.bytes[size..])
+    connection.flush()
+    Board.set_full(link, false)
   }
 }
 

@@ -3,7 +3,9 @@
 import json
 import random
 import socket
+import threading
 import time
+from contextlib import suppress
 
 from harness import (EDITOR, OK, TERMINAL, Client, desk, files, focus, run, say, subscription,
                      tools_of)
@@ -84,6 +86,37 @@ def requests_keep_their_order(mic):
             client.leave()
 
 
+def floods_stall_nobody(mic):
+    """Three clients send without end, and two of them never read. The rest are served as ever."""
+    def flood(client, *requests):
+        def send():
+            with suppress(OSError):
+                while True:
+                    client.send(*requests)
+        threading.Thread(target=send, daemon=True).start()
+        return client
+
+    # With this observer, a thousand of the flood's utterances would take many seconds.
+    _observer = Client("observer", "log").subscribe(["|".join("z" * 500)] * 900)
+    editor, terminal = desk(terminal_rules=["run test"])
+    noisy = flood(Client("recognizer", "noisy"), *[say("run test " * 10)] * 100)
+    flood(Client("tool", "deaf"), *[{"type": "dance"}] * 1000)
+    flood(Client("observer", "deaf"), subscription(["[a]" * 340 + "a"] * 100))
+    for client in (noisy, terminal):
+        threading.Thread(target=discard_input, args=[client], daemon=True).start()
+    time.sleep(1)
+    for _ in range(10):
+        started = time.monotonic()
+        reply = mic.ask(**say("close tab"))
+        assert editor.receive() == {**reply, "type": "act"}
+        assert time.monotonic() - started < 2
+
+
+def discard_input(client):
+    with suppress(OSError):
+        client.lines.read()
+
+
 def random_steps(seed):
     """Each step names a client, and has what it sends at once, or else None if it leaves."""
     rng, connected, steps = random.Random(seed), {"mic", "editor", "terminal"}, []
@@ -140,4 +173,5 @@ def being_busy_changes_nothing(seed):
 
 
 run(requests_keep_their_order)
+run(floods_stall_nobody)
 being_busy_changes_nothing(seed=1)

@@ -1,0 +1,26 @@
+fn new_inbox() -> Inbox {
+  var inbox = Inbox(0, Hello { role: :tool, name: "editor" })
+  _ = inbox.take_next(0)
+  inbox
+}
+
+test "lines come out whole, however they were split on the way" (pieces: List<List<Bool>>) {
+  var inbox = new_inbox(), sent = List<u8>(), taken = List<u8>()
+  for piece in pieces {
+    input = piece.map(ends_line => if ends_line { u8('\n') } else { u8('a') })
+    expect inbox.receive(0, input) == input.size
+    sent += input
+    while inbox.place() is not none and inbox.take_next(0) is :line(line) {
+      taken += concat([line, "\n"])
+    }
+  }
+
+  expect taken + inbox.unfinished_line == sent
+}
+
+test "a line can have 1 MiB besides its ending" {
+  (line, ending) = ("x".repeat(1 << 20), each("\n", "\r\n"))
+  var inbox = new_inbox()
+  expect inbox.receive(0, line + ending) == line.size + ending.size
+  expect inbox.receive(0, line + "x" + ending) fails LineTooLong {}
+}
