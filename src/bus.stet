@@ -1,7 +1,7 @@
-// The state that all connections share. Each request is one change to a draft of it, so an
-// utterance's commands go into all of their outboxes or into none.
+// The broker's state, which only the worker uses. Each request is one change to a draft of it, so
+// an utterance's commands go into all of their outboxes or into none.
 import format
-import shared_state { SharedState, Tx, Visitor }
+import shared_state { SharedState, Visitor }
 import ./decision { Contenders }
 import ./grammar { Grammar }
 import ./matcher { Budget }
@@ -164,7 +164,7 @@ pub fn Bus.sign_off(edit self, client: Client) -> Text {
 }
 
 // Carries out a request from a client that has joined, and returns the reply.
-pub fn Bus.handle(edit self, edit tx: Tx, client: Client, request: Request) -> Message fails Error {
+pub fn Bus.handle(edit self, client: Client, request: Request) -> Message fails Error {
   // Nothing that an observer sends changes what decides a verdict, or makes a tool act.
   claim if client is :observer(_) { @is_same_for_tools(old self) }
   claim if client is not :recognizer(_) { Outboxes.post never called }
@@ -196,14 +196,14 @@ pub fn Bus.handle(edit self, edit tx: Tx, client: Client, request: Request) -> M
 
   // A request is heard at most once, and the reply is that verdict. A reply is never an "act".
   claim Bus.hear.calls.size <= 1
-  claim every Bus.hear(bus, _, _) returned verdict {
+  claim every Bus.hear(bus, _) returned verdict {
     succeeds and result == verdict and identical(self, bus)
   }
 
   claim if succeeds { result is not :act(_) }
 
   // A recognizer's 1 to 100 words are always heard, just as they were said and as things stood.
-  claim before Bus.hear(bus, _, spoken) {
+  claim before Bus.hear(bus, spoken) {
     request is :say(say)
       and spoken.written == speech.written_words(say.words)
       and identical(bus, old self)
@@ -227,7 +227,7 @@ pub fn Bus.handle(edit self, edit tx: Tx, client: Client, request: Request) -> M
     :blur(blur) => if @contenders.focus == blur.tool { @contenders.focus = none }
     :say(say) => {
       if client is not :recognizer(_) { fail not_allowed("only a recognizer can say words") }
-      return @hear(edit tx, read_utterance(say.words))
+      return @hear(read_utterance(say.words))
     }
   }
 
@@ -261,7 +261,7 @@ spec fn Bus.is_behind(self, tool: Text) -> Bool {
   @outboxes.waiting(:tool(tool)).size >= 256 * 1024
 }
 
-fn Bus.hear(edit self, edit tx: Tx, spoken: Utterance) -> Message {
+fn Bus.hear(edit self, spoken: Utterance) -> Message {
   claim if result is :accepted(batch) { decision.uses_all_words(batch.commands, spoken.spellings) }
   claim if result is :rejected(report) { report.words == spoken.spellings }
 
@@ -290,21 +290,21 @@ fn Bus.hear(edit self, edit tx: Tx, spoken: Utterance) -> Message {
   }
 
   claim Bus.hand_out.calls.size <= 1
-  claim every Bus.hand_out(bus, _, _) returned _ { @outboxes.extends(bus.outboxes) }
+  claim every Bus.hand_out(bus, _) returned _ { @outboxes.extends(bus.outboxes) }
 
   @utterances_heard += 1
   utterance = @utterances_heard
   commands = @deliverable_commands(spoken) catch rejection {
     report =
       Message.rejected(Rejected { utterance, words: spoken.spellings, why: format.Flat(rejection) })
-    @tell_observers_of_everything(edit tx, report)
+    @tell_observers_of_everything(report)
     return report
   }
 
   batch = Batch { utterance, commands }
-  @hand_out(edit tx, batch)
-  @send_copies(edit tx, batch, spoken)
-  @tell_observers_of_everything(edit tx, :heard(batch))
+  @hand_out(batch)
+  @send_copies(batch, spoken)
+  @tell_observers_of_everything(:heard(batch))
   :accepted(batch)
 }
 
@@ -321,9 +321,9 @@ fn Bus.deliverable_commands(self, spoken: Utterance) -> List<Command> fails Reje
 }
 
 // Each tool gets one message, so a broken connection can't leave it with half of its share.
-fn Bus.hand_out(edit self, edit tx: Tx, batch: Batch) {
+fn Bus.hand_out(edit self, batch: Batch) {
   // A tool is told to act on all of its own commands, in order, and on no others.
-  claim before Outboxes.post(_, _, client, message) {
+  claim before Outboxes.post(_, client, message) {
     client is :tool(tool)
       and message is :act(share)
       and share.utterance == batch.utterance
@@ -332,28 +332,28 @@ fn Bus.hand_out(edit self, edit tx: Tx, batch: Batch) {
 
   // Every tool that has a command is told, and none is told twice.
   claim every command in batch.commands { Outboxes.post(client: :tool(command.tool)) called }
-  claim before Outboxes.post(_, _, told, _) { Outboxes.post(client: told) never called }
+  claim before Outboxes.post(_, told, _) { Outboxes.post(client: told) never called }
 
   // Nothing that's been posted is taken back.
-  claim every Outboxes.post(outboxes, _, _, _) returned _ { @outboxes.extends(outboxes) }
+  claim every Outboxes.post(outboxes, _, _) returned _ { @outboxes.extends(outboxes) }
 
   for tool, commands in batch.commands.group_by(command => command.tool) {
-    @outboxes.post(edit tx, :tool(tool), :act(Batch { utterance: batch.utterance, commands }))
+    @outboxes.post(:tool(tool), :act(Batch { utterance: batch.utterance, commands }))
   }
 }
 
-fn Bus.send_copies(edit self, edit tx: Tx, batch: Batch, spoken: Utterance) {
+fn Bus.send_copies(edit self, batch: Batch, spoken: Utterance) {
   phrases = phrases_of(batch.commands, spoken)
   subscribers = @contenders.tools.map((name, grammar) => (Client.tool(name), grammar))
     + @observers.map((id, grammar) => (Client.observer(id), grammar))
   for (client, grammar) in subscribers {
     commands = copies_for(client, grammar.value, batch.commands, phrases) catch _ {
-      @outboxes.count_missed(edit tx, client)
+      @outboxes.count_missed(client)
       continue
     }
 
     if not commands.is_empty() {
-      @outboxes.inform(edit tx, client, :heard(Batch { utterance: batch.utterance, commands }))
+      @outboxes.inform(client, :heard(Batch { utterance: batch.utterance, commands }))
     }
   }
 }
@@ -389,10 +389,10 @@ fn copies_for(
 }
 
 // An observer with no rules is interested in every utterance, even a rejected one.
-fn Bus.tell_observers_of_everything(edit self, edit tx: Tx, message: Message) {
+fn Bus.tell_observers_of_everything(edit self, message: Message) {
   proved require message is not :act(_)
 
   for id, grammar in @observers {
-    if grammar.rules.is_empty() { @outboxes.inform(edit tx, :observer(id), message) }
+    if grammar.rules.is_empty() { @outboxes.inform(:observer(id), message) }
   }
 }

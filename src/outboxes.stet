@@ -1,16 +1,12 @@
-// The messages that each client has yet to be sent. Only a client's own task writes to its socket,
-// so a slow one delays nobody else.
-import shared_state { Table, Tx, Visitor }
-import tasks
+// The messages that each client has yet to be sent. They stay here while its socket is full, so a
+// slow one delays nobody else.
+import shared_state { Table, Visitor }
 import ./protocol { Message, Missed }
 
 const max_backlog = 256 << 10  // A client with this many bytes waiting is behind.
-const any_output_added = tasks.Notify.new()
 
 // Only a tool is known by its name, so no other client can take that name from it.
 pub type Client = tool(Text) | observer(Int) | recognizer(Int)
-
-pub fn Client.output_added(self) -> tasks.Notify { any_output_added.derive_from_text("{self}") }
 
 data Outbox { lines: Text = "", missed: Int = 0 }
 
@@ -79,18 +75,17 @@ pub fn Outboxes.is_behind(self, client: Client) -> Bool {
 }
 
 // This never drops a message, so ask `is_behind` first.
-pub fn Outboxes.post(edit self, edit tx: Tx, client: Client, message: Message) {
+pub fn Outboxes.post(edit self, client: Client, message: Message) {
   claim @waiting(client) == (old self).waiting(client) + message.line().bytes
   claim @is_same_except_for(old self, client)
 
   @by_client.at_to_edit(client).lines.add(message.line())
-  tx.wake_all(client.output_added())
 }
 
 // Posts a message that's only for the client's information, unless the client is behind.
-pub fn Outboxes.inform(edit self, edit tx: Tx, client: Client, message: Message) {
+pub fn Outboxes.inform(edit self, client: Client, message: Message) {
   proved require message is not :act(_)
-  claim before Outboxes.post(_, _, _, posted) { posted is not :act(_) }
+  claim before Outboxes.post(_, _, posted) { posted is not :act(_) }
   claim if (old self).is_behind(client) {
     @waiting(client) == (old self).waiting(client)
       and @missed(client) == (old self).missed(client) + 1
@@ -100,16 +95,15 @@ pub fn Outboxes.inform(edit self, edit tx: Tx, client: Client, message: Message)
 
   claim @is_same_except_for(old self, client)
 
-  if @is_behind(client) { @count_missed(edit tx, client) } else { @post(edit tx, client, message) }
+  if @is_behind(client) { @count_missed(client) } else { @post(client, message) }
 }
 
-pub fn Outboxes.count_missed(edit self, edit tx: Tx, client: Client) {
+pub fn Outboxes.count_missed(edit self, client: Client) {
   claim @missed(client) == (old self).missed(client) + 1
   claim @waiting(client) == (old self).waiting(client)
   claim @is_same_except_for(old self, client)
 
   @by_client.at_to_edit(client).missed += 1
-  tx.wake_all(client.output_added())
 }
 
 pub fn Outboxes.has_output(self, client: Client) -> Bool {

@@ -6,12 +6,12 @@ fn message_of_size(size: Size) -> Message {
 }
 
 test "copies are dropped from 256 KiB on, and each is reported once" {
-  var outboxes = Outboxes(), tx = Tx.for_test()
+  var outboxes = Outboxes()
   (client, size) = (Client.observer(1), each(262_143, 262_144))
   backlog = message_of_size(size)
   outboxes.open(client)
-  outboxes.post(edit tx, client, backlog)
-  for _ in 0..2 { outboxes.inform(edit tx, client, :ok) }
+  outboxes.post(client, backlog)
+  for _ in 0..2 { outboxes.inform(client, :ok) }
 
   rest = if size == 262_143 {
     `{"type":"ok"}` + "\n" + `{"type":"missed","count":1}` + "\n"

@@ -85,7 +85,7 @@ fn run_request(client: Client, request: Request) -> Message fails Error {
     fail Error { code: :over_limit, message: "the broker is short of memory" }
   }
 
-  shared_state.change(Shared, (state, tx) => state.handle(edit tx, client, request))
+  shared_state.change(Shared, (state, _) => state.handle(client, request))
 }
 
 // A tool whose change is refused keeps its old grammar, so observers mustn't use up its room. Tools
