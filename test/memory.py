@@ -1,7 +1,12 @@
 #!/usr/bin/env python3
 """Fills the 512 MB that README.md advises, which a scene can't do."""
-from harness import (EDITOR, OK, TERMINAL, Client, desk, focus, line, run, say, subscription,
-                     tools_of)
+import json
+import random
+import socket
+from concurrent.futures import ThreadPoolExecutor
+
+from harness import (EDITOR, MAX_LINE, OK, TERMINAL, Client, desk, files, focus, line, run, say,
+                     subscription, tools_of)
 
 LARGE = ["go" + "[a]" * 340] * 990
 
@@ -46,5 +51,120 @@ def large_lists(_mic):
         tool.do(**focus("editor"))
 
 
+# The requests that take the most memory for their size, from the largest down.
+HOARDS = [
+    subscription(LARGE),
+    subscription(["go" + "[a[a]]" * 170] * 990),
+    subscription(["|".join("z" * 500)] * 900),
+    names(500, 1024),
+    names(40_000, 4),
+    names(250, 0, "v" * 4000),
+    names(20, 1024),
+]
+JUNK = [b"x" * MAX_LINE, b"[" * MAX_LINE, line(names(40_000, 4))[:-2]]
+
+
+def fill(clients):
+    """Has each client add lists until one is refused, and the next go on with smaller ones."""
+    for client, hoard in zip(clients, HOARDS[3:] + HOARDS[-1:] * 64):
+        for i in range(100):
+            reply = client.ask(**hoard | {"list": f"{i}"})
+            if reply != OK:
+                assert reply["code"] == "over_limit"
+                break
+    assert reply["message"] == "the broker is short of memory"
+
+
+def observers_take_all_they_can(mic):
+    editor, terminal = desk()
+    observers = [Client("observer", "log") for _ in range(64)]
+    fill(observers[:5])
+    for observer in observers:
+        observer.socket.sendall(JUNK[0])
+    check_large_grammar_again(mic, editor, terminal)
+    for observer in observers:
+        observer.socket.sendall(b"\n")
+        assert observer.receive()["code"] == "bad_request"
+
+
+def longest_lines_at_once(mic, is_filled):
+    """Every connection that fits sends long lines, and all are halfway through one at once."""
+    editor, _terminal = desk()
+    roles = ["tool"] * 62 + ["observer"] * 64 + ["recognizer"] * 120
+    clients = [Client(role, f"{i}") for i, role in enumerate(roles)]
+    if is_filled:
+        fill(clients[:8])
+    rng, lines = random.Random(1), [line(hoard)[:-1] for hoard in HOARDS] + JUNK
+    for client in clients:
+        client.socket.sendall(rng.choice(lines))
+    for client in clients:
+        client.socket.sendall(b"\n")
+        mic.send(say("close tab"))
+    for client in clients:
+        reply = mic.receive()
+        assert editor.receive() == {**reply, "type": "act"}
+
+    # Each has one reply, and then the answer to a second hello.
+    for client in clients:
+        client.send({"type": "hello", "role": "tool", "name": "again"})
+        replies = []
+        while len(replies) < 2:
+            message = client.receive()
+            if message["type"] in ("ok", "error"):
+                replies.append(message.get("code"))
+        assert replies[0] in (None, "over_limit", "bad_request", "not_allowed"), replies
+        assert replies[1] == "not_allowed", replies
+
+    # There's room for long lines again.
+    for junk in JUNK:
+        editor.socket.sendall(junk + b"\n")
+        assert editor.receive()["code"] == "bad_request"
+
+
+def largest_copies(mic, is_filled):
+    """Commands of 2.4 MB are copied to 126 clients, which don't read until they've all been said."""
+    editor, _terminal = desk(["<f:@files>"])
+    editor.do(**files("\x01" * 4096))
+    tools = [Client("tool", f"{i}").subscribe(["main"]) for i in range(62)]
+    observers = [Client("observer", "log").subscribe(["main"][:i % 2]) for i in range(64)]
+    if is_filled:
+        fill(tools[:8])
+    for _ in range(3):
+        reply = mic.ask(**say("main " * 100))
+        assert editor.receive() == {**reply, "type": "act"}
+
+    def copies_heard_or_missed(client):
+        count = 0
+        while count < 3:
+            message = client.lines.readline()
+            count += 1 if message.startswith(b'{"type":"heard"') else json.loads(message)["count"]
+        return count
+
+    with ThreadPoolExecutor(4) as pool:
+        assert set(pool.map(copies_heard_or_missed, tools + observers)) == {3}
+
+
+def unread_replies(_mic):
+    """Recognizers ask for replies of 400 KB, more than there's room for, and read them later."""
+    editor, _terminal = desk(["<f:@files>"])
+    editor.do(**files("v" * 4096))
+    tools = [Client("tool", f"{i}") for i in range(8)]
+    fill(tools)
+    mics = [Client("recognizer", "mic") for _ in range(240)]
+    with ThreadPoolExecutor(1) as pool:
+        acts = pool.submit(lambda: sum(1 for _ in editor.lines))
+        for mic in mics:
+            mic.send(*[say("main " * 100)] * 3)
+        tools[0].do(**focus("editor"))
+        replies = [mic.receive() for mic in mics for _ in range(3)]
+        editor.socket.shutdown(socket.SHUT_WR)
+    assert acts.result() == sum(reply["type"] == "accepted" for reply in replies) > 0
+
+
 run(large_grammars, STET_MEMORY="512M")
 run(large_lists, STET_MEMORY="512M")
+run(observers_take_all_they_can, STET_MEMORY="512M")
+for check in [longest_lines_at_once, largest_copies]:
+    for is_filled in [False, True]:
+        run(check, is_filled, STET_MEMORY="512M")
+run(unread_replies, STET_MEMORY="512M")
