@@ -8,7 +8,8 @@ const max_pattern_size = 1024
 const max_lists = 100
 const max_names = 50_000  // in all of a client's lists together
 
-pub data Rule { name: Text, pattern: Pattern, needs_focus: Bool }
+// Each pattern is Frozen as it's read, or the memory for all of them would be needed twice.
+pub data Rule { name: Text, pattern: Frozen<Pattern>, needs_focus: Bool }
 
 // The large parts are Frozen, so that replacing one doesn't copy the others.
 pub type Grammar {
@@ -28,7 +29,7 @@ spec fn is_compiled_from(rule: Rule, source: RuleSource) -> Bool {
   rule.name == source.name
     and rule.needs_focus == source.needs_focus
     and pattern.parse(source.pattern) returns parsed
-    and identical(parsed, rule.pattern)
+    and identical(parsed, rule.pattern.value)
 }
 
 // Replaces all of the rules, and keeps the lists.
@@ -58,7 +59,7 @@ fn compile_rule(source: RuleSource) -> Rule fails Error {
     fail Error { code: :bad_grammar, message: "rule {source.name}, column {e.column}: {e.message}" }
   }
 
-  Rule { name: source.name, pattern: parsed, needs_focus: source.needs_focus }
+  Rule { name: source.name, pattern: Frozen.of(parsed), needs_focus: source.needs_focus }
 }
 
 // Replaces one list. An empty list is the same as one that was never set.

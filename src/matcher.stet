@@ -82,7 +82,7 @@ pub fn parses_at(
   for rule in grammar.rules.value {
     if rule.needs_focus and not has_focus { continue }
     empty = Parse { rule: rule.name, slots: [], end: start, dictated: 0 }
-    matched = advance(rule.pattern, [empty], grammar, spoken, edit budget)
+    matched = advance(rule.pattern.value, [empty], grammar, spoken, edit budget)
     keep_all(edit found, ending_by(spoken.words.size, matched), edit budget)
   }
 

@@ -42,7 +42,7 @@ spec fn matches_rule(
 ) -> Bool {
   empty = Parse { rule: rule.name, slots: [], end: start, dictated: 0 }
   any matched: Parse {
-    matches_pattern(rule.pattern, empty, matched, grammar, spoken)
+    matches_pattern(rule.pattern.value, empty, matched, grammar, spoken)
       and ends_by(spoken.words.size, matched, parse)
   }
 }

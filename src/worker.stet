@@ -1,12 +1,11 @@
 // Carries out what the clients send, one thing at a time and in the order that it arrived. It has a
 // thread of its own, so the connections go on reading however long a request takes.
-import runtime
 import shared_state
 import tasks
-import server/config
 import server/listener
 import ./bus { Bus, Shared }
 import ./inbox { Arrival }
+import ./memory
 import ./outboxes { Client }
 import ./protocol { Error, Hello, Message, Request }
 import ./switchboard { Board, LinkId, turn_ready }
@@ -75,24 +74,11 @@ fn answer(link: LinkId, client: Client, line: [u8]) {
 
 fn run_request(client: Client, request: Request) -> Message fails Error {
   request.check_sizes()
-  adds_data = match request {
-    :subscribe(subscription) => not subscription.rules.is_empty()
-    :list(update) => not update.names.is_empty()
-    else => false
-  }
-
-  if adds_data and not has_memory_for(client) {
+  if not memory.has_room_for(client, request) {
     fail Error { code: :over_limit, message: "the broker is short of memory" }
   }
 
   shared_state.change(Shared, (state, _) => state.handle(client, request))
-}
-
-// A tool whose change is refused keeps its old grammar, so observers mustn't use up its room. Tools
-// can add data until 70% of the memory is in use, and observers until 25% is.
-fn has_memory_for(client: Client) -> Bool {
-  limit = runtime.read(:memory_limit) else 0
-  config.has_memory_for_growth(if client is :observer(_) { limit / 100 * (70 - 25) } else { 0 })
 }
 
 fn has_output(client: Client) -> Bool {

@@ -77,7 +77,7 @@ def fill(clients):
 
 def observers_take_all_they_can(mic):
     editor, terminal = desk()
-    observers = [Client("observer", "log") for _ in range(64)]
+    observers = [Client("observer", "log").subscribe(["save"]) for _ in range(64)]
     fill(observers[:5])
     for observer in observers:
         observer.socket.sendall(JUNK[0])

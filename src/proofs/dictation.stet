@@ -19,11 +19,11 @@ pub proof fn dictates_only_its_own_words(
   } by {
     spec empty = Parse { rule: rule.name, slots: [], end: start, dictated: 0 }
     prove every matched: Parse {
-      if matches_pattern(rule.pattern, empty, matched, grammar, spoken) {
+      if matches_pattern(rule.pattern.value, empty, matched, grammar, spoken) {
         fills_within(empty, matched, grammar, spoken)
       }
     } by {
-      pattern_fills_within(rule.pattern, empty, matched, grammar, spoken)
+      pattern_fills_within(rule.pattern.value, empty, matched, grammar, spoken)
     }
   }
 }
