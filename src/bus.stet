@@ -1,7 +1,6 @@
-// The broker's state, which only the worker uses. Each request is one change to a draft of it, so
-// an utterance's commands go into all of their outboxes or into none.
+// The broker's state, which the worker owns. Each request changes a draft of it, so an
+// utterance's commands go into all of their outboxes or into none.
 import format
-import shared_state { SharedState, Visitor }
 import ./decision { Contenders }
 import ./grammar { Grammar }
 import ./matcher { Budget }
@@ -14,8 +13,6 @@ import ./utterance { Utterance }
 // Each role has places of its own, so that observers can't keep a tool out.
 const max_per_role = 64
 const max_words = 100
-
-pub shared port Shared = SharedState<Bus>
 
 pub type Bus {
   contenders: Contenders = Contenders {},
@@ -37,9 +34,7 @@ pub type Bus {
   // What's queued stays queued, in order, until its own client takes it or leaves.
   claim every method except [leave, take_output, sign_off] { @outboxes.extends(old @outboxes) }
 
-fn Bus.visit_tables(edit self, edit visitor: Visitor) { @outboxes.visit(edit visitor) }
-
-pub fn new() -> SharedState<Bus> { shared_state.new(Bus {}, Bus.visit_tables) }
+pub fn Bus.new() -> Bus { Bus {} }
 
 // These are all that an utterance's verdict depends on: the tools' grammars and outboxes, and the
 // focus.

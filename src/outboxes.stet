@@ -1,6 +1,5 @@
 // The messages that each client has yet to be sent. They stay here while its socket is full, so a
 // slow one delays nobody else.
-import shared_state { Table, Visitor }
 import ./protocol { Message, Missed }
 
 const max_backlog = 256 << 10  // A client with this many bytes waiting is behind.
@@ -8,9 +7,10 @@ const max_backlog = 256 << 10  // A client with this many bytes waiting is behin
 // Only a tool is known by its name, so no other client can take that name from it.
 pub type Client = tool(Text) | observer(Int) | recognizer(Int)
 
-data Outbox { lines: Text = "", missed: Int = 0 }
+// The lines are Frozen, since each request works on a copy of the bus.
+data Outbox { lines: Frozen<Text> = Frozen.of(""), missed: Int = 0 }
 
-pub type Outboxes { by_client: Table<Client, Outbox> }
+pub type Outboxes { by_client: Map<Client, Outbox> }
   // A line keeps its place until it's taken, or its client leaves.
   claim every method except [close, take_output] { @extends(old self) }
   claim every method except [open, close] {
@@ -22,7 +22,7 @@ pub spec fn Outboxes.is_open(self, client: Client) -> Bool { @by_client.has(clie
 // The lines that a client has yet to be sent, oldest first.
 pub spec fn Outboxes.waiting(self, client: Client) -> [u8] {
   outbox = @by_client.get(client) else return []
-  outbox.lines.bytes
+  outbox.lines.value.bytes
 }
 
 // How many copies the client has missed, and has yet to be told about.
@@ -44,13 +44,7 @@ pub spec fn Outboxes.is_same_except_for(self, earlier: Outboxes, client: Client)
 pub fn Outboxes.new() -> Outboxes {
   claim every client: Client { not result.is_open(client) }
 
-  Outboxes { by_client: Table() }
-}
-
-pub fn Outboxes.visit(edit self, edit visitor: Visitor) {
-  claim every client: Client { @is_same_for(old self, client) }
-
-  @by_client.visit(edit visitor)
+  Outboxes { by_client: Map() }
 }
 
 pub fn Outboxes.open(edit self, client: Client) {
@@ -58,20 +52,20 @@ pub fn Outboxes.open(edit self, client: Client) {
   claim @is_open(client) and @waiting(client).is_empty()
   claim @is_same_except_for(old self, client)
 
-  @by_client.put(client, Outbox {})
+  @by_client[client] = Outbox {}
 }
 
 pub fn Outboxes.close(edit self, client: Client) {
   claim not @is_open(client)
   claim @is_same_except_for(old self, client)
 
-  @by_client.remove(client)
+  @by_client.swap_remove(client)
 }
 
 pub fn Outboxes.is_behind(self, client: Client) -> Bool {
   claim result == (@waiting(client).size >= 256 * 1024)
 
-  @by_client.at(client).lines.size >= max_backlog
+  @by_client[client].lines.value.size >= max_backlog
 }
 
 // This never drops a message, so ask `is_behind` first.
@@ -79,7 +73,7 @@ pub fn Outboxes.post(edit self, client: Client, message: Message) {
   claim @waiting(client) == (old self).waiting(client) + message.line().bytes
   claim @is_same_except_for(old self, client)
 
-  @by_client.at_to_edit(client).lines.add(message.line())
+  @by_client[client].lines.edit_value(lines => lines.add(message.line()))
 }
 
 // Posts a message that's only for the client's information, unless the client is behind.
@@ -103,13 +97,14 @@ pub fn Outboxes.count_missed(edit self, client: Client) {
   claim @waiting(client) == (old self).waiting(client)
   claim @is_same_except_for(old self, client)
 
-  @by_client.at_to_edit(client).missed += 1
+  @by_client[client].missed += 1
 }
 
 pub fn Outboxes.has_output(self, client: Client) -> Bool {
   claim result == (not @waiting(client).is_empty() or @missed(client) != 0)
 
-  @by_client.at(client) != Outbox {}
+  outbox = @by_client[client]
+  not outbox.lines.value.is_empty() or outbox.missed != 0
 }
 
 pub fn Outboxes.take_output(edit self, client: Client) -> Text {
@@ -122,6 +117,10 @@ pub fn Outboxes.take_output(edit self, client: Client) -> Text {
   claim @waiting(client).is_empty()
   claim @is_same_except_for(old self, client)
 
-  Outbox { lines, missed } = replace(edit @by_client.at_to_edit(client), Outbox {})
-  if missed == 0 { lines } else { lines + Message.missed(Missed { count: missed }).line() }
+  Outbox { lines, missed } = replace(edit @by_client[client], Outbox {})
+  if missed == 0 {
+    lines.value
+  } else {
+    lines.value + Message.missed(Missed { count: missed }).line()
+  }
 }
