@@ -7,8 +7,10 @@ const max_waiting = 1000
 // An observer's place matters to nobody else, so it gets less of the memory.
 const max_observer_bytes = 1 << 20
 const max_other_bytes = 4 << 20
+const max_bytes_when_short = 64 << 10
 
-pub type Arrival = hello(Hello) | line(List<u8>) | leave
+// A line is dropped if there's no memory to keep it.
+pub type Arrival = hello(Hello) | line(List<u8>) | dropped_line | leave
 
 fn Arrival.size(self) -> Size {
   if self is :line(line) { line.size } else { 0 }
@@ -17,10 +19,11 @@ fn Arrival.size(self) -> Size {
 // Of all clients' arrivals, the one with the lowest `place` goes first.
 data Waiting { place: Int, arrival: Arrival }
 
-// A client is flooding from when it runs out of room until the worker has caught up with it.
+// A client is flooding from when it reaches its limit until the worker has caught up with it.
 pub type Inbox {
   waiting: Deque<Waiting>,
   unfinished_line: List<u8> = [],
+  bytes_dropped: Int = 0,  // from the unfinished line
   max_bytes: Size,
   bytes: Int = 0,
   is_flooding: Bool = false,
@@ -31,28 +34,48 @@ pub fn Inbox.new(now: Int, take hello: Hello) -> Inbox {
   Inbox { waiting: Deque.of([Waiting { place: now, arrival: :hello(hello) }]), max_bytes }
 }
 
-pub fn Inbox.has_room(self) -> Bool {
+fn Inbox.size(self) -> Int { @bytes + @unfinished_line.size }
+
+fn Inbox.is_at_limit(self) -> Bool { @waiting.size >= max_waiting or @size() >= @max_bytes }
+
+// With nothing waiting, there's always room to go on with a line, or it would never end.
+pub fn Inbox.has_room(self, is_memory_short: Bool) -> Bool {
   @waiting.is_empty()
-    or (@waiting.size < max_waiting and @bytes + @unfinished_line.size < @max_bytes)
+    or not (@is_at_limit() or (is_memory_short and @size() >= max_bytes_when_short))
 }
 
-pub fn Inbox.is_mid_line(self) -> Bool { not @unfinished_line.is_empty() }
+pub fn Inbox.is_mid_line(self) -> Bool { not @unfinished_line.is_empty() or @bytes_dropped > 0 }
 
 pub data LineTooLong {}
 
 // Splits the input into lines for as long as there's room, and returns how many bytes it took.
-pub fn Inbox.receive(edit self, now: Int, input: [u8]) -> Size fails LineTooLong {
+pub fn Inbox.receive(edit self, now: Int, input: [u8], is_memory_short: Bool) -> Size
+    fails LineTooLong {
   var rest = input
-  while not rest.is_empty() and @has_room() {
+  while not rest.is_empty() and @has_room(is_memory_short) {
     (piece, after) = rest.cut('\n')
-    @unfinished_line.extend(piece)
-    ending_size = if @unfinished_line.ends_with("\r") { 1 } else { 0 }
-    if @unfinished_line.size - ending_size > max_line_size { fail LineTooLong {} }
+    if not piece.is_empty() { @extend_line(piece, is_memory_short) }
     rest = after else return input.size
-    @add(now, :line(replace(edit @unfinished_line, [])))
+    @end_line(now)
   }
 
   input.size - rest.size
+}
+
+fn Inbox.extend_line(edit self, piece: [u8], is_memory_short: Bool) fails LineTooLong {
+  size = @bytes_dropped + @unfinished_line.size + piece.size
+  if size - (if piece.ends_with("\r") { 1 } else { 0 }) > max_line_size { fail LineTooLong {} }
+  if @bytes_dropped > 0 or (is_memory_short and size > max_bytes_when_short) {
+    @bytes_dropped = size
+    @unfinished_line = []
+  } else {
+    @unfinished_line.extend(piece)
+  }
+}
+
+fn Inbox.end_line(edit self, now: Int) {
+  line = replace(edit @unfinished_line, [])
+  @add(now, if replace(edit @bytes_dropped, 0) > 0 { :dropped_line } else { :line(line) })
 }
 
 pub fn Inbox.add(edit self, now: Int, take arrival: Arrival) {
@@ -64,7 +87,7 @@ pub fn Inbox.place(self) -> Int? { @waiting.first()?.place }
 
 // A flooding client then goes to the back of the line, so nobody waits for the whole of its flood.
 pub fn Inbox.take_next(edit self, now: Int) -> Arrival {
-  if not @has_room() { @is_flooding = true }
+  if @is_at_limit() { @is_flooding = true }
   Waiting { arrival, .. } =
     @waiting.pop_front() else panic("only a client that's waiting has a turn")
   @bytes -= arrival.size()

@@ -8,7 +8,13 @@ import ./speech
 // The most that the observers' waiting lines can hold.
 const observers_lines = 64 << 20
 
+// Long lines are kept only until memory is short.
+pub fn is_short() -> Bool { room_under(limit => limit / 4 * 3) <= 0 }
+
 pub fn has_room_for(client: Client, request: Request) -> Bool {
+  // By now the memory is full of messages that nobody is reading, and an utterance would add more.
+  if request is :say(_) { return room_under(limit => limit / 5 * 4) > 0 }
+
   size = size_when_built(request)
   size == 0 or size <= room_under(limit => most_for_grammars(client, limit))
 }

@@ -6,6 +6,7 @@ must only panic explicitly
 
 import tasks
 import ./inbox { Arrival, Inbox, LineTooLong }
+import ./memory
 import ./protocol { Hello }
 
 const max_output_size = 64 << 10  // No request adds to a link's output once it has this much.
@@ -76,7 +77,9 @@ pub fn Switchboard.open(edit self, take hello: Hello) -> LinkId {
   id
 }
 
-pub fn Switchboard.can_receive(self, id: LinkId) -> Bool { @link(id).inbox.has_room() }
+pub fn Switchboard.can_receive(self, id: LinkId) -> Bool {
+  @link(id).inbox.has_room(memory.is_short())
+}
 
 pub fn Switchboard.is_mid_line(self, id: LinkId) -> Bool { @link(id).inbox.is_mid_line() }
 
@@ -84,7 +87,7 @@ pub fn Switchboard.is_mid_line(self, id: LinkId) -> Bool { @link(id).inbox.is_mi
 pub fn Switchboard.receive(edit self, id: LinkId, input: [u8]) -> Size fails LineTooLong {
   now = @tick()
   turn_ready.wake_all()
-  @link(id).inbox.receive(now, input)
+  @link(id).inbox.receive(now, input, memory.is_short())
 }
 
 // The client leaves in its turn, after the requests that it sent.
@@ -96,12 +99,13 @@ pub fn Switchboard.hang_up(edit self, id: LinkId) {
 
 pub fn Switchboard.has_output(self, id: LinkId) -> Bool { not @link(id).output.is_empty() }
 
-pub fn Switchboard.take_output(edit self, id: LinkId) -> Text {
-  claim result == (old self).links[id].output and @links[id].output.is_empty()
+// As a Frozen, it still counts as memory in use while a slow connection holds it.
+pub fn Switchboard.take_output(edit self, id: LinkId) -> Frozen<Text> {
+  claim result.value == (old self).links[id].output and @links[id].output.is_empty()
 
   output = replace(edit @link(id).output, "")
   if output.size >= max_output_size { turn_ready.wake_all() }
-  output
+  Frozen.of(output)
 }
 
 // Whether the connection has taken all that it will ever be given.

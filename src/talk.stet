@@ -124,7 +124,7 @@ fn send_output(edit connection: listener.Connection, link: LinkId) {
   // What's taken is this link's own, and is all given to its connection, once and in order.
   claim before Board.take_output(id) { id == link }
   claim before Net.write_some(_, bytes) {
-    any Board.take_output(_) returned taken { bytes == taken.bytes }
+    any Board.take_output(_) returned taken { bytes == taken.value.bytes }
   }
 
   claim if succeeds {
@@ -137,7 +137,8 @@ fn send_output(edit connection: listener.Connection, link: LinkId) {
   claim Board.take_output.calls.size == 1 and Net.write_some.calls.size == 1
   claim listener.Connection.send.calls.size <= 1
 
-  lines = Board.take_output(link)
+  output = Board.take_output(link)
+  lines = output.value
 
   // The worker has to know whether the socket is full, which `send` wouldn't say.
   :sent(size) = Net.write_some(connection.socket, lines) else fail listener.EndReason.aborted

@@ -9,6 +9,8 @@ import ./outboxes { Client }
 import ./protocol { Error, Hello, Message, Request }
 import ./switchboard { Board, LinkId, turn_ready }
 
+const short_of_memory = Error { code: :over_limit, message: "the broker is short of memory" }
+
 pub fn run() {
   var bus = Bus(), clients = Map<LinkId, Client>()
   while turn_ready.wait_for_item(() => Board.next_turn()) is :ok(turn) {
@@ -24,11 +26,12 @@ fn take_turn(edit bus: Bus, edit clients: Map<LinkId, Client>, link: LinkId, arr
     :hello(hello) => if join(edit bus, link, hello) is some(client) { clients[link] = client }
 
     // The connections have only a few seconds left, in which to send what's been accepted.
-    :line(_) if listener.is_stopping() => {}
+    :line(_) | :dropped_line if listener.is_stopping() => {}
     :line(line) => {
       reply = carry_out(edit bus, clients[link], line) catch e { :error(e) }
       send_reply(edit bus, link, clients[link], reply)
     }
+    :dropped_line => send_reply(edit bus, link, clients[link], :error(short_of_memory))
     :leave => {
       sign_off(edit bus, link, clients[link])
       clients.swap_remove(link)
@@ -63,9 +66,7 @@ fn carry_out(edit bus: Bus, client: Client, line: [u8]) -> Message fails Error {
   (changed, reply) = tasks.isolated(() => {
     request = protocol.parse_request(line)
     request.check_sizes()
-    if not memory.has_room_for(client, request) {
-      fail Error { code: :over_limit, message: "the broker is short of memory" }
-    }
+    if not memory.has_room_for(client, request) { fail short_of_memory }
 
     var draft = copy bus
     verdict = draft.handle(client, request)
