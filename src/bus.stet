@@ -158,8 +158,10 @@ pub fn Bus.sign_off(edit self, client: Client) -> Text {
   unsent
 }
 
-// Carries out a request from a client that has joined, and returns the reply.
-pub fn Bus.handle(edit self, client: Client, request: Request) -> Message fails Error {
+// Carries out a request from a client that has joined, and returns the reply. An utterance's copies
+// stop once they've taken `room_for_copies` bytes.
+pub fn Bus.handle(edit self, client: Client, request: Request, room_for_copies: Int) -> Message
+    fails Error {
   // Nothing that an observer sends changes what decides a verdict, or makes a tool act.
   claim if client is :observer(_) { @is_same_for_tools(old self) }
   claim if client is not :recognizer(_) { Outboxes.post never called }
@@ -191,14 +193,14 @@ pub fn Bus.handle(edit self, client: Client, request: Request) -> Message fails 
 
   // A request is heard at most once, and the reply is that verdict. A reply is never an "act".
   claim Bus.hear.calls.size <= 1
-  claim every Bus.hear(bus, _) returned verdict {
+  claim every Bus.hear(bus, _, _) returned verdict {
     succeeds and result == verdict and identical(self, bus)
   }
 
   claim if succeeds { result is not :act(_) }
 
   // A recognizer's 1 to 100 words are always heard, just as they were said and as things stood.
-  claim before Bus.hear(bus, spoken) {
+  claim before Bus.hear(bus, spoken, _) {
     request is :say(say)
       and spoken.written == speech.written_words(say.words)
       and identical(bus, old self)
@@ -222,7 +224,7 @@ pub fn Bus.handle(edit self, client: Client, request: Request) -> Message fails 
     :blur(blur) => if @contenders.focus == blur.tool { @contenders.focus = none }
     :say(say) => {
       if client is not :recognizer(_) { fail not_allowed("only a recognizer can say words") }
-      return @hear(read_utterance(say.words))
+      return @hear(read_utterance(say.words), room_for_copies)
     }
   }
 
@@ -256,7 +258,7 @@ spec fn Bus.is_behind(self, tool: Text) -> Bool {
   @outboxes.waiting(:tool(tool)).size >= 256 * 1024
 }
 
-fn Bus.hear(edit self, spoken: Utterance) -> Message {
+fn Bus.hear(edit self, spoken: Utterance, room_for_copies: Int) -> Message {
   claim if result is :accepted(batch) { decision.uses_all_words(batch.commands, spoken.spellings) }
   claim if result is :rejected(report) { report.words == spoken.spellings }
 
@@ -289,17 +291,18 @@ fn Bus.hear(edit self, spoken: Utterance) -> Message {
 
   @utterances_heard += 1
   utterance = @utterances_heard
+  var room = room_for_copies
   commands = @deliverable_commands(spoken) catch rejection {
     report =
       Message.rejected(Rejected { utterance, words: spoken.spellings, why: format.Flat(rejection) })
-    @tell_observers_of_everything(report)
+    @tell_observers_of_everything(report, edit room)
     return report
   }
 
   batch = Batch { utterance, commands }
   @hand_out(batch)
-  @send_copies(batch, spoken)
-  @tell_observers_of_everything(:heard(batch))
+  @send_copies(batch, spoken, edit room)
+  @tell_observers_of_everything(:heard(batch), edit room)
   :accepted(batch)
 }
 
@@ -337,7 +340,8 @@ fn Bus.hand_out(edit self, batch: Batch) {
   }
 }
 
-fn Bus.send_copies(edit self, batch: Batch, spoken: Utterance) {
+// The tools come first, so no observer takes the room for a tool's copy.
+fn Bus.send_copies(edit self, batch: Batch, spoken: Utterance, edit room: Int) {
   phrases = phrases_of(batch.commands, spoken)
   subscribers = @contenders.tools.map((name, grammar) => (Client.tool(name), grammar))
     + @observers.map((id, grammar) => (Client.observer(id), grammar))
@@ -348,7 +352,7 @@ fn Bus.send_copies(edit self, batch: Batch, spoken: Utterance) {
     }
 
     if not commands.is_empty() {
-      @outboxes.inform(client, :heard(Batch { utterance: batch.utterance, commands }))
+      @outboxes.inform(client, :heard(Batch { utterance: batch.utterance, commands }), edit room)
     }
   }
 }
@@ -384,10 +388,10 @@ fn copies_for(
 }
 
 // An observer with no rules is interested in every utterance, even a rejected one.
-fn Bus.tell_observers_of_everything(edit self, message: Message) {
+fn Bus.tell_observers_of_everything(edit self, message: Message, edit room: Int) {
   proved require message is not :act(_)
 
   for id, grammar in @observers {
-    if grammar.rules.is_empty() { @outboxes.inform(:observer(id), message) }
+    if grammar.rules.is_empty() { @outboxes.inform(:observer(id), message, edit room) }
   }
 }

@@ -28,7 +28,7 @@ claim never uses Outboxes.close except [worker.sign_off]
 claim never uses Board.take_output except [talk.send_output]
 
 // A request with a field of the wrong size never reaches the bus, so it changes nothing.
-claim before Bus.handle(_, _, request) { Request.check_sizes(request) returned _ }
+claim before Bus.handle(_, _, request, _) { Request.check_sizes(request) returned _ }
 
 data Options is cli.Cli {
   port: net.Port,  // where clients on this machine connect

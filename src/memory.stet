@@ -8,8 +8,12 @@ import ./speech
 // The most that the observers' waiting lines can hold.
 const observers_lines = 64 << 20
 
-// Long lines are kept only until memory is short.
-pub fn is_short() -> Bool { room_under(limit => limit / 4 * 3) <= 0 }
+fn room_until_short() -> Int { room_under(limit => limit / 4 * 3) }
+
+pub fn is_short() -> Bool { room_until_short() <= 0 }
+
+// A message takes up to twice its size, since its outbox grows by doubling.
+pub fn room_for_copies() -> Int { room_until_short() / 2 }
 
 pub fn has_room_for(client: Client, request: Request) -> Bool {
   // By now the memory is full of messages that nobody is reading, and an utterance would add more.

@@ -65,8 +65,10 @@ pub fn Outboxes.close(edit self, client: Client) {
 pub fn Outboxes.is_behind(self, client: Client) -> Bool {
   claim result == (@waiting(client).size >= 256 * 1024)
 
-  @by_client[client].lines.value.size >= max_backlog
+  @size_for(client) >= max_backlog
 }
+
+fn Outboxes.size_for(self, client: Client) -> Size { @by_client[client].lines.value.size }
 
 // This never drops a message, so ask `is_behind` first.
 pub fn Outboxes.post(edit self, client: Client, message: Message) {
@@ -76,11 +78,12 @@ pub fn Outboxes.post(edit self, client: Client, message: Message) {
   @by_client[client].lines.edit_value(lines => lines.add(message.line()))
 }
 
-// Posts a message that's only for the client's information, unless the client is behind.
-pub fn Outboxes.inform(edit self, client: Client, message: Message) {
+// Posts a message that's only for the client's information, unless the client is behind or
+// earlier ones have used up the `room`, in bytes.
+pub fn Outboxes.inform(edit self, client: Client, message: Message, edit room: Int) {
   proved require message is not :act(_)
   claim before Outboxes.post(_, _, posted) { posted is not :act(_) }
-  claim if (old self).is_behind(client) {
+  claim if (old self).is_behind(client) or old room <= 0 {
     @waiting(client) == (old self).waiting(client)
       and @missed(client) == (old self).missed(client) + 1
   } else {
@@ -89,7 +92,10 @@ pub fn Outboxes.inform(edit self, client: Client, message: Message) {
 
   claim @is_same_except_for(old self, client)
 
-  if @is_behind(client) { @count_missed(client) } else { @post(client, message) }
+  if @is_behind(client) or room <= 0 { return @count_missed(client) }
+  size_before = @size_for(client)
+  @post(client, message)
+  room -= @size_for(client) - size_before
 }
 
 pub fn Outboxes.count_missed(edit self, client: Client) {

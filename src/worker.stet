@@ -69,7 +69,7 @@ fn carry_out(edit bus: Bus, client: Client, line: [u8]) -> Message fails Error {
     if not memory.has_room_for(client, request) { fail short_of_memory }
 
     var draft = copy bus
-    verdict = draft.handle(client, request)
+    verdict = draft.handle(client, request, memory.room_for_copies())
     (draft, verdict)
   }) catch tasks.StopReport(stop) {
     fail Error { code: :over_limit, message: "the request was stopped: {stop.reason}" }
