@@ -28,6 +28,8 @@
 11. Marks at the ends of my words matter no more than capitals do to which tools act, by which rules, and
     who gets a copy.
 12. `words` never respells what I said.
+13. In 512 MB or more, no line within 1 MiB after its hello costs a client its connection, or an accepted
+    command.
 
 ## Other rules that a user would notice
 - A tool without the focus may act, unless its rule says `needs_focus`.
@@ -68,8 +70,10 @@
 - A tool that's behind still competes for phrases, so its commands never go to another tool instead.
 - A line that isn't a request, such as one with an unknown type or field, gets `bad_request` whatever its
   fields' sizes. So does a first hello with a name of the wrong size. A second hello gets `not_allowed`.
-- A field of the wrong size is reported ahead of the sender's role or a shortage of memory. Of several,
-  only one is reported. A pattern's size is checked later, with its grammar.
+- A field of the wrong size is reported ahead of the sender's role or a shortage of memory, unless there's no
+  room to keep the line. Of several, only one is reported. A pattern's size is checked later, with its grammar.
+- A `subscribe` or `list` is refused for memory by an estimate of its size, so it may be one that would just
+  have fitted. An empty one never is.
 - A client that's cut off, or that closes its sending side, is first answered, and sent all that was queued
   for it. The requests that were read from it are carried out even if its connection then breaks.
 - A client may be silent forever after its hello. It's dropped after 60 s of silence before its hello
