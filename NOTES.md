@@ -1,10 +1,9 @@
 # Notes
 
 ## Open question
-- Should a text slot drop a lone mark that the recognizer put at its start or end? The broker can't tell
-  that from one that I dictated, so by rule 9 it's kept. "Search , cats ." looks for ", cats .", and
-  "Search ." looks for ".". That last is a reading like any other, so it competes with another tool's
-  plain `search`, where "Search." wouldn't.
+- Is `over_limit` right for a line that the broker has no memory to keep? You asked for `bad_request` for any
+  line that isn't a request. But once 75% of the memory is in use, a line over 64 KiB is dropped as it's read,
+  to keep rule 13, so nobody knows what it said. It still gets one error, and the connection stays open.
 
 ## Rules that must always hold
 1. The commands from an utterance use all of my words, once each and in order. Outside a text slot, they

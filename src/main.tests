@@ -855,6 +855,17 @@ test "marks can be dictated by themselves, but a final one doesn't fill a slot t
   })
 }
 
+test "a final lone mark competes with another tool's plain rule, and needs an unquote in its own" {
+  with_dictation(() => {
+    subscribe("terminal", ["search = search", "cd = cd [<d:text>]"])
+    expect meaning_of("Search .") == `editor.search(t=".")`
+    expect meaning_of("cd ..") == "terminal.cd()"
+    expect meaning_of("cd .. unquote") == `terminal.cd(d="..")`
+    expect ask("mic", :blur(Focus { tool: "editor" })) == ok
+    expect meaning_of("Search .") == `editor.search(t=".") OR terminal.search()`
+  })
+}
+
 test "a text slot gets a copy of marks that were dictated, and not of a final full stop" {
   with_dictation(() => {
     join("observer", "log")
