@@ -46,12 +46,16 @@ data Link {
 
 // `clock` counts the links and the arrivals, and so numbers them in order.
 pub type Switchboard { links: Map<LinkId, Link> = Map(), clock: Int = 0, has_drained: Bool = false }
-  // What's been delivered stays, in order, until its connection takes it or ends.
-  claim every method except [link, open, take_output, close] {
-    every id, link in old @links {
-      link.is_closed or (@links.has(id) and link.output.bytes.is_prefix_of(@links[id].output.bytes))
-    }
+  claim every id, _ in @links { id.number <= @clock }
+  // What's been delivered stays, in order, until its own connection takes it or ends.
+  claim every method except [link, take_output, close] {
+    every id: LinkId { @keeps_output(old self, id) }
   }
+
+spec fn Switchboard.keeps_output(self, earlier: Switchboard, id: LinkId) -> Bool {
+  link = earlier.links.get(id) else return true
+  link.is_closed or (@links.has(id) and link.output.bytes.is_prefix_of(@links[id].output.bytes))
+}
 
 // What the worker does next. After `drained`, a socket that was full can take more.
 pub type Turn = arrival(LinkId, Arrival) | drained
@@ -102,6 +106,7 @@ pub fn Switchboard.has_output(self, id: LinkId) -> Bool { not @link(id).output.i
 // As a Frozen, it still counts as memory in use while a slow connection holds it.
 pub fn Switchboard.take_output(edit self, id: LinkId) -> Frozen<Text> {
   claim result.value == (old self).links[id].output and @links[id].output.is_empty()
+  claim every other: LinkId { other == id or @keeps_output(old self, other) }
 
   output = replace(edit @link(id).output, "")
   if output.size >= max_output_size { turn_ready.wake_all() }
@@ -110,6 +115,8 @@ pub fn Switchboard.take_output(edit self, id: LinkId) -> Frozen<Text> {
 
 // Whether the connection has taken all that it will ever be given.
 pub fn Switchboard.is_finished(self, id: LinkId) -> Bool {
+  claim result == (@links[id].is_finished and @links[id].output.is_empty())
+
   @link(id).is_finished and not @has_output(id)
 }
 
@@ -120,6 +127,8 @@ pub fn Switchboard.set_full(edit self, id: LinkId, is_full: Bool) {
 }
 
 pub fn Switchboard.close(edit self, id: LinkId) {
+  claim every other: LinkId { other == id or @keeps_output(old self, other) }
+
   @hang_up(id)
   edit link = @link(id)
   link.output = ""
@@ -191,6 +200,8 @@ pub fn Switchboard.deliver(edit self, id: LinkId, lines: Str) {
 
 // Delivers a link's last lines. It gets no more turns.
 pub fn Switchboard.finish(edit self, id: LinkId, lines: Str) {
+  claim (old self).links[id].is_closed or @links[id].output == (old self).links[id].output + lines
+
   @deliver(id, lines)
   @link(id).is_finished = true
   if @link(id).is_closed { @links.swap_remove(id) }
