@@ -198,7 +198,6 @@ fn Contenders.candidates(self, spoken: Utterance) -> List<Candidate> fails Rejec
     var budget = Budget()
     spec earlier_tools = candidates
     for start in 0..spoken.words.size {
-      invariant every found in candidates { @allows(found, spoken) }
       invariant every found in candidates {
         if found.tool == tool { found.phrase.start < start } else { earlier_tools.has(found) }
       }

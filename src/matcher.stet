@@ -223,14 +223,6 @@ fn after_number(
 
   var longer = List<Parse>()
   for at, parse in parses {
-    invariant every i in 0..at {
-      every number: Number {
-        if speech.is_number_at(spoken, parses[i].end, number) and low <= number.value <= high {
-          has_taken_number(longer, parses[i], slot, number)
-        }
-      }
-    }
-
     if parse.end > spoken.size { continue }  // A text slot took the final marks.
     numbers = speech.numbers_at(spoken, parse.end)
     budget.spend(allocation_steps * (numbers.size + 1))

@@ -168,7 +168,10 @@ fn Switchboard.first_in_line(self) -> LinkId? {
 
   var first: (Int, LinkId)? = none
   for id, link in @links {
+    // `first` is a link's real place.
     invariant if first is some((best, chosen)) { @links.get(chosen)?.place() == best }
+
+    // It's the lowest of those seen so far.
     invariant every other, earlier in @links {
       if not _rest.has(other) and earlier.place() is some(place) {
         first is some((best, _)) and best <= place
