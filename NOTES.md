@@ -1,10 +1,5 @@
 # Notes
 
-## Open question
-- Is `over_limit` right for a line that the broker has no memory to keep? You asked for `bad_request` for any
-  line that isn't a request. But once 75% of the memory is in use, a line over 64 KiB is dropped as it's read,
-  to keep rule 13, so nobody knows what it said. It still gets one error, and the connection stays open.
-
 ## Rules that must always hold
 1. The commands from an utterance use all of my words, once each and in order. Outside a text slot, they
    leave out the *marks* (`.` `,` `;` `:` `?` `!`) that end a word or stand alone.
@@ -18,8 +13,9 @@
    observers do. Requests, hellos and leavings take effect in the order that they arrived, within the two
    limits that README.md gives.
 7. The focused tool never wins just part of a command that another reading gives to another tool.
-8. A line that's refused, for a field's size or because it isn't a request, changes nothing. After the
-   hello, it costs no client its connection, unless it's over 1 MiB.
+8. A line that's refused gets one error, and changes nothing. One that isn't a request gets `bad_request`,
+   except that a line that there's no memory to keep gets `over_limit`, whatever it said. After the hello,
+   it costs no client its connection, unless it's over 1 MiB.
 9. A text slot gets every word from its start up to "unquote" or the utterance's end, in order and as
    written, with all of their marks. None of those words is also carried out as another command.
 10. Of the ways that one tool can match the very same words, by rules that could act, only those with the
