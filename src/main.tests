@@ -9,59 +9,12 @@ import ./protocol {
   Command, Focus, Hello, Message, Request, Role, RuleSource, Say, SetList, SetRules,
 }
 import ./samples
+import ./scenes/clients {
+  ask, error_code, file_list, hello, join, ok, receive, received, say, send, subscribe,
+  subscription, summary, utterances_received, with_broker,
+}
 
 with scenarios
-
-const ok = `{"type":"ok"}` + "\n"
-
-fn with_broker(scenario: fn()) { scenarios.run(main, settings: ["--port", "8090"], scenario) }
-
-// Sends a line on the named connection, which stays open, and returns what arrives within a second.
-fn send(connection: Str, line: Str) -> Text {
-  write_bytes(connection, "{line}\n", 1s).bytes().utf8_lossy()
-}
-
-fn hello(role: Str, name: Str) -> Text {
-  json.object().put("type", "hello").put("role", role).put("name", name).finish()
-}
-
-fn join(role: Str, name: Str) { expect send(name, hello(role, name)) == ok }
-
-fn error_code(reply: [u8]) -> Text { json.parse(reply).at("code").text() }
-
-fn receive(connection: Str) -> Text { write_bytes(connection, "", 1s).bytes().utf8_lossy() }
-
-fn ask(connection: Str, request: Request) -> Text { send(connection, json.encode(request)) }
-
-fn subscription(rules: [Str]) -> Request {
-  :subscribe(SetRules { rules: samples.rule_sources(rules) })
-}
-
-fn file_list(names: [Str]) -> Request {
-  :list(SetList { list: "files", names: samples.name_sources(names) })
-}
-
-// Shortens each message to its type and its commands or its reason, as in "act 0:editor.save".
-fn summary(lines: Str) -> List<Text> {
-  lines.lines().map(line => {
-    message = json.parse(line)
-    kind = message.at("type").text()
-    match json.decode<Message>(line) {
-      :ok => "ok"
-      :error(error) => "error {error.code.name}"
-      :rejected(_) => "rejected {message.at("reason").text()}"
-      :missed(missed) => "missed {missed.count}"
-      :accepted(batch) | :act(batch) | :heard(batch) => {
-        commands = batch.commands.map(command => " {command.place}:{command.tool}.{command.rule}")
-        kind + commands.join("")
-      }
-    }
-  })
-}
-
-fn say(words: Str) -> List<Text> { summary(ask("mic", :say(Say { words }))) }
-
-fn received(connection: Str) -> List<Text> { summary(receive(connection)) }
 
 // Runs a scenario with a recognizer, an editor and a shell, and no focus.
 fn with_desk(scenario: fn()) {
@@ -584,11 +537,6 @@ const dictating_editor: List<Text> = [
 
 const dictating_terminal: List<Text> = ["commit = commit [<message:text>]", "test = run test"]
 
-fn subscribe(client: Str, rules: [Text]) {
-  _ = receive(client)
-  expect ask(client, subscription(rules.map(rule => rule[..]))) == ok
-}
-
 // Runs a scenario with a recognizer and two tools that have text slots. The editor has the focus.
 fn with_dictation(scenario: fn()) {
   with_broker(() => {
@@ -1087,10 +1035,6 @@ test "no tool acts on an utterance that a stalled tool has a share in" {
 fn stall_editor() {
   bulky = bulky_utterance()
   for _ in 0..3 { expect say(bulky)[0].starts_with("accepted ") }
-}
-
-fn utterances_received(connection: Str) -> List<Int> {
-  receive(connection).lines().map(line => json.parse(line).at("utterance").int())
 }
 
 test "a stalled tool gets its commands once and in order, even if the broker is shutting down" {
