@@ -13,25 +13,11 @@ import ./scenes/clients {
   ask, error_code, file_list, hello, join, ok, receive, received, say, send, subscribe,
   subscription, summary, utterances_received, with_broker,
 }
+import ./scenes/setups {
+  desk, dictating_editor, dictating_terminal, dictation, rivals, sentences, tabs, with_setup,
+}
 
 with scenarios
-
-// Runs a scenario with a recognizer, an editor and a shell, and no focus.
-fn with_desk(scenario: fn()) {
-  with_broker(() => {
-    join("recognizer", "mic")
-    join("tool", "editor")
-    join("tool", "shell")
-    editor = [
-      "save = save [file]",
-      "close = close",
-      "open = open <file:@files> [line <line:number>]",
-    ]
-    expect ask("editor", subscription(editor)) == ok
-    expect ask("shell", subscription(["test = run tests", "close = close"])) == ok
-    scenario()
-  })
-}
 
 test "a tool keeps its name while it's connected, however long it's silent" {
   with_broker(() => {
@@ -115,7 +101,7 @@ test "a shutdown doesn't wait for an idle client" {
 }
 
 test "a tool receives its phrase already parsed" {
-  with_desk(() => {
+  with_setup(desk, () => {
     list = `{"type":"list","list":"files","names":[{"say":"read me","value":"README.md"}]}`
     expect send("editor", list) == ok
     batch = `"utterance":1,"commands":[{"place":0,"tool":"editor","rule":"open",`
@@ -129,7 +115,7 @@ test "a tool receives its phrase already parsed" {
 }
 
 test "each tool gets its share of a chain in one message" {
-  with_desk(() => {
+  with_setup(desk, () => {
     expect say("save file run tests save") == ["accepted 0:editor.save 1:shell.test 2:editor.save"]
     expect received("editor") == ["act 0:editor.save 2:editor.save"]
     expect received("shell") == ["act 1:shell.test"]
@@ -137,7 +123,7 @@ test "each tool gets its share of a chain in one message" {
 }
 
 test "a tool that's partway through a request still gets its commands" {
-  with_desk(() => {
+  with_setup(desk, () => {
     _ = write_bytes("editor", `{"type":"focus",`, 1s)
     _ = say("save")
     expect received("editor") == ["act 0:editor.save"]
@@ -146,7 +132,7 @@ test "a tool that's partway through a request still gets its commands" {
 }
 
 test "no tool hears of an utterance that's partly unmatched or ambiguous" {
-  with_desk(() => {
+  with_setup(desk, () => {
     expect ask("mic", :say(Say { words: "save um" }))
       == `{"type":"rejected","reason":"unmatched","utterance":1,"words":["save","um"],"understood":1}`
         + "\n"
@@ -156,7 +142,7 @@ test "no tool hears of an utterance that's partly unmatched or ambiguous" {
 }
 
 test "a changed list or grammar holds from the next utterance" {
-  with_desk(() => {
+  with_setup(desk, () => {
     expect say("open main") == ["rejected unmatched"]
     expect ask("editor", file_list(["main"])) == ok
     expect say("open main") == ["accepted 0:editor.open"]
@@ -171,7 +157,7 @@ test "a changed list or grammar holds from the next utterance" {
 }
 
 test "a name that's removed as it's spoken never arrives after the ok" {
-  with_desk(() => {
+  with_setup(desk, () => {
     expect ask("editor", file_list(["main"])) == ok
     (verdict, to_editor) = simulate(
       only: [],
@@ -185,7 +171,7 @@ test "a name that's removed as it's spoken never arrives after the ok" {
 }
 
 test "utterances that arrive at once reach every tool once, in the same order" {
-  with_desk(() => {
+  with_setup(desk, () => {
     for i in 0..3 { join("recognizer", "mic{i}") }
     _ = simulate(only: [], () => tasks.map_index(3, i => ask("mic{i}", :say(Say {
       words: "save run tests",
@@ -196,7 +182,7 @@ test "utterances that arrive at once reach every tool once, in the same order" {
 }
 
 test "a client that sends more requests than can wait gets every reply, in order" {
-  with_desk(() => {
+  with_setup(desk, () => {
     pair = json.encode(Request.focus(Focus { tool: "editor" })) + "\noops\n"
     replies = write_bytes("editor", pair.repeat(1100), 1s).bytes().utf8_lossy()
     expect summary(replies).join(",") == List.filled(1100, "ok,error bad_request").join(",")
@@ -204,7 +190,7 @@ test "a client that sends more requests than can wait gets every reply, in order
 }
 
 test "what's sent along with a refused hello isn't carried out" {
-  with_desk(() => {
+  with_setup(desk, () => {
     lines = hello("tool", "editor") + "\n" + json.encode(Request.focus(Focus { tool: "shell" }))
     expect summary(send("impostor", lines)) == ["error name_taken"]
     expect say("close") == ["rejected ambiguous"]
@@ -212,7 +198,7 @@ test "what's sent along with a refused hello isn't carried out" {
 }
 
 test "a tool's grammar goes when it disconnects" {
-  with_desk(() => {
+  with_setup(desk, () => {
     close("shell")
     wait(1s)
     expect say("save run tests") == ["rejected unmatched"]
@@ -221,7 +207,7 @@ test "a tool's grammar goes when it disconnects" {
 }
 
 test "an utterance has from 1 to 100 words" {
-  with_desk(() => {
+  with_setup(desk, () => {
     expect say(" ") == ["error bad_request"]
     expect say("save ".repeat(101)) == ["error over_limit"]
     expect receive("editor") == ""
@@ -230,7 +216,7 @@ test "an utterance has from 1 to 100 words" {
 }
 
 test "a client says hello first, and keeps to its role" {
-  with_desk(() => {
+  with_setup(desk, () => {
     expect summary(ask("stranger", :say(Say { words: "save" }))) == ["error not_allowed"]
     expect summary(ask("shell", :say(Say { words: "save" }))) == ["error not_allowed"]
     expect summary(ask("mic", subscription(["save = save"]))) == ["error not_allowed"]
@@ -239,28 +225,13 @@ test "a client says hello first, and keeps to its role" {
 }
 
 test "the focused tool gets a phrase that two tools share, and the other keeps its own" {
-  with_desk(() => {
+  with_setup(desk, () => {
     expect send("mic", `{"type":"focus","tool":"editor"}`) == ok
     expect say("close run tests") == ["accepted 0:editor.close 1:shell.test"]
     expect ask("mic", :focus(Focus { tool: "shell" })) == ok
     expect say("save close") == ["accepted 0:editor.save 1:shell.close"]
     expect send("mic", `{"type":"blur","tool":"shell"}`) == ok
     expect say("close") == ["rejected ambiguous"]
-  })
-}
-
-// Runs a scenario with a recognizer, and three tools whose phrases overlap.
-fn with_rivals(focus: Str, scenario: fn()) {
-  with_broker(() => {
-    join("recognizer", "mic")
-    for tool in ["editor", "menu", "terminal"] { join("tool", tool) }
-    editor = ["line = line <n:number>", "open = open <file:@files>", "close = close tab"]
-    expect ask("editor", subscription(editor)) == ok
-    expect ask("editor", file_list(["main", "main test"])) == ok
-    expect ask("menu", subscription(["pick = <n:1..9>", "more = <n:1..9> more"])) == ok
-    expect ask("terminal", subscription(["test = test", "close = close tab"])) == ok
-    expect ask("mic", :focus(Focus { tool: focus })) == ok
-    scenario()
   })
 }
 
@@ -279,21 +250,21 @@ test "no tool acts if the focus would take part of another tool's command" {
     ("menu", "line twenty one", "editor: line twenty, menu: one OR editor: line twenty one"),
     ("terminal", "open main test", "editor: open main, terminal: test OR editor: open main test"),
   )
-  with_rivals(focus, () => {
+  with_setup(rivals(focus), () => {
     expect split_of(words) == readings
     for tool in ["editor", "menu", "terminal"] { expect receive(tool) == "" }
   })
 }
 
 test "a phrase that fits into no reading doesn't hold the focus back" {
-  with_rivals("menu", () => {
+  with_setup(rivals("menu"), () => {
     expect split_of("line five one") == "editor: line five, menu: one"
     expect split_of("line twenty one more") == "editor: line twenty, menu: one more"
   })
 }
 
 test "the focus may take another tool's command whole" {
-  with_rivals("terminal", () => {
+  with_setup(rivals("terminal"), () => {
     expect split_of("close tab line five") == "terminal: close tab, editor: line five"
 
     expect ask("mic", :focus(Focus { tool: "editor" })) == ok
@@ -303,7 +274,7 @@ test "the focus may take another tool's command whole" {
 }
 
 test "only a rule that could act holds the focus back" {
-  with_rivals("menu", () => {
+  with_setup(rivals("menu"), () => {
     best = "editor: line five, menu: one"
     join("observer", "log")
     expect ask("log", subscription(["all = line five one"])) == ok
@@ -322,7 +293,7 @@ fn notes_list(value_size: Size) -> Text {
 }
 
 test "a tool whose list has too long a value keeps its connection, its focus and its old list" {
-  with_rivals("editor", () => {
+  with_setup(rivals("editor"), () => {
     expect summary(send("editor", notes_list(4097))) == ["error over_limit"]
     expect say("close tab") == ["accepted 0:editor.close"]
     expect say("open main") == ["accepted 0:editor.open"]
@@ -334,7 +305,7 @@ test "a tool whose list has too long a value keeps its connection, its focus and
 }
 
 test "an utterance that's too long takes no number, and no observer hears of it" {
-  with_rivals("editor", () => {
+  with_setup(rivals("editor"), () => {
     join("observer", "display")
     first = ask("mic", :say(Say { words: "test" }))
     expect summary(send("mic", `{"type":"say","words":"` + "x".repeat(4097) + `"}`))
@@ -347,7 +318,7 @@ test "an utterance that's too long takes no number, and no observer hears of it"
 }
 
 test "a name of the wrong size leaves the connection open, and so does an unknown field" {
-  with_rivals("editor", () => {
+  with_setup(rivals("editor"), () => {
     for template in [
       `{"type":"subscribe","rules":[{"name":"@","pattern":"test"}]}`,
       `{"type":"list","list":"@","names":[]}`,
@@ -366,20 +337,6 @@ test "a name of the wrong size leaves the connection open, and so does an unknow
   })
 }
 
-// Runs a scenario with a recognizer, and two tools that share "close tab". The editor has the
-// focus.
-fn with_tabs(scenario: fn()) {
-  with_broker(() => {
-    join("recognizer", "mic")
-    for tool in ["editor", "terminal"] { join("tool", tool) }
-    subscribe("editor", ["close = close tab", "up = up", "open = open <f:@files>"])
-    expect ask("editor", file_list(["main = old.py"])) == ok
-    subscribe("terminal", ["close = close tab", "test = run test"])
-    expect ask("mic", :focus(Focus { tool: "editor" })) == ok
-    scenario()
-  })
-}
-
 fn check_bad_line(sender: Str, line: [u8]) {
   reply = write_bytes(sender, concat([line, "\n"]), 1s)
   expect summary(reply.bytes().utf8_lossy()) == ["error bad_request"] and not reply.is_closed()
@@ -392,7 +349,7 @@ fn check_editor_still_acts() {
 }
 
 test "an editor that lists a file whose name isn't UTF-8 gets an error, and carries on" {
-  with_tabs(() => {
+  with_setup(tabs, () => {
     names = `{"type":"list","list":"files","names":[{"say":"caf`
     check_bad_line("editor", names + `e","value":"caf\udce9"}]}`)
     check_bad_line("editor", names + `e","value":1}]}`)
@@ -438,7 +395,7 @@ test "after the hello, any line that isn't a request gets one error, and changes
   ]
   sender = each("editor", "display", "mic")
   var rng = random.new(1)
-  with_tabs(() => {
+  with_setup(tabs, () => {
     join("observer", "display")
     for line in ["GET / HTTP/1.1", "\r", "\0", "[".repeat(5000)] { check_bad_line(sender, line) }
     for _ in 0..300 {
@@ -478,7 +435,7 @@ fn SizedField.line(self, size: Size, more_fields: Str = "") -> Text {
 test "whoever sends a field of the wrong size is told which, and nothing else happens" {
   field = each(sized_fields())
   sender = each("editor", "display", "mic")
-  with_rivals("editor", () => {
+  with_setup(rivals("editor"), () => {
     join("observer", "display")
     for size in [0, field.most + 1, 20_000] {
       if field.least <= size <= field.most { continue }
@@ -503,7 +460,7 @@ test "a field can have one byte, or its greatest size" {
     else => ("editor", "ok")
   }
 
-  with_rivals("editor", () => {
+  with_setup(rivals("editor"), () => {
     for size in [1, field.most] { expect summary(send(sender, field.line(size))) == [expected] }
   })
 }
@@ -523,29 +480,6 @@ test "before the hello, a name of the wrong size closes the connection" {
   with_broker(() => {
     reply = write_bytes("editor", field.line(size) + "\n", 1s)
     expect error_code(reply.bytes()) == "bad_request" and reply.is_closed()
-  })
-}
-
-const dictating_editor: List<Text> = [
-  "type = type <t:text>",
-  "search = search [for] <t:text>",
-  "next = search next",
-  "replace = replace <old:text> with <new:text>",
-  "delete = delete line",
-  "save = save",
-]
-
-const dictating_terminal: List<Text> = ["commit = commit [<message:text>]", "test = run test"]
-
-// Runs a scenario with a recognizer and two tools that have text slots. The editor has the focus.
-fn with_dictation(scenario: fn()) {
-  with_broker(() => {
-    join("recognizer", "mic")
-    for tool in ["editor", "terminal"] { join("tool", tool) }
-    subscribe("editor", dictating_editor)
-    subscribe("terminal", dictating_terminal)
-    expect ask("mic", :focus(Focus { tool: "editor" })) == ok
-    scenario()
   })
 }
 
@@ -571,7 +505,7 @@ fn meaning_of(words: Str) -> Text {
 }
 
 test "a text slot takes the words as they were written, even ones that make commands" {
-  with_dictation(() => {
+  with_setup(dictation, () => {
     batch = `"utterance":1,"commands":[{"place":0,"tool":"editor","rule":"type",`
       + `"words":["type","hello","world","twenty","one"],`
       + `"slots":{"t":"Hello, World! twenty one"}}]}`
@@ -585,7 +519,7 @@ test "a text slot takes the words as they were written, even ones that make comm
 }
 
 test "after an unquote, the next command may begin" {
-  with_dictation(() => {
+  with_setup(dictation, () => {
     words = "save commit Fix the parser UNQUOTE run test"
     expect meaning_of(words)
       == `editor.save() terminal.commit(message="Fix the parser") terminal.test()`
@@ -595,7 +529,7 @@ test "after an unquote, the next command may begin" {
 }
 
 test "nothing is typed if a slot is empty, or the words after it are unmatched" {
-  with_dictation(() => {
+  with_setup(dictation, () => {
     expect meaning_of("type hello unquote banana") == "unmatched after 3"
     expect meaning_of("type") == "unmatched after 0"
     expect meaning_of("type unquote") == "unmatched after 0"
@@ -604,7 +538,7 @@ test "nothing is typed if a slot is empty, or the words after it are unmatched" 
 }
 
 test "a pattern goes on after a text slot only if I say unquote" {
-  with_dictation(() => {
+  with_setup(dictation, () => {
     expect meaning_of("replace foo bar unquote with baz")
       == `editor.replace(new="baz" old="foo bar")`
     expect meaning_of("replace foo with baz") == "unmatched after 0"
@@ -612,7 +546,7 @@ test "a pattern goes on after a text slot only if I say unquote" {
 }
 
 test "of one tool's ways to match the same words, the one that dictates fewest wins" {
-  with_dictation(() => {
+  with_setup(dictation, () => {
     expect meaning_of("search for cats") == `editor.search(t="cats")`
     expect meaning_of("search for for loops") == `editor.search(t="for loops")`
     expect meaning_of("search next") == "editor.next()"
@@ -623,7 +557,7 @@ test "of one tool's ways to match the same words, the one that dictates fewest w
 }
 
 test "dictation is displaced only by a rule of the same tool that could act" {
-  with_dictation(() => {
+  with_setup(dictation, () => {
     expect ask("mic", :focus(Focus { tool: "terminal" })) == ok
     expect meaning_of("search next") == "editor.next()"
     subscribe("editor", dictating_editor.map(rule => rule.replace("next =", "next! =")))
@@ -638,7 +572,7 @@ test "dictation is displaced only by a rule of the same tool that could act" {
 }
 
 test "the focus can't cut another tool's dictation" {
-  with_dictation(() => {
+  with_setup(dictation, () => {
     commit = `terminal.commit(message="delete line")`
     expect meaning_of("commit delete line") == "terminal.commit() editor.delete() OR {commit}"
     expect meaning_of("commit delete line unquote") == commit
@@ -648,7 +582,7 @@ test "the focus can't cut another tool's dictation" {
 }
 
 test "an observer's text slot runs to the end of a command, and adds no parse" {
-  with_dictation(() => {
+  with_setup(dictation, () => {
     join("observer", "log")
     subscribe("log", ["any = run <rest:text>"])
     expect meaning_of("run test save") == "terminal.test() editor.save()"
@@ -662,7 +596,7 @@ test "an observer's text slot runs to the end of a command, and adds no parse" {
 }
 
 test "a copy of a dictation has the winner's slots, and goes only where all of its words match" {
-  with_dictation(() => {
+  with_setup(dictation, () => {
     for observer in ["log", "short"] { join("observer", observer) }
     subscribe("log", ["any = replace <a:text> <b:text>"])
     subscribe("short", ["any = replace <a:text>"])
@@ -674,7 +608,7 @@ test "a copy of a dictation has the winner's slots, and goes only where all of i
 }
 
 test "no phrase can begin with a text slot" {
-  with_dictation(() => {
+  with_setup(dictation, () => {
     for pattern in ["<t:text>", "[say] <t:text>", "(say | <t:text>) now"] {
       expect summary(ask("terminal", subscription(["any = {pattern}"]))) == ["error bad_grammar"]
       expect meaning_of("run test") == "terminal.test()"
@@ -686,38 +620,15 @@ test "no phrase can begin with a text slot" {
 }
 
 test "1,000 rules with text slots are within the steps, on the longest utterance" {
-  with_dictation(() => {
+  with_setup(dictation, () => {
     subscribe("terminal", List.filled_by(1000, i => "rule{i + 1} = w{i + 1} <t:text>"))
     words = List.filled_by(100, i => "w{i + 1}")
     expect meaning_of(words.join(" ")) == "terminal.rule1(t=\"{words[1..].join(" ")}\")"
   })
 }
 
-const punctuated_editor: List<Text> = [
-  "save = save [file]",
-  "delete = delete line",
-  "line = line <n:number>",
-  "move = [<n:1..99>] (up | down)",
-  "open = open <f:@files>",
-  "next = search next",
-  "search = search <t:text>",
-]
-
-// Runs a scenario for a recognizer that writes sentences. The editor has the focus.
-fn with_sentences(scenario: fn()) {
-  with_broker(() => {
-    join("recognizer", "mic")
-    for tool in ["editor", "terminal"] { join("tool", tool) }
-    subscribe("editor", punctuated_editor)
-    expect ask("editor", file_list(["main.py", ".env", "Dr. Who"])) == ok
-    subscribe("terminal", ["test = run test"])
-    expect ask("mic", :focus(Focus { tool: "editor" })) == ok
-    scenario()
-  })
-}
-
 test "the marks at the end of a word are ignored, and left out of a command's words" {
-  with_sentences(() => {
+  with_setup(sentences, () => {
     expect meaning_of("Save file.") == "editor.save()"
     expect split_of("Save file.") == "editor: save file"
     expect split_of("Delete line, down; RUN TEST?!")
@@ -726,7 +637,7 @@ test "the marks at the end of a word are ignored, and left out of a command's wo
 }
 
 test "a mark doesn't show where a number ends" {
-  with_sentences(() => {
+  with_setup(sentences, () => {
     expect meaning_of("Line 42.") == "editor.line(n=42)"
     expect meaning_of("Line two hundred, and five...") == "editor.line(n=205)"
     expect say("Line twenty, two down.") == ["rejected ambiguous"]
@@ -737,7 +648,7 @@ test "a mark doesn't show where a number ends" {
 }
 
 test "a name keeps its other marks, and sounds like one that differs only at its words' ends" {
-  with_sentences(() => {
+  with_setup(sentences, () => {
     expect meaning_of("Open main.py.") == `editor.open(f="main.py")`
     expect meaning_of("Open .env,") == `editor.open(f=".env")`
     expect meaning_of("Open env") == "unmatched after 0"
@@ -750,7 +661,7 @@ test "a name keeps its other marks, and sounds like one that differs only at its
 }
 
 test "a mark doesn't hide an unquote or a rule, but stays on a dictated word" {
-  with_sentences(() => {
+  with_setup(sentences, () => {
     expect meaning_of("Search next.") == "editor.next()"
     expect meaning_of("Search red cats unquote. Save.")
       == `editor.search(t="red cats") editor.save()`
@@ -759,7 +670,7 @@ test "a mark doesn't hide an unquote or a rule, but stays on a dictated word" {
 }
 
 test "lone marks are passed over, and aren't counted or reported" {
-  with_sentences(() => {
+  with_setup(sentences, () => {
     join("observer", "display")
     rejected = `{"type":"rejected","reason":"unmatched",`
     for (words, report) in [
@@ -778,7 +689,7 @@ test "lone marks are passed over, and aren't counted or reported" {
 }
 
 test "lone marks count toward an utterance's 100 words" {
-  with_sentences(() => {
+  with_setup(sentences, () => {
     expect say("save" + " .".repeat(99)) == ["accepted 0:editor.save"]
     expect say("save" + " .".repeat(100)) == ["error over_limit"]
     expect say(". ".repeat(101)) == ["error over_limit"]
@@ -786,7 +697,7 @@ test "lone marks count toward an utterance's 100 words" {
 }
 
 test "a text slot keeps its lone marks" {
-  with_sentences(() => {
+  with_setup(sentences, () => {
     expect meaning_of("Search , red ; cats !") == `editor.search(t=", red ; cats !")`
     expect meaning_of("Search cats ? unquote . Save .") == `editor.search(t="cats ?") editor.save()`
     expect split_of("Search cats ? unquote .") == "editor: search cats unquote"
@@ -794,7 +705,7 @@ test "a text slot keeps its lone marks" {
 }
 
 test "marks can be dictated by themselves, but a final one doesn't fill a slot that's optional" {
-  with_dictation(() => {
+  with_setup(dictation, () => {
     expect meaning_of("type ?") == `editor.type(t="?")`
     expect split_of("type ?") == "editor: type"
     expect meaning_of("replace , unquote with ;") == `editor.replace(new=";" old=",")`
@@ -804,7 +715,7 @@ test "marks can be dictated by themselves, but a final one doesn't fill a slot t
 }
 
 test "a final lone mark competes with another tool's plain rule, and needs an unquote in its own" {
-  with_dictation(() => {
+  with_setup(dictation, () => {
     subscribe("terminal", ["search = search", "cd = cd [<d:text>]"])
     expect meaning_of("Search .") == `editor.search(t=".")`
     expect meaning_of("cd ..") == "terminal.cd()"
@@ -815,7 +726,7 @@ test "a final lone mark competes with another tool's plain rule, and needs an un
 }
 
 test "a text slot gets a copy of marks that were dictated, and not of a final full stop" {
-  with_dictation(() => {
+  with_setup(dictation, () => {
     join("observer", "log")
     subscribe("log", ["any = (type | save) <t:text>"])
     for words in ["save , type ; unquote save .", "save . type ?"] {
@@ -826,7 +737,7 @@ test "a text slot gets a copy of marks that were dictated, and not of a final fu
 }
 
 test "a lone mark in a name is passed over, and a name of just marks can't be spoken" {
-  with_sentences(() => {
+  with_setup(sentences, () => {
     expect ask("editor", file_list(["..", "what ? now", "main.py"])) == ok
     expect meaning_of("Open what now") == `editor.open(f="what ? now")`
     expect meaning_of("Open ..") == "unmatched after 0"
@@ -834,7 +745,7 @@ test "a lone mark in a name is passed over, and a name of just marks can't be sp
 }
 
 test "a pattern is refused for a lone mark, or a kind of slot that's unknown" {
-  with_sentences(() => {
+  with_setup(sentences, () => {
     expect summary(ask("terminal", subscription(["help = help ?"]))) == ["error bad_grammar"]
     expect meaning_of("Run test.") == "terminal.test()"
     expect received("terminal") == ["act 0:terminal.test"]
@@ -847,7 +758,7 @@ test "a pattern is refused for a lone mark, or a kind of slot that's unknown" {
 
 test "marks make no difference to who gets a copy" {
   words = each("Save, run test.", "save run test", ". Save , run ; test .")
-  with_sentences(() => {
+  with_setup(sentences, () => {
     join("observer", "log")
     subscribe("log", ["any = run test!"])
     expect say(words) == ["accepted 0:editor.save 1:terminal.test"]
@@ -866,7 +777,7 @@ test "words aren't respelled, though they match as their capitals would" {
     ("τέλος", `["τέλος"]`),
     ("ΤΈΛΟΣ", `["τέλος"]`),
   )
-  with_tabs(() => {
+  with_setup(tabs, () => {
     subscribe("editor", ["font = schrift (größer | kleiner)", "end = τέλος"])
     join("observer", "log")
     subscribe("log", ["any = schrift grösser | τέλοσ"])
@@ -917,7 +828,7 @@ test "every message has the words as I said them, in lower case, whatever their 
 }
 
 test "one tool's blur and the next one's focus can arrive in either order" {
-  with_desk(() => {
+  with_setup(desk, () => {
     expect ask("editor", :focus(Focus { tool: "editor" })) == ok
     replies = simulate(
       only: [],
@@ -932,7 +843,7 @@ test "one tool's blur and the next one's focus can arrive in either order" {
 }
 
 test "a tool that restarts still has the focus" {
-  with_desk(() => {
+  with_setup(desk, () => {
     expect ask("shell", :focus(Focus { tool: "shell" })) == ok
     close("shell")
     join("tool", "shell")
@@ -942,7 +853,7 @@ test "a tool that restarts still has the focus" {
 }
 
 test "an observer can't speak, move the focus, or add a parse" {
-  with_desk(() => {
+  with_setup(desk, () => {
     join("observer", "log")
     expect summary(ask("log", :focus(Focus { tool: "editor" }))) == ["error not_allowed"]
     expect summary(ask("log", :blur(Focus { tool: "editor" }))) == ["error not_allowed"]
@@ -957,7 +868,7 @@ test "an observer can't speak, move the focus, or add a parse" {
 }
 
 test "a tool that loses a phrase gets a copy of the winner's parse" {
-  with_desk(() => {
+  with_setup(desk, () => {
     expect ask("shell", subscription(["test = run tests", each("quit = close", "quit! = close")]))
       == ok
     expect ask("mic", :focus(Focus { tool: "editor" })) == ok
@@ -968,7 +879,7 @@ test "a tool that loses a phrase gets a copy of the winner's parse" {
 }
 
 test "an observer gets the commands that are whole phrases of its grammar" {
-  with_desk(() => {
+  with_setup(desk, () => {
     join("observer", "log")
     expect ask("log", subscription(["any = save | run tests | file run"])) == ok
     _ = say("save file run tests save")
@@ -979,7 +890,7 @@ test "an observer gets the commands that are whole phrases of its grammar" {
 }
 
 test "an observer with no rules gets every utterance, and both readings of an ambiguous one" {
-  with_desk(() => {
+  with_setup(desk, () => {
     join("observer", "display")
     _ = say("save run tests")
     expect received("display") == ["heard 0:editor.save 1:shell.test"]
@@ -995,7 +906,7 @@ test "an observer with no rules gets every utterance, and both readings of an am
 }
 
 test "an observer whose grammar takes too much work only loses its own copy" {
-  with_desk(() => {
+  with_setup(desk, () => {
     join("observer", "hog")
     rules = List.filled_by(80, i => "rule{i} = {"[save] ".repeat(100)} stop")
     expect ask("hog", subscription(rules.map(rule => rule[..]))) == ok
@@ -1019,7 +930,7 @@ fn bulky_utterance() -> Text {
 }
 
 test "no tool acts on an utterance that a stalled tool has a share in" {
-  with_desk(() => {
+  with_setup(desk, () => {
     stall_editor()
     expect say("run tests save") == ["rejected tool_behind"]
     expect receive("shell") == ""
@@ -1039,7 +950,7 @@ fn stall_editor() {
 
 test "a stalled tool gets its commands once and in order, even if the broker is shutting down" {
   is_stopping = each(false, true)
-  with_desk(() => {
+  with_setup(desk, () => {
     stall_editor()
     (_, utterances) = tasks.all(
       () => if is_stopping { send_sigterm() },
@@ -1054,7 +965,7 @@ test "a stalled tool gets its commands once and in order, even if the broker is 
 }
 
 test "a stalled tool keeps its phrases for 60 s, and its successor gets none of its commands" {
-  with_desk(() => {
+  with_setup(desk, () => {
     expect ask("mic", :focus(Focus { tool: "editor" })) == ok
     stall_editor()
     wait(58s)
@@ -1069,7 +980,7 @@ test "a stalled tool keeps its phrases for 60 s, and its successor gets none of 
 }
 
 test "a stalled tool that would only get a copy holds nothing up" {
-  with_desk(() => {
+  with_setup(desk, () => {
     expect ask("mic", :focus(Focus { tool: "shell" })) == ok
     stall_editor()
     expect say("close") == ["accepted 0:shell.close"]
@@ -1078,7 +989,7 @@ test "a stalled tool that would only get a copy holds nothing up" {
 }
 
 test "a stalled observer holds nothing up, and learns how much it missed" {
-  with_desk(() => {
+  with_setup(desk, () => {
     join("observer", "log")
     bulky = bulky_utterance()
     for _ in 0..5 {
@@ -1091,7 +1002,7 @@ test "a stalled observer holds nothing up, and learns how much it missed" {
 }
 
 test "an utterance that races a shutdown goes to all of the right tools, or to none" {
-  with_desk(() => {
+  with_setup(desk, () => {
     expect ask("mic", :focus(Focus { tool: "editor" })) == ok
     burst = (json.encode(Request.say(Say { words: "close run tests" })) + "\n").repeat(3)
     (replies, _) = simulate(
@@ -1110,7 +1021,7 @@ test "an utterance that races a shutdown goes to all of the right tools, or to n
 }
 
 test "an utterance that races a tool's bad line goes to all of the right tools, or to none" {
-  with_desk(() => {
+  with_setup(desk, () => {
     words = "run tests " + bulky_utterance().trim_suffix("open main ")
     burst = (json.encode(Request.say(Say { words })) + "\n").repeat(3)
     (replies, to_editor) = simulate(
@@ -1154,11 +1065,11 @@ fn sign_in(role: Role, token: Str) -> Text {
 }
 
 // Has one client do something at random, to both the broker and the model.
-fn take_turn(edit desk: Desk, edit rng: Rng) {
+fn take_turn(edit model: Desk, edit rng: Rng) {
   seat = Seat.all[rng.below(Seat.all.size)]
-  if not desk.is_connected(seat) {
+  if not model.is_connected(seat) {
     join(if seat.is_tool { "tool" } else { "observer" }, seat.name)
-    desk.join(seat)
+    model.join(seat)
     return
   }
 
@@ -1167,13 +1078,13 @@ fn take_turn(edit desk: Desk, edit rng: Rng) {
     0 => {
       close(seat.name)
       wait(1s)
-      desk.leave(seat)
+      model.leave(seat)
       return
     }
     1..=4 => {
       verbs = Verb.all.filter(_ => rng.below(3) > 0)
       rules = Map.of_pairs(verbs.map(verb => (verb, rng.below(4) == 0)))
-      desk.subscribe(seat, rules)
+      model.subscribe(seat, rules)
       sources = rules.map((verb, needs_focus) => RuleSource {
         name: verb.name,
         pattern: verb.pattern,
@@ -1184,39 +1095,39 @@ fn take_turn(edit desk: Desk, edit rng: Rng) {
     }
     5 | 6 => {
       lists_main = rng.below(3) > 0
-      desk.set_list(seat, lists_main)
+      model.set_list(seat, lists_main)
       ask(seat.name, if lists_main { file_list(["main"]) } else { file_list([]) })
     }
     7 | 8 => {
-      desk.focus_on(seat, target)
+      model.focus_on(seat, target)
       ask(seat.name, :focus(Focus { tool: target.name }))
     }
     9 => {
-      desk.blur(seat, target)
+      model.blur(seat, target)
       ask(seat.name, :blur(Focus { tool: target.name }))
     }
     else => receive(seat.name)
   }
 
-  expect summary(arrived) == desk.take_unread(seat)
+  expect summary(arrived) == model.take_unread(seat)
 }
 
 test "each client gets just what a plain model says, as all of them come, change and go" {
   (seed, mark) = each((1, ""), (2, ""), (3, ""), (4, "?!"), (5, " ,"))
-  var rng = random.new(seed), desk = Desk(), verdicts = Map<Text, Int>()
+  var rng = random.new(seed), model = Desk(), verdicts = Map<Text, Int>()
   with_broker(() => {
     join("recognizer", "mic")
     for _ in 0..500 {
-      take_turn(edit desk, edit rng)
+      take_turn(edit model, edit rng)
       verbs = List.filled_by(1 + rng.below(3), _ => Verb.all[rng.below(Verb.all.size)])
-      verdict = desk.say(verbs)
+      verdict = model.say(verbs)
       expect say(verbs.map(verb => verb.words.replace(" ", "{mark} ") + mark).join(" "))
         == [verdict]
       verdicts.increment(if verdict.starts_with("accepted") { "accepted" } else { verdict })
     }
 
     for seat in Seat.all {
-      if desk.is_connected(seat) { expect received(seat.name) == desk.take_unread(seat) }
+      if model.is_connected(seat) { expect received(seat.name) == model.take_unread(seat) }
     }
   })
 
