@@ -1,4 +1,4 @@
-import ./samples { describe, grammar_of, said }
+import ./samples { as_split, describe_rejection, grammar_of, said }
 import ./speech
 
 fn desk(focus: Text?) -> Contenders {
@@ -19,12 +19,8 @@ fn desk(focus: Text?) -> Contenders {
 fn heard(text: Str, focus: Text? = none) -> Text { verdict(desk(focus), text) }
 
 fn verdict(contenders: Contenders, text: Str) -> Text {
-  describe(contenders.decide(said(text))) catch rejection {
-    match rejection {
-      :unmatched(unmatched) => "unmatched after {unmatched.understood}"
-      :ambiguous(ambiguous) => ambiguous.readings.map(reading => describe(reading)).join(" OR ")
-      else => panic("these grammars are small")
-    }
+  as_split(contenders.decide(said(text))) catch rejection {
+    describe_rejection(rejection, as_split)
   }
 }
 

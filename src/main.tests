@@ -5,13 +5,11 @@ import tasks
 import unicode
 import server/scenarios { checkpoint, close, send_sigterm, start, wait, write_bytes }
 import ./desk_model { Desk, Seat, Verb }
-import ./protocol {
-  Command, Focus, Hello, Message, Request, Role, RuleSource, Say, SetList, SetRules,
-}
+import ./protocol { Focus, Hello, Message, Request, Role, RuleSource, Say, SetList, SetRules }
 import ./samples
 import ./scenes/clients {
-  ask, error_code, file_list, hello, join, ok, receive, received, say, send, subscribe,
-  subscription, summary, utterances_received, with_broker,
+  ask, error_code, file_list, hello, join, meaning_of, ok, receive, received, say, send, split_of,
+  subscribe, subscription, summary, utterances_received, with_broker,
 }
 import ./scenes/setups {
   desk, dictating_editor, dictating_terminal, dictation, rivals, sentences, tabs, with_setup,
@@ -233,16 +231,6 @@ test "the focused tool gets a phrase that two tools share, and the other keeps i
     expect send("mic", `{"type":"blur","tool":"shell"}`) == ok
     expect say("close") == ["rejected ambiguous"]
   })
-}
-
-// Says the words, and returns how they were split, as in "editor: line five, menu: one".
-fn split_of(words: Str) -> Text {
-  match json.decode<Message>(ask("mic", :say(Say { words }))) {
-    :accepted(batch) => samples.describe(batch.commands)
-    :rejected(report) if report.why.value is :ambiguous(ambiguous) =>
-      ambiguous.readings.map(reading => samples.describe(reading)).join(" OR ")
-    else => panic("these words have a reading")
-  }
 }
 
 test "no tool acts if the focus would take part of another tool's command" {
@@ -483,27 +471,6 @@ test "before the hello, a name of the wrong size closes the connection" {
   })
 }
 
-fn calls(commands: [Command]) -> Text {
-  commands
-    .map(command => {
-      slots = command.slots.map((name, value) => "{name}={json.encode(value)}")
-      "{command.tool}.{command.rule}({slots.join(" ")})"
-    })
-    .join(" ")
-}
-
-// Says the words, and returns what they were taken to mean, as in `editor.type(t="hello")`.
-fn meaning_of(words: Str) -> Text {
-  match json.decode<Message>(ask("mic", :say(Say { words }))) {
-    :accepted(batch) => calls(batch.commands)
-    :rejected(report) if report.why.value is :ambiguous(ambiguous) =>
-      ambiguous.readings.map(reading => calls(reading)).join(" OR ")
-    :rejected(report) if report.why.value is :unmatched(unmatched) =>
-      "unmatched after {unmatched.understood}"
-    else => panic("these words are within the limits")
-  }
-}
-
 test "a text slot takes the words as they were written, even ones that make commands" {
   with_setup(dictation, () => {
     batch = `"utterance":1,"commands":[{"place":0,"tool":"editor","rule":"type",`
@@ -602,7 +569,7 @@ test "a copy of a dictation has the winner's slots, and goes only where all of i
     subscribe("short", ["any = replace <a:text>"])
     expect say("replace Foo unquote with Bar unquote save").size == 1
     expect json.decode<Message>(receive("log")) is :heard(batch)
-      and calls(batch.commands) == `editor.replace(new="Bar" old="Foo")`
+      and samples.as_calls(batch.commands) == `editor.replace(new="Bar" old="Foo")`
     expect receive("short") == ""
   })
 }

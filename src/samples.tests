@@ -1,7 +1,8 @@
-// Short ways for tests to write a grammar, an utterance and a reading.
+// Short ways for tests to write a grammar, an utterance and a verdict.
+import json
 import ./grammar { Grammar }
 import ./names { Names }
-import ./protocol { Command, NameSource, RuleSource }
+import ./protocol { Command, NameSource, Rejection, RuleSource }
 import ./speech
 import ./utterance { Utterance }
 
@@ -35,6 +36,25 @@ pub fn grammar_of(rules: [Str], names: [Str] = []) -> Grammar {
 
 pub fn said(text: Str) -> Utterance { Utterance(speech.written_words(text)) }
 
-pub fn describe(commands: [Command]) -> Text {
-  commands.map(command => "{command.tool}: {command.words.join(" ")}").join(", ")
+// Says how the words were split, as in "editor: line five, menu: one".
+pub fn as_split(reading: [Command]) -> Text {
+  reading.map(command => "{command.tool}: {command.words.join(" ")}").join(", ")
+}
+
+// Says what they were taken to mean, as in `editor.line(n=5) menu.pick(n=1)`.
+pub fn as_calls(reading: [Command]) -> Text {
+  reading
+    .map(command => {
+      slots = command.slots.map((name, value) => "{name}={json.encode(value)}")
+      "{command.tool}.{command.rule}({slots.join(" ")})"
+    })
+    .join(" ")
+}
+
+pub fn describe_rejection(rejection: Rejection, describe: fn([Command]) -> Text) -> Text {
+  match rejection {
+    :unmatched(unmatched) => "unmatched after {unmatched.understood}"
+    :ambiguous(ambiguous) => ambiguous.readings.map(reading => describe(reading)).join(" OR ")
+    :too_complex(_) | :tool_behind(_) => panic("these words are within the limits")
+  }
 }

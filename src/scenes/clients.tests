@@ -3,7 +3,7 @@
 import json
 import server/scenarios { write_bytes }
 import ../main
-import ../protocol { Message, Request, Say, SetList, SetRules }
+import ../protocol { Command, Message, Request, Say, SetList, SetRules }
 import ../samples
 
 pub const ok = `{"type":"ok"}` + "\n"
@@ -67,3 +67,16 @@ pub fn received(connection: Str) -> List<Text> { summary(receive(connection)) }
 pub fn utterances_received(connection: Str) -> List<Int> {
   receive(connection).lines().map(line => json.parse(line).at("utterance").int())
 }
+
+// Says the words, and describes the verdict in full.
+fn verdict_on(words: Str, describe: fn([Command]) -> Text) -> Text {
+  match json.decode<Message>(ask("mic", :say(Say { words }))) {
+    :accepted(batch) => describe(batch.commands)
+    :rejected(report) => samples.describe_rejection(report.why.value, describe)
+    else => panic("these words get a verdict")
+  }
+}
+
+pub fn split_of(words: Str) -> Text { verdict_on(words, samples.as_split) }
+
+pub fn meaning_of(words: Str) -> Text { verdict_on(words, samples.as_calls) }
