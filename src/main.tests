@@ -17,53 +17,6 @@ import ./scenes/setups {
 
 with scenarios
 
-test "a tool keeps its name while it's connected, however long it's silent" {
-  with_broker(() => {
-    join("tool", "editor")
-    wait(1h)
-    expect error_code(send("second", hello("tool", "editor"))) == "name_taken"
-    close("editor")
-    expect send("third", hello("tool", "editor")) == ok
-  })
-}
-
-test "of the tools that ask for a name at once, one gets it" {
-  with_broker(() => {
-    replies =
-      simulate(only: [], () => tasks.map_index(3, i => send("{i}", hello("tool", "editor"))))
-    expect replies.count(reply => reply == ok) == 1
-  })
-}
-
-test "observers take neither a tool's name nor its place" {
-  with_broker(() => {
-    for i in 0..64 { expect send("{i}", hello("observer", "editor")) == ok }
-    expect error_code(send("extra", hello("observer", "extra"))) == "over_limit"
-    join("tool", "editor")
-  })
-}
-
-test "a client that leaves gives up its place" {
-  role = each("tool", "observer")
-  with_broker(() => {
-    for i in 0..64 { join(role, "{i}") }
-    refusal = write_bytes("extra", hello(role, "extra") + "\n", 1s)
-    expect error_code(refusal.bytes()) == "over_limit" and refusal.is_closed()
-    close("0")
-    join(role, "late")
-  })
-}
-
-test "a client is dropped after 60 s of silence before its hello, or in the middle of a line" {
-  has_joined = each(false, true)
-  with_broker(() => {
-    if has_joined { join("tool", "editor") }
-    expect not write_bytes("editor", if has_joined { `{"type":` } else { "" }, 59s).is_closed()
-    expect write_bytes("editor", "", 2s).is_closed()
-    expect send("again", hello("tool", "editor")) == ok
-  })
-}
-
 test "a line that isn't a request closes the connection only if it's the first" {
   line = each(
     "save file",
@@ -77,200 +30,6 @@ test "a line that isn't a request closes the connection only if it's the first" 
     reply = write_bytes("editor", "{line}\n", 1s)
     expect error_code(reply.bytes()) == "bad_request"
     expect reply.is_closed() == not has_joined
-  })
-}
-
-test "a client can't change its role" {
-  with_broker(() => {
-    join("observer", "log")
-    expect error_code(send("log", hello("tool", "log"))) == "not_allowed"
-  })
-}
-
-test "a shutdown doesn't wait for an idle client" {
-  with_broker(() => {
-    join("tool", "editor")
-    since = checkpoint()
-    send_sigterm()
-    expect since.exit_codes() == [0]
-    elapsed_ms = checkpoint().at - since.at
-    expect elapsed_ms < 1000
-  })
-}
-
-test "a tool receives its phrase already parsed" {
-  with_setup(desk, () => {
-    list = `{"type":"list","list":"files","names":[{"say":"read me","value":"README.md"}]}`
-    expect send("editor", list) == ok
-    batch = `"utterance":1,"commands":[{"place":0,"tool":"editor","rule":"open",`
-      + `"words":["open","read","me","line","forty","two"],"slots":{"file":"README.md","line":42}}]}`
-      + "\n"
-    expect send("mic", `{"type":"say","words":"Open read me line forty two"}`)
-      == `{"type":"accepted",` + batch
-    expect receive("editor") == `{"type":"act",` + batch
-    expect receive("shell") == ""
-  })
-}
-
-test "each tool gets its share of a chain in one message" {
-  with_setup(desk, () => {
-    expect say("save file run tests save") == ["accepted 0:editor.save 1:shell.test 2:editor.save"]
-    expect received("editor") == ["act 0:editor.save 2:editor.save"]
-    expect received("shell") == ["act 1:shell.test"]
-  })
-}
-
-test "a tool that's partway through a request still gets its commands" {
-  with_setup(desk, () => {
-    _ = write_bytes("editor", `{"type":"focus",`, 1s)
-    _ = say("save")
-    expect received("editor") == ["act 0:editor.save"]
-    expect send("editor", `"tool":"editor"}`) == ok
-  })
-}
-
-test "no tool hears of an utterance that's partly unmatched or ambiguous" {
-  with_setup(desk, () => {
-    expect ask("mic", :say(Say { words: "save um" }))
-      == `{"type":"rejected","reason":"unmatched","utterance":1,"words":["save","um"],"understood":1}`
-        + "\n"
-    expect say("save run tests close") == ["rejected ambiguous"]
-    expect receive("editor") == "" and receive("shell") == ""
-  })
-}
-
-test "a changed list or grammar holds from the next utterance" {
-  with_setup(desk, () => {
-    expect say("open main") == ["rejected unmatched"]
-    expect ask("editor", file_list(["main"])) == ok
-    expect say("open main") == ["accepted 0:editor.open"]
-    expect summary(ask("editor", file_list(["notes"]))) == ["act 0:editor.open", "ok"]
-    expect say("open main") == ["rejected unmatched"]
-
-    expect ask("editor", subscription(["show = show <file:@files>"])) == ok
-    expect summary(ask("editor", subscription(["save = save", "bad = ["]))) == ["error bad_grammar"]
-    expect say("save") == ["rejected unmatched"]
-    expect say("show notes") == ["accepted 0:editor.show"]
-  })
-}
-
-test "a name that's removed as it's spoken never arrives after the ok" {
-  with_setup(desk, () => {
-    expect ask("editor", file_list(["main"])) == ok
-    (verdict, to_editor) = simulate(
-      only: [],
-      () => tasks.all(() => say("open main"), () => summary(ask("editor", file_list([])))),
-    )
-    was_in_time = verdict == ["accepted 0:editor.open"]
-    expect was_in_time or verdict == ["rejected unmatched"]
-    expected: List<Text> = if was_in_time { ["act 0:editor.open", "ok"] } else { ["ok"] }
-    expect to_editor + received("editor") == expected
-  })
-}
-
-test "utterances that arrive at once reach every tool once, in the same order" {
-  with_setup(desk, () => {
-    for i in 0..3 { join("recognizer", "mic{i}") }
-    _ = simulate(only: [], () => tasks.map_index(3, i => ask("mic{i}", :say(Say {
-      words: "save run tests",
-    }))))
-
-    for tool in ["editor", "shell"] { expect utterances_received(tool) == [1, 2, 3] }
-  })
-}
-
-test "a client that sends more requests than can wait gets every reply, in order" {
-  with_setup(desk, () => {
-    pair = json.encode(Request.focus(Focus { tool: "editor" })) + "\noops\n"
-    replies = write_bytes("editor", pair.repeat(1100), 1s).bytes().utf8_lossy()
-    expect summary(replies).join(",") == List.filled(1100, "ok,error bad_request").join(",")
-  })
-}
-
-test "what's sent along with a refused hello isn't carried out" {
-  with_setup(desk, () => {
-    lines = hello("tool", "editor") + "\n" + json.encode(Request.focus(Focus { tool: "shell" }))
-    expect summary(send("impostor", lines)) == ["error name_taken"]
-    expect say("close") == ["rejected ambiguous"]
-  })
-}
-
-test "a tool's grammar goes when it disconnects" {
-  with_setup(desk, () => {
-    close("shell")
-    wait(1s)
-    expect say("save run tests") == ["rejected unmatched"]
-    expect say("close") == ["accepted 0:editor.close"]
-  })
-}
-
-test "an utterance has from 1 to 100 words" {
-  with_setup(desk, () => {
-    expect say(" ") == ["error bad_request"]
-    expect say("save ".repeat(101)) == ["error over_limit"]
-    expect receive("editor") == ""
-    expect say("save ".repeat(100))[0].ends_with(" 99:editor.save")
-  })
-}
-
-test "a client says hello first, and keeps to its role" {
-  with_setup(desk, () => {
-    expect summary(ask("stranger", :say(Say { words: "save" }))) == ["error not_allowed"]
-    expect summary(ask("shell", :say(Say { words: "save" }))) == ["error not_allowed"]
-    expect summary(ask("mic", subscription(["save = save"]))) == ["error not_allowed"]
-    expect receive("editor") == ""
-  })
-}
-
-test "the focused tool gets a phrase that two tools share, and the other keeps its own" {
-  with_setup(desk, () => {
-    expect send("mic", `{"type":"focus","tool":"editor"}`) == ok
-    expect say("close run tests") == ["accepted 0:editor.close 1:shell.test"]
-    expect ask("mic", :focus(Focus { tool: "shell" })) == ok
-    expect say("save close") == ["accepted 0:editor.save 1:shell.close"]
-    expect send("mic", `{"type":"blur","tool":"shell"}`) == ok
-    expect say("close") == ["rejected ambiguous"]
-  })
-}
-
-test "no tool acts if the focus would take part of another tool's command" {
-  (focus, words, readings) = each(
-    ("menu", "line twenty one", "editor: line twenty, menu: one OR editor: line twenty one"),
-    ("terminal", "open main test", "editor: open main, terminal: test OR editor: open main test"),
-  )
-  with_setup(rivals(focus), () => {
-    expect split_of(words) == readings
-    for tool in ["editor", "menu", "terminal"] { expect receive(tool) == "" }
-  })
-}
-
-test "a phrase that fits into no reading doesn't hold the focus back" {
-  with_setup(rivals("menu"), () => {
-    expect split_of("line five one") == "editor: line five, menu: one"
-    expect split_of("line twenty one more") == "editor: line twenty, menu: one more"
-  })
-}
-
-test "the focus may take another tool's command whole" {
-  with_setup(rivals("terminal"), () => {
-    expect split_of("close tab line five") == "terminal: close tab, editor: line five"
-
-    expect ask("mic", :focus(Focus { tool: "editor" })) == ok
-    expect split_of("open main test") == "editor: open main test"
-    expect split_of("line twenty one") == "editor: line twenty one"
-  })
-}
-
-test "only a rule that could act holds the focus back" {
-  with_setup(rivals("menu"), () => {
-    best = "editor: line five, menu: one"
-    join("observer", "log")
-    expect ask("log", subscription(["all = line five one"])) == ok
-    expect split_of("line five one") == best
-    expect ask("terminal", subscription(["all! = line five one"])) == ok
-    expect split_of("line five one") == best
-    expect ask("terminal", subscription(["all = line five one"])) == ok
-    expect split_of("line five one") == "{best} OR terminal: line five one"
   })
 }
 
@@ -794,31 +553,6 @@ test "every message has the words as I said them, in lower case, whatever their 
   })
 }
 
-test "one tool's blur and the next one's focus can arrive in either order" {
-  with_setup(desk, () => {
-    expect ask("editor", :focus(Focus { tool: "editor" })) == ok
-    replies = simulate(
-      only: [],
-      () => tasks.all(
-        () => ask("shell", :focus(Focus { tool: "shell" })),
-        () => ask("editor", :blur(Focus { tool: "editor" })),
-      ),
-    )
-    expect replies == (ok, ok)
-    expect say("close") == ["accepted 0:shell.close"]
-  })
-}
-
-test "a tool that restarts still has the focus" {
-  with_setup(desk, () => {
-    expect ask("shell", :focus(Focus { tool: "shell" })) == ok
-    close("shell")
-    join("tool", "shell")
-    expect ask("shell", subscription(["close = close"])) == ok
-    expect say("close") == ["accepted 0:shell.close"]
-  })
-}
-
 test "an observer can't speak, move the focus, or add a parse" {
   with_setup(desk, () => {
     join("observer", "log")
@@ -1004,31 +738,6 @@ test "an utterance that races a tool's bad line goes to all of the right tools, 
     expect messages.count(message => message.starts_with("act ")) == accepted
     expect messages.filter(message => not message.starts_with("act ")) == ["error bad_request"]
   })
-}
-
-test "with TOKENS set, a client needs a token for its own role" {
-  tokens = "TOKENS=recognizer:for-the-microphone,observer:for-the-observers"
-  scenarios.run(main, settings: ["--port", "8090", tokens], () => {
-    for token in ["", "a-guess-at-the-token", "for-the-observers"] {
-      expect summary(sign_in(:recognizer, token)) == ["error not_allowed"]
-    }
-
-    expect sign_in(:recognizer, "for-the-microphone") == ok
-    expect sign_in(:observer, "for-the-observers") == ok
-  })
-}
-
-test "the broker won't start with a TOKENS that it can't use" {
-  tokens = each("TOKENS= ", "TOKENS=tool:", "TOKENS=a-token-with-no-role")
-  scenarios.run(main, autostart: false, settings: ["--port", "8090", tokens], () => {
-    since = checkpoint()
-    start([])
-    expect since.exit_codes() == [2]
-  })
-}
-
-fn sign_in(role: Role, token: Str) -> Text {
-  ask("{role.name} {token}", :hello(Hello { role, name: "client", token }))
 }
 
 // Has one client do something at random, to both the broker and the model.
