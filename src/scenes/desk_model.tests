@@ -1,5 +1,5 @@
-// A plain model of who is sent what, which main.tests compares with the running broker. Its phrases
-// have no word in common, so each can be decided by itself.
+// A plain model of who is sent what, which random_clients.tests compares with the running broker.
+// Its phrases have no word in common, so each can be decided by itself.
 pub table Seat | is_tool: Bool {
   editor       | true
   shell        | true
