@@ -31,9 +31,11 @@ pub fn subscription(rules: [Str]) -> Request {
   :subscribe(SetRules { rules: samples.rule_sources(rules) })
 }
 
-pub fn file_list(names: [Str]) -> Request {
-  :list(SetList { list: "files", names: samples.name_sources(names) })
+pub fn name_list(list: Str, names: [Str]) -> Request {
+  :list(SetList { list, names: samples.name_sources(names) })
 }
+
+pub fn file_list(names: [Str]) -> Request { name_list("files", names) }
 
 pub fn subscribe(client: Str, rules: [Text]) {
   _ = receive(client)

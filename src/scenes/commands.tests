@@ -4,10 +4,10 @@ import tasks
 import server/scenarios { write_bytes }
 import ../protocol { Focus, Request, Say }
 import ./clients {
-  ask, file_list, join, ok, receive, received, say, send, subscription, summary,
+  ask, file_list, join, meaning_of, ok, receive, received, say, send, subscription, summary,
   utterances_received,
 }
-import ./setups { desk, with_setup }
+import ./setups { desk, with_setup, workbench }
 
 with scenarios
 
@@ -106,5 +106,20 @@ test "a client that sends more requests than can wait gets every reply, in order
     pair = json.encode(Request.focus(Focus { tool: "editor" })) + "\noops\n"
     replies = write_bytes("editor", pair.repeat(1100), 1s).bytes().utf8_lossy()
     expect summary(replies).join(",") == List.filled(1100, "ok,error bad_request").join(",")
+  })
+}
+
+test "hundreds can follow a million, but not a thousand" {
+  with_setup(workbench, () => {
+    expect meaning_of("line one million twelve hundred") == "editor.line(n=1001200)"
+    expect meaning_of("line one thousand twelve hundred") == "unmatched after 4"
+  })
+}
+
+test "a name whose value is null fills its slot with its own words" {
+  with_setup(workbench, () => {
+    expect send("editor", `{"type":"list","list":"files","names":[{"say":"Main","value":null}]}`)
+      == ok
+    expect meaning_of("open main") == `editor.open(f="Main")`
   })
 }

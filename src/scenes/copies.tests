@@ -6,7 +6,7 @@ import ../samples
 import ./clients {
   ask, join, meaning_of, ok, receive, received, say, subscribe, subscription, summary,
 }
-import ./setups { desk, dictation, sentences, with_setup }
+import ./setups { desk, dictation, sentences, with_setup, workbench }
 
 with scenarios
 
@@ -128,5 +128,19 @@ test "a text slot gets a copy of marks that were dictated, and not of a final fu
       _ = say(words)
       expect received("log") == ["heard 1:editor.type"]
     }
+  })
+}
+
+test "final marks count for a copy even if they only equal a slot's value" {
+  with_setup(workbench, () => {
+    join("observer", "log")
+    subscribe("log", ["any = cd here <t:text>"])
+    for words in ["cd here", "cd here !"] {
+      expect meaning_of(words) == `terminal.cd(d=".")`
+      expect receive("log") == ""
+    }
+
+    expect meaning_of("cd here .") == `terminal.cd(d=".")`
+    expect received("log") == ["heard 0:terminal.cd"]
   })
 }

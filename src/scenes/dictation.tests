@@ -1,10 +1,13 @@
 // Text slots, and what ends them.
+import json
 import server/scenarios
 import ../protocol { Focus, Say }
 import ./clients {
-  ask, meaning_of, ok, receive, received, split_of, subscribe, subscription, summary,
+  ask, meaning_of, ok, receive, received, say, split_of, subscribe, subscription, summary,
 }
-import ./setups { dictating_editor, dictating_terminal, dictation, with_setup }
+import ./setups {
+  dictating_editor, dictating_terminal, dictation, with_setup, workbench, workbench_editor,
+}
 
 with scenarios
 
@@ -102,5 +105,36 @@ test "1,000 rules with text slots are within the steps, on the longest utterance
     subscribe("terminal", List.filled_by(1000, i => "rule{i + 1} = w{i + 1} <t:text>"))
     words = List.filled_by(100, i => "w{i + 1}")
     expect meaning_of(words.join(" ")) == "terminal.rule1(t=\"{words[1..].join(" ")}\")"
+  })
+}
+
+test "punctuation that isn't a mark hides an unquote, so the next command is dictated" {
+  text = each(`"hello unquote" save`, "hello unquote… save")
+  with_setup(workbench, () => {
+    expect meaning_of("type {text}") == "editor.type(t={json.encode(text)})"
+  })
+}
+
+test "control characters are dictated like any others" {
+  with_setup(workbench, () => {
+    expect meaning_of("type a\u{1b}\u{3}") == `editor.type(t="a\u001b\u0003")`
+  })
+}
+
+test "a pattern's own unquote is said as well as its text slot's" {
+  with_setup(workbench, () => {
+    subscribe("editor", workbench_editor + ["quote = quote <t:text> unquote"])
+    expect meaning_of("quote hello unquote") == "unmatched after 0"
+    expect meaning_of("quote hello unquote unquote") == `editor.quote(t="hello")`
+  })
+}
+
+test "dictated numbers use up the steps of rules that begin with a number" {
+  rules = List.filled_by(499, i => "rule{i} = [<n:1..99>] w{i}") + ["type = type <t:text>"]
+  with_setup(workbench, () => {
+    subscribe("editor", rules)
+    expect say("type" + " twenty one".repeat(48)) == ["accepted 0:editor.type"]
+    reply = json.parse(ask("mic", :say(Say { words: "type" + " twenty one".repeat(49) })))
+    expect reply.at("reason").text() == "too_complex" and reply.at("tool").text() == "editor"
   })
 }

@@ -1,9 +1,11 @@
 // Which tool wins a phrase, and how the focus moves.
 import tasks
-import server/scenarios { close }
+import server/scenarios { close, write_bytes }
 import ../protocol { Focus }
-import ./clients { ask, join, ok, receive, say, send, split_of, subscription }
-import ./setups { desk, rivals, with_setup }
+import ./clients {
+  ask, join, meaning_of, ok, receive, say, send, split_of, subscribe, subscription, summary,
+}
+import ./setups { desk, rivals, with_setup, workbench }
 
 with scenarios
 
@@ -81,5 +83,15 @@ test "a tool that restarts still has the focus" {
     join("tool", "shell")
     expect ask("shell", subscription(["close = close"])) == ok
     expect say("close") == ["accepted 0:shell.close"]
+  })
+}
+
+test "when the focused tool is gone, another acts in its place, unless its rule needs the focus" {
+  with_setup(workbench, () => {
+    reply = write_bytes("editor", " ".repeat(1_048_577) + "\n", 1s)
+    expect summary(reply.bytes().utf8_lossy()) == ["error over_limit"] and reply.is_closed()
+    expect meaning_of("close tab") == "terminal.close()"
+    subscribe("terminal", ["close! = close tab", "cd = cd <d:@dirs>"])
+    expect meaning_of("close tab") == "unmatched after 0"
   })
 }

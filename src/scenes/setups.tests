@@ -1,8 +1,8 @@
 // The tools that a scene can begin with.
 import ../protocol { Focus }
-import ./clients { ask, file_list, join, ok, subscribe, with_broker }
+import ./clients { ask, join, name_list, ok, subscribe, with_broker }
 
-pub data Tool { name: Text, rules: List<Text>, files: List<Text> = [] }
+pub data Tool { name: Text, rules: List<Text>, files: List<Text> = [], dirs: List<Text> = [] }
 pub data Setup { tools: List<Tool>, focus: Text? = none }
 
 // Runs a scenario with these tools, and a recognizer that's called "mic".
@@ -12,8 +12,9 @@ pub fn with_setup(setup: Setup, scenario: fn()) {
     for tool in setup.tools {
       join("tool", tool.name)
       subscribe(tool.name, tool.rules)
-      if not tool.files.is_empty() {
-        expect ask(tool.name, file_list(tool.files.map(file => file[..]))) == ok
+      for (list, names) in [("files", tool.files), ("dirs", tool.dirs)] {
+        if names.is_empty() { continue }
+        expect ask(tool.name, name_list(list, names.map(name => name[..]))) == ok
       }
     }
 
@@ -103,6 +104,27 @@ pub const sentences: Setup = Setup {
       files: ["main.py", ".env", "Dr. Who"],
     },
     Tool { name: "terminal", rules: ["test = run test"] },
+  ],
+  focus: "editor",
+}
+
+pub const workbench_editor: List<Text> = [
+  "close = close tab",
+  "save = save",
+  "type = type <t:text>",
+  "line = line <n:number>",
+  "open = open <f:@files>",
+]
+
+// Tools with several kinds of slot, and a name whose value is a mark.
+pub const workbench: Setup = Setup {
+  tools: [
+    Tool { name: "editor", rules: workbench_editor },
+    Tool {
+      name: "terminal",
+      rules: ["close = close tab", "cd = cd <d:@dirs>"],
+      dirs: ["here = ."],
+    },
   ],
   focus: "editor",
 }

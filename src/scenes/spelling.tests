@@ -3,8 +3,8 @@ import json
 import unicode
 import server/scenarios
 import ../protocol { Message, Say }
-import ./clients { ask, join, receive, subscribe, with_broker }
-import ./setups { tabs, with_setup }
+import ./clients { ask, join, meaning_of, receive, subscribe, with_broker }
+import ./setups { tabs, with_setup, workbench, workbench_editor }
 
 with scenarios
 
@@ -63,5 +63,14 @@ test "every message has the words as I said them, in lower case, whatever their 
       expected = ["{verb}"] + said.map(word => unicode.nfc(unicode.lower(word)))
       expect found == List.filled(lists_of_words, expected)
     }
+  })
+}
+
+test "a curly apostrophe isn't a straight one, and a Turkish capital isn't its small letter" {
+  with_setup(workbench, () => {
+    subscribe("editor", workbench_editor + ["discard = don't save", "cancel = iptal"])
+    expect meaning_of("Don't save") == "editor.discard()"
+    expect meaning_of("Don\u{2019}t save") == "unmatched after 0"
+    expect meaning_of("İptal.") == "unmatched after 0"
   })
 }
