@@ -91,19 +91,34 @@ test "a grammar that takes too much work stops the utterance, and is named" {
   expect contenders.decide(said("save ".repeat(20))) fails :too_complex(Culprit { tool: "hog" })
 }
 
-test "a large grammar of counted commands is within the budget, on the longest utterance" {
+fn editor_with_counted_rules(count: Size, slot: Str = "number") -> Contenders {
   var contenders = Contenders {}
-  rules = List.filled_by(500, i => "rule{i} = [<count:number>] verb{i}")
+  rules = List.filled_by(count, i => "rule{i} = [<count:{slot}>] verb{i}")
   contenders.tools["editor"] = Frozen.of(grammar_of(rules.map(rule => rule[..])))
+  contenders
+}
+
+test "a large grammar of counted commands is within the budget, on the longest utterance" {
+  contenders = editor_with_counted_rules(500)
   expect contenders.decide(said("twenty five verb7 ".repeat(33) + "verb8")).size == 34
 }
 
 test "a smaller one is within it whatever the numbers are" {
-  var contenders = Contenders {}
-  rules = List.filled_by(150, i => "rule{i} = [<count:number>] verb{i}")
-  contenders.tools["editor"] = Frozen.of(grammar_of(rules.map(rule => rule[..])))
+  contenders = editor_with_counted_rules(150)
   group = each("nine", "ninety nine", "nine hundred ninety nine", "nine hundred and ninety nine")
   number = each("{group}", "{group} thousand {group}", "{group} million {group} thousand {group}")
   count = 100 / speech.words("{number} verb7").size
   expect contenders.decide(said("{number} verb7 ".repeat(count))).size == count
+}
+
+// README.md gives these figures. The numbers cost the most when no other word comes between them.
+test "rules that begin with an optional number are within it, on 100 words of numbers" {
+  (count, slot, numbers) = each(
+    (450, "1..99", "twenty one "),
+    (450, "number", "twenty one "),
+    (150, "number", "nine hundred ninety nine million nine hundred ninety nine thousand "),
+  )
+  contenders = editor_with_counted_rules(count, slot)
+  text = numbers.repeat(100 / speech.words(numbers).size)
+  expect verdict(contenders, text) == "unmatched after 0"
 }
