@@ -1,4 +1,4 @@
-"""What the scripts share: a client on a real socket, and a fresh broker for each check."""
+"""What the scripts share: requests, a client on a real socket, and a fresh broker per check."""
 import json
 import os
 import socket
@@ -8,15 +8,40 @@ import time
 PORT = int(os.environ["PORT"])
 MAX_LINE = 1 << 20
 OK = {"type": "ok"}
+EDITOR = ["close tab", "up", "open <f:@files>"]
+TERMINAL = ["close tab", "run test"]
+
+# Each of its 500 choices is tried at every word, so 900 such rules run out of steps in ten words.
+COSTLY_PATTERN = "|".join("z" * 500)
 
 
 def line(request):
     return json.dumps(request, separators=(",", ":")).encode() + b"\n"
 
 
+def hello(role, name):
+    return {"type": "hello", "role": role, "name": name}
+
+
 def subscription(patterns):
     rules = [{"name": f"rule{i}", "pattern": pattern} for i, pattern in enumerate(patterns)]
     return {"type": "subscribe", "rules": rules}
+
+
+def name_list(entries, name="files"):
+    return {"type": "list", "list": name, "names": entries}
+
+
+def files(value):
+    return name_list([{"say": "main", "value": value}])
+
+
+def focus(tool):
+    return {"type": "focus", "tool": tool}
+
+
+def say(words):
+    return {"type": "say", "words": words}
 
 
 class Client:
@@ -25,7 +50,7 @@ class Client:
         self.socket.setsockopt(socket.IPPROTO_TCP, socket.TCP_NODELAY, 1)
         self.lines = self.socket.makefile("rb")
         if role:
-            self.do(type="hello", role=role, name=name)
+            self.do(hello(role, name))
 
     def send(self, *requests):
         self.socket.sendall(b"".join(map(line, requests)))
@@ -34,15 +59,15 @@ class Client:
     def receive(self):
         return json.loads(self.lines.readline())
 
-    def ask(self, **request):
+    def ask(self, request):
         return self.send(request).receive()
 
-    def do(self, **request):
-        reply = self.ask(**request)
+    def do(self, request):
+        reply = self.ask(request)
         assert reply == OK, reply
 
     def subscribe(self, patterns):
-        self.do(**subscription(patterns))
+        self.do(subscription(patterns))
         return self
 
     def leave(self):
@@ -51,25 +76,9 @@ class Client:
 
     def timed_say(self, words):
         started = time.monotonic()
-        reply = self.ask(type="say", words=words)
+        reply = self.ask(say(words))
         print(f"  {reply['type']} in {1000 * (time.monotonic() - started):.1f} ms")
         return reply
-
-
-EDITOR = ["close tab", "up", "open <f:@files>"]
-TERMINAL = ["close tab", "run test"]
-
-
-def say(words):
-    return {"type": "say", "words": words}
-
-
-def focus(tool):
-    return {"type": "focus", "tool": tool}
-
-
-def files(value):
-    return {"type": "list", "list": "files", "names": [{"say": "main", "value": value}]}
 
 
 def tools_of(reply):
@@ -79,8 +88,8 @@ def tools_of(reply):
 def desk(editor_rules=EDITOR, terminal_rules=TERMINAL):
     """Connects an editor, which gets the focus, and a terminal."""
     editor = Client("tool", "editor").subscribe(editor_rules)
-    editor.do(**files("old.py"))
-    editor.do(**focus("editor"))
+    editor.do(files("old.py"))
+    editor.do(focus("editor"))
     return editor, Client("tool", "terminal").subscribe(terminal_rules)
 
 

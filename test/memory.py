@@ -5,8 +5,8 @@ import random
 import socket
 from concurrent.futures import ThreadPoolExecutor
 
-from harness import (EDITOR, MAX_LINE, OK, TERMINAL, Client, desk, files, focus, line, run, say,
-                     subscription, tools_of)
+from harness import (COSTLY_PATTERN, EDITOR, MAX_LINE, OK, TERMINAL, Client, desk, files, focus,
+                     hello, line, name_list, run, say, subscription, tools_of)
 
 LARGE = ["go" + "[a]" * 340] * 990
 
@@ -14,7 +14,7 @@ LARGE = ["go" + "[a]" * 340] * 990
 def names(count, words, value=None):
     entries = [{"say": f"{i}" + " a" * words} | ({"value": value} if value else {})
                for i in range(count)]
-    return {"type": "list", "list": "hoard", "names": entries}
+    return name_list(entries, "hoard")
 
 
 def is_ok_or_over_limit(reply):
@@ -32,14 +32,14 @@ def check_large_grammar_again(mic, editor, terminal):
     act = {**reply, "type": "act", "commands": reply["commands"][:1]}
     assert [editor.receive(), editor.receive()] in ([act, OK], [OK, act])
     assert terminal.receive() == {**act, "commands": reply["commands"][1:]}
-    assert tools_of(mic.ask(**say("close tab"))) == ["editor"]
+    assert tools_of(mic.ask(say("close tab"))) == ["editor"]
 
 
 def large_grammars(mic):
     editor, terminal = desk()
     observers = [Client("observer", "log") for _ in range(2)]
     for observer in observers:
-        assert is_ok_or_over_limit(observer.ask(**subscription(["close tab"] + LARGE)))
+        assert is_ok_or_over_limit(observer.ask(subscription(["close tab"] + LARGE)))
     check_large_grammar_again(mic, editor, terminal)
 
 
@@ -47,15 +47,15 @@ def large_lists(_mic):
     _desk = desk()
     tools = [Client("tool", f"tool{i}") for i in range(24)]
     for tool in tools:
-        assert is_ok_or_over_limit(tool.ask(**names(250, 2000)))
-        tool.do(**focus("editor"))
+        assert is_ok_or_over_limit(tool.ask(names(250, 2000)))
+        tool.do(focus("editor"))
 
 
 # The requests that take the most memory for their size, from the largest down.
 HOARDS = [
     subscription(LARGE),
     subscription(["go" + "[a[a]]" * 170] * 990),
-    subscription(["|".join("z" * 500)] * 900),
+    subscription([COSTLY_PATTERN] * 900),
     names(500, 1024),
     names(40_000, 4),
     names(250, 0, "v" * 4000),
@@ -68,7 +68,7 @@ def fill(clients):
     """Has each client add lists until one is refused, and the next go on with smaller ones."""
     for client, hoard in zip(clients, HOARDS[3:] + HOARDS[-1:] * 64):
         for i in range(100):
-            reply = client.ask(**hoard | {"list": f"{i}"})
+            reply = client.ask(hoard | {"list": f"{i}"})
             if reply != OK:
                 assert reply["code"] == "over_limit"
                 break
@@ -106,7 +106,7 @@ def longest_lines_at_once(mic, is_filled):
 
     # Each has one reply, and then the answer to a second hello.
     for client in clients:
-        client.send({"type": "hello", "role": "tool", "name": "again"})
+        client.send(hello("tool", "again"))
         replies = []
         while len(replies) < 2:
             message = client.receive()
@@ -124,13 +124,13 @@ def longest_lines_at_once(mic, is_filled):
 def largest_copies(mic, is_filled):
     """Commands of 2.4 MB are copied to 126 clients, which don't read until they've all been said."""
     editor, _terminal = desk(["<f:@files>"])
-    editor.do(**files("\x01" * 4096))
+    editor.do(files("\x01" * 4096))
     tools = [Client("tool", f"{i}").subscribe(["main"]) for i in range(62)]
     observers = [Client("observer", "log").subscribe(["main"][:i % 2]) for i in range(64)]
     if is_filled:
         fill(tools[:8])
     for _ in range(3):
-        reply = mic.ask(**say("main " * 100))
+        reply = mic.ask(say("main " * 100))
         assert editor.receive() == {**reply, "type": "act"}
 
     def copies_heard_or_missed(client):
@@ -147,7 +147,7 @@ def largest_copies(mic, is_filled):
 def unread_replies(_mic):
     """Recognizers ask for replies of 400 KB, more than there's room for, and read them later."""
     editor, _terminal = desk(["<f:@files>"])
-    editor.do(**files("v" * 4096))
+    editor.do(files("v" * 4096))
     tools = [Client("tool", f"{i}") for i in range(8)]
     fill(tools)
     mics = [Client("recognizer", "mic") for _ in range(240)]
@@ -155,7 +155,7 @@ def unread_replies(_mic):
         acts = pool.submit(lambda: sum(1 for _ in editor.lines))
         for mic in mics:
             mic.send(*[say("main " * 100)] * 3)
-        tools[0].do(**focus("editor"))
+        tools[0].do(focus("editor"))
         replies = [mic.receive() for mic in mics for _ in range(3)]
         editor.socket.shutdown(socket.SHUT_WR)
     assert acts.result() == sum(reply["type"] == "accepted" for reply in replies) > 0

@@ -7,12 +7,12 @@ import threading
 import time
 from contextlib import suppress
 
-from harness import (EDITOR, OK, TERMINAL, Client, desk, files, focus, run, say, subscription,
-                     tools_of)
+from harness import (COSTLY_PATTERN, EDITOR, OK, TERMINAL, Client, desk, files, focus, hello, run,
+                     say, subscription, tools_of)
 
 
 def costly_observers():
-    return [Client("observer", "log").subscribe(["|".join("z" * 500)] * 900) for _ in range(64)]
+    return [Client("observer", "log").subscribe([COSTLY_PATTERN] * 900) for _ in range(64)]
 
 
 def make_busy(mic):
@@ -61,7 +61,7 @@ def a_newcomers_focus(mic):
     editor, terminal = desk()
     at = make_busy(mic)
     at(0.1)
-    script = Client().send({"type": "hello", "role": "recognizer", "name": "wm"}, focus("terminal"))
+    script = Client().send(hello("recognizer", "wm"), focus("terminal"))
     at(0.6), mic.send(say("close tab"))
     assert tools_of(last_reply(mic, 2)) == ["terminal"]
     return editor, terminal, script
@@ -97,7 +97,7 @@ def floods_stall_nobody(mic):
         return client
 
     # With this observer, a thousand of the flood's utterances would take many seconds.
-    _observer = Client("observer", "log").subscribe(["|".join("z" * 500)] * 900)
+    _observer = Client("observer", "log").subscribe([COSTLY_PATTERN] * 900)
     editor, terminal = desk(terminal_rules=["run test"])
     noisy = flood(Client("recognizer", "noisy"), *[say("run test " * 10)] * 100)
     flood(Client("tool", "deaf"), *[{"type": "dance"}] * 1000)
@@ -107,7 +107,7 @@ def floods_stall_nobody(mic):
     time.sleep(1)
     for _ in range(10):
         started = time.monotonic()
-        reply = mic.ask(**say("close tab"))
+        reply = mic.ask(say("close tab"))
         assert editor.receive() == {**reply, "type": "act"}
         assert time.monotonic() - started < 2
 
@@ -130,7 +130,7 @@ def random_steps(seed):
         requests = rng.choices(choices, [3, 3, 2, 1], k=rng.randint(1, 3))
         if name not in connected:
             connected.add(name)
-            requests.insert(0, {"type": "hello", "role": role, "name": name})
+            requests.insert(0, hello(role, name))
         elif name != "mic" and rng.random() < 0.3:
             connected.remove(name)
             requests = None

@@ -8,13 +8,14 @@ import time
 from concurrent.futures import ThreadPoolExecutor
 from itertools import product
 
-from harness import MAX_LINE, PORT, Client, run
+from harness import (COSTLY_PATTERN, MAX_LINE, OK, PORT, Client, files, focus, line, name_list, run,
+                     say, subscription)
 
 
 def largest_grammar_and_list(mic):
     editor = Client("tool", "editor")
     editor.subscribe([f"verb{i} [the] <file:@files> [line <n:number>]" for i in range(1000)])
-    editor.do(type="list", list="files", names=[{"say": f"f {i}"} for i in range(50_000)])
+    editor.do(name_list([{"say": f"f {i}"} for i in range(50_000)]))
     reply = mic.timed_say("verb999 f 49999 line five " * 20)
     assert [c["slots"] for c in reply["commands"]] == [{"file": "f 49999", "n": 5}] * 20
     assert editor.receive() == {**reply, "type": "act"}
@@ -30,7 +31,7 @@ def longest_dictation(mic):
     patterns = [f"{word} <t:text>" for word in starts]
     clients = [Client(role, f"{role}{i}").subscribe(patterns)
                for role in ("tool", "observer") for i in range(64)]
-    mic.do(type="focus", tool="tool0")
+    mic.do(focus("tool0"))
     reply = mic.timed_say(" ".join(words))
     assert [command["slots"] for command in reply["commands"]] == [{"t": " ".join(words[1:])}]
     assert clients[0].receive() == {**reply, "type": "act"}
@@ -51,9 +52,8 @@ def most_marks(mic):
     """Marks fill the largest grammar and list, and the longest names and utterances."""
     editor = Client("tool", "editor")
     editor.subscribe([f"verb{i}".ljust(950, "!") + " <f:@files> [<t:text>]" for i in range(1000)])
-    editor.do(type="list", list="files", names=[{"say": f"{i}. ?"} for i in range(49_900)])
-    editor.do(type="list", list="unspoken", names=[{"say": "? " * 2048, "value": f"{i}"}
-                                                   for i in range(100)])
+    editor.do(name_list([{"say": f"{i}. ?"} for i in range(49_900)]))
+    editor.do(name_list([{"say": "? " * 2048, "value": f"{i}"} for i in range(100)], "unspoken"))
     marks = " ".join(["." * 40] * 97)
     for words, slots in [
         ("verb999 49899".ljust(4096, "?"), {}),
@@ -91,7 +91,7 @@ def countless_cut_readings(mic):
     tools = [Client("tool", "front").subscribe(["a"]), Client("tool", "back").subscribe(["b"])]
     patterns = [" ".join((pair * 50)[:size]) for pair in ("ab", "ba") for size in range(2, 101)]
     tools += [Client("tool", f"tool{t}").subscribe(patterns) for t in range(62)]
-    mic.do(type="focus", tool="front")
+    mic.do(focus("front"))
     best, cut = mic.timed_say("a b " * 50)["readings"]
     assert [command["tool"] for command in best] == ["front", "back"] * 50
     assert any(len(command["words"]) > 1 for command in cut)
@@ -133,15 +133,15 @@ def steps_bound_the_time(mic):
         word_count = phrases * phrase_size
         word = "0" * (4000 // word_count if has_long_words else 1)
         editor.subscribe([" ".join(f"<w{i}:@a>" for i in range(phrase_size))])
-        editor.do(type="list", list="a", names=[{"say": word}])
+        editor.do(name_list([{"say": word}], "a"))
         observer.subscribe([pattern] * 900)
         names = [{"say": word, "value": value}] + [{"say": f"{word}{i}"} for i in range(200)]
         for name in "ab":
-            observer.do(type="list", list=name, names=names)
+            observer.do(name_list(names, name))
         times = []
         for _ in range(5):
             started = time.monotonic()
-            assert mic.ask(type="say", words=f"{word} " * word_count)["type"] == "accepted"
+            assert mic.ask(say(f"{word} " * word_count))["type"] == "accepted"
             times.append(time.monotonic() - started)
             assert editor.receive()["type"] == "act"
             assert observer.receive() == {"type": "missed", "count": 1}
@@ -156,7 +156,7 @@ def steps_bound_the_time(mic):
         "text": (f"<n:@a> ({'|'.join(['<t:text>'] * 110)})", 5, 18),
         "rivals": (f"({slots('stuvwxy', 'a')} | {slots('stuvwxz', 'b')})" + "[z]" * 300, 1, 7),
     }
-    limit = 2 * seconds_to_run_out("|".join("z" * 500), 10, 1)
+    limit = 2 * seconds_to_run_out(COSTLY_PATTERN, 10, 1)
     slow = []
     for kind, has_long_words, value in product(grammars, [False, True], ["v", "v" * 4096]):
         seconds = seconds_to_run_out(*grammars[kind], has_long_words, value)
@@ -167,13 +167,13 @@ def steps_bound_the_time(mic):
 
 def observer_that_hoards_memory(mic):
     editor = Client("tool", "editor").subscribe(["open <file:@files>"])
-    editor.do(type="list", list="files", names=[{"say": "main", "value": "old"}])
+    editor.do(files("old"))
     observer = Client("observer", "log")
     names = [{"say": f"{i}" + " a" * 2000} for i in range(30)]
-    replies = [observer.ask(type="list", list=f"list{i}", names=names) for i in range(100)]
+    replies = [observer.ask(name_list(names, f"list{i}")) for i in range(100)]
     assert replies[-1]["message"] == "the broker is short of memory"
 
-    editor.do(type="list", list="files", names=[{"say": "main", "value": "new"}])
+    editor.do(files("new"))
     assert mic.timed_say("open main")["commands"][0]["slots"] == {"file": "new"}
 
 
@@ -196,7 +196,7 @@ def observers_leave_room_for_tools(mic):
     ]
     for hoard in hoards:
         observers = [Client("observer", "log")]
-        while observers[-1].ask(**hoard) == {"type": "ok"}:
+        while observers[-1].ask(hoard) == OK:
             observers.append(Client("observer", "log"))
         editor = largest_grammar_and_list(mic)
         for client in observers + [editor]:
@@ -204,9 +204,9 @@ def observers_leave_room_for_tools(mic):
 
 
 def longest_line(mic):
-    request = b'{"type":"focus","tool":"editor"}'
+    request = line(focus("editor"))[:-1]
     mic.socket.sendall(request.ljust(MAX_LINE) + b"\n")
-    assert mic.receive() == {"type": "ok"}
+    assert mic.receive() == OK
     mic.socket.sendall(request.ljust(MAX_LINE + 1) + b"\n")
     assert mic.receive()["code"] == "over_limit"
 
@@ -214,17 +214,16 @@ def longest_line(mic):
 def longest_fields(mic):
     """A field can fill its line, and still cost no client its connection."""
     editor = Client("tool", "editor").subscribe(["open <file:@files>"])
-    editor.do(type="list", list="files", names=[{"say": "main"}])
+    editor.do(name_list([{"say": "main"}]))
     long = "x" * (MAX_LINE - 100)
     for client, request in [
-        (editor, {"type": "subscribe", "rules": [{"name": long, "pattern": "a"}]}),
-        (editor, {"type": "list", "list": "files", "names": [{"say": "a", "value": long}]}),
-        (editor, {"type": "list", "list": "files",
-                  "names": [{"say": "a"}] * 49_999 + [{"say": "x" * 4097}]}),
-        (editor, {"type": "focus", "tool": long}),
-        (mic, {"type": "say", "words": long}),
+        (editor, subscription([]) | {"rules": [{"name": long, "pattern": "a"}]}),
+        (editor, name_list([{"say": "a", "value": long}])),
+        (editor, name_list([{"say": "a"}] * 49_999 + [{"say": "x" * 4097}])),
+        (editor, focus(long)),
+        (mic, say(long)),
     ]:
-        reply = client.ask(**request)
+        reply = client.ask(request)
         assert reply["code"] == "over_limit" and len(reply["message"]) < 100, reply
     reply = mic.timed_say("open main")
     assert reply["utterance"] == 1 and editor.receive() == {**reply, "type": "act"}
@@ -236,7 +235,7 @@ def recognizers_at_once(_mic):
     def speak(first):
         mic = Client("recognizer", "mic")
         for n in range(first, first + 500):
-            assert mic.ask(type="say", words=f"left {n} right {n}")["type"] == "accepted"
+            assert mic.ask(say(f"left {n} right {n}"))["type"] == "accepted"
 
     def listen(tool):
         return [tool.receive()["commands"][0]["slots"]["n"] for _ in range(2000)]
@@ -256,13 +255,13 @@ def ways_to_leave(mic):
         "the end of its input": lambda link: link.shutdown(socket.SHUT_WR),
         "half a line": lambda link: (link.sendall(b"{"), link.shutdown(socket.SHUT_WR)),
     }
-    request = json.dumps({"type": "say", "words": "open main " * 10}).encode() + b"\n"
+    request = line(say("open main " * 10))
     losses = set()
     for (ending, end), value, _ in product(endings.items(), ["main", "x" * 4000], range(10)):
         editor = Client("tool", "editor").subscribe(["open <file:@files>"])
-        editor.do(type="list", list="files", names=[{"say": "main", "value": value}])
+        editor.do(files(value))
         with ThreadPoolExecutor(1) as pool:
-            received = pool.submit(lambda: [json.loads(line) for line in editor.lines])
+            received = pool.submit(lambda: list(map(json.loads, editor.lines)))
             mic.socket.sendall(request * 50)
             end(editor.socket)
             replies = [mic.receive() for _ in range(50)]
