@@ -93,6 +93,17 @@ def desk(editor_rules=EDITOR, terminal_rules=TERMINAL):
     return editor, Client("tool", "terminal").subscribe(terminal_rules)
 
 
+def largest_grammar_and_list(mic):
+    """Connects the largest editor that the limits allow, and checks that it can act."""
+    editor = Client("tool", "editor")
+    editor.subscribe([f"verb{i} [the] <file:@files> [line <n:number>]" for i in range(1000)])
+    editor.do(name_list([{"say": f"f {i}"} for i in range(50_000)]))
+    reply = mic.timed_say("verb999 f 49999 line five " * 20)
+    assert [c["slots"] for c in reply["commands"]] == [{"file": "f 49999", "n": 5}] * 20
+    assert editor.receive() == {**reply, "type": "act"}
+    return editor
+
+
 def run(check, *arguments, **settings):
     print(check.__name__)
     command = [os.environ["PROGRAM"], "--port", str(PORT)]

@@ -1,12 +1,13 @@
 #!/usr/bin/env python3
-"""Fills the 512 MB that README.md advises, which a scene can't do."""
+"""Fills the broker's memory, which a scene can't do. Most checks use the 512 MB that's advised."""
 import json
 import random
 import socket
 from concurrent.futures import ThreadPoolExecutor
 
 from harness import (COSTLY_PATTERN, EDITOR, MAX_LINE, OK, TERMINAL, Client, desk, files, focus,
-                     hello, line, name_list, run, say, subscription, tools_of)
+                     hello, largest_grammar_and_list, line, name_list, run, say, subscription,
+                     tools_of)
 
 LARGE = ["go" + "[a]" * 340] * 990
 
@@ -15,6 +16,26 @@ def names(count, words, value=None):
     entries = [{"say": f"{i}" + " a" * words} | ({"value": value} if value else {})
                for i in range(count)]
     return name_list(entries, "hoard")
+
+
+# The requests that take the most memory for their size, from the largest down.
+RULE_HOARDS = [
+    subscription(LARGE),
+    subscription(["go" + "[a[a]]" * 170] * 990),
+    subscription([COSTLY_PATTERN] * 900),
+]
+LIST_HOARDS = [names(500, 1024), names(40_000, 4), names(250, 0, "v" * 4000), names(20, 1024)]
+HOARDS = RULE_HOARDS + LIST_HOARDS
+
+# Each of these is sent by one observer after another, until their share of the memory is full.
+OBSERVERS_HOARDS = [
+    subscription(["a " * 100] * 900),
+    subscription(["[a]" * 340 + "a"] * 900),
+    names(20_000, 3, "v"),
+    names(50, 2000, "v"),
+    names(250, 2000, "v"),
+]
+JUNK = [b"x" * MAX_LINE, b"[" * MAX_LINE, line(names(40_000, 4))[:-2]]
 
 
 def is_ok_or_over_limit(reply):
@@ -51,28 +72,37 @@ def large_lists(_mic):
         tool.do(focus("editor"))
 
 
-# The requests that take the most memory for their size, from the largest down.
-HOARDS = [
-    subscription(LARGE),
-    subscription(["go" + "[a[a]]" * 170] * 990),
-    subscription([COSTLY_PATTERN] * 900),
-    names(500, 1024),
-    names(40_000, 4),
-    names(250, 0, "v" * 4000),
-    names(20, 1024),
-]
-JUNK = [b"x" * MAX_LINE, b"[" * MAX_LINE, line(names(40_000, 4))[:-2]]
-
-
 def fill(clients):
     """Has each client add lists until one is refused, and the next go on with smaller ones."""
-    for client, hoard in zip(clients, HOARDS[3:] + HOARDS[-1:] * 64):
+    for client, hoard in zip(clients, LIST_HOARDS + LIST_HOARDS[-1:] * 64):
         for i in range(100):
             reply = client.ask(hoard | {"list": f"{i}"})
             if reply != OK:
                 assert reply["code"] == "over_limit"
                 break
     assert reply["message"] == "the broker is short of memory"
+
+
+def observer_that_hoards_memory(mic):
+    editor = Client("tool", "editor").subscribe(["open <file:@files>"])
+    editor.do(files("old"))
+    observer, hoard = Client("observer", "log"), names(30, 2000)
+    replies = [observer.ask(hoard | {"list": f"list{i}"}) for i in range(100)]
+    assert replies[-1]["message"] == "the broker is short of memory"
+
+    editor.do(files("new"))
+    assert mic.timed_say("open main")["commands"][0]["slots"] == {"file": "new"}
+
+
+def observers_leave_room_for_tools(mic):
+    """Whatever observers add until they're refused, the largest tool can still join and act."""
+    for hoard in OBSERVERS_HOARDS:
+        observers = [Client("observer", "log")]
+        while observers[-1].ask(hoard) == OK:
+            observers.append(Client("observer", "log"))
+        editor = largest_grammar_and_list(mic)
+        for client in observers + [editor]:
+            client.leave()
 
 
 def observers_take_all_they_can(mic):
@@ -163,6 +193,8 @@ def unread_replies(_mic):
 
 run(large_grammars, STET_MEMORY="512M")
 run(large_lists, STET_MEMORY="512M")
+run(observer_that_hoards_memory, STET_MEMORY="256M")
+run(observers_leave_room_for_tools, STET_MEMORY="512M")
 run(observers_take_all_they_can, STET_MEMORY="512M")
 for check in [longest_lines_at_once, largest_copies]:
     for is_filled in [False, True]:

@@ -8,18 +8,8 @@ import time
 from concurrent.futures import ThreadPoolExecutor
 from itertools import product
 
-from harness import (COSTLY_PATTERN, MAX_LINE, OK, PORT, Client, files, focus, line, name_list, run,
-                     say, subscription)
-
-
-def largest_grammar_and_list(mic):
-    editor = Client("tool", "editor")
-    editor.subscribe([f"verb{i} [the] <file:@files> [line <n:number>]" for i in range(1000)])
-    editor.do(name_list([{"say": f"f {i}"} for i in range(50_000)]))
-    reply = mic.timed_say("verb999 f 49999 line five " * 20)
-    assert [c["slots"] for c in reply["commands"]] == [{"file": "f 49999", "n": 5}] * 20
-    assert editor.receive() == {**reply, "type": "act"}
-    return editor
+from harness import (COSTLY_PATTERN, MAX_LINE, OK, PORT, Client, files, focus,
+                     largest_grammar_and_list, line, name_list, run, say, subscription)
 
 
 def longest_dictation(mic):
@@ -165,44 +155,6 @@ def steps_bound_the_time(mic):
     assert not slow, f"over {1000 * limit:.0f} ms: {slow}"
 
 
-def observer_that_hoards_memory(mic):
-    editor = Client("tool", "editor").subscribe(["open <file:@files>"])
-    editor.do(files("old"))
-    observer = Client("observer", "log")
-    names = [{"say": f"{i}" + " a" * 2000} for i in range(30)]
-    replies = [observer.ask(name_list(names, f"list{i}")) for i in range(100)]
-    assert replies[-1]["message"] == "the broker is short of memory"
-
-    editor.do(files("new"))
-    assert mic.timed_say("open main")["commands"][0]["slots"] == {"file": "new"}
-
-
-def observers_leave_room_for_tools(mic):
-    """Whatever observers add until they're refused, the largest tool can still join and act."""
-    def rules(pattern):
-        rules = [{"name": f"{i}", "pattern": pattern} for i in range(900)]
-        return {"type": "subscribe", "rules": rules}
-
-    def names(count, say, value):
-        names = [{"say": f"{i} {say}", "value": value} for i in range(count)]
-        return {"type": "list", "list": "files", "names": names}
-
-    hoards = [
-        rules("a " * 100),
-        rules("[a]" * 340 + "a"),
-        names(20_000, "a a a", "v"),
-        names(50, "a " * 2000, "v"),
-        names(250, "a " * 2000, "v"),
-    ]
-    for hoard in hoards:
-        observers = [Client("observer", "log")]
-        while observers[-1].ask(hoard) == OK:
-            observers.append(Client("observer", "log"))
-        editor = largest_grammar_and_list(mic)
-        for client in observers + [editor]:
-            client.leave()
-
-
 def longest_line(mic):
     request = line(focus("editor"))[:-1]
     mic.socket.sendall(request.ljust(MAX_LINE) + b"\n")
@@ -290,8 +242,6 @@ run(countless_cut_readings)
 run(costliest_grammars)
 run(observers_of_long_words)
 run(steps_bound_the_time)
-run(observer_that_hoards_memory, STET_MEMORY="256M")
-run(observers_leave_room_for_tools, STET_MEMORY="512M")
 run(longest_line)
 run(longest_fields)
 run(recognizers_at_once)
