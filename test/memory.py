@@ -105,6 +105,22 @@ def observers_leave_room_for_tools(mic):
             client.leave()
 
 
+def tools_take_the_observers_room(mic):
+    """An observer that's refused keeps its old rules, and can still drop them."""
+    _desk = desk(["close tab", "save"])
+    observer = Client("observer", "log").subscribe(["save"])
+    tools = [Client("tool", f"tool{i}") for i in range(6)]
+    for tool in tools:
+        tool.do(names(250, 2000))
+    assert observer.ask(subscription(["close tab"]))["code"] == "over_limit"
+    reply = mic.ask(say("save"))
+    assert observer.receive() == {**reply, "type": "heard"}
+    assert tools_of(mic.ask(say("close tab"))) == ["editor"]
+    observer.subscribe([])  # A "heard" would arrive ahead of this request's "ok".
+    reply = mic.ask(say("close tab"))
+    assert observer.receive() == {**reply, "type": "heard"}
+
+
 def observers_take_all_they_can(mic):
     editor, terminal = desk()
     observers = [Client("observer", "log").subscribe(["save"]) for _ in range(64)]
@@ -152,7 +168,7 @@ def longest_lines_at_once(mic, is_filled):
 
 
 def largest_copies(mic, is_filled):
-    """Commands of 2.4 MB are copied to 126 clients, which don't read until they've all been said."""
+    """Commands of 2.4 MB are copied to 126 clients, which read only once all have been said."""
     editor, _terminal = desk(["<f:@files>"])
     editor.do(files("\x01" * 4096))
     tools = [Client("tool", f"{i}").subscribe(["main"]) for i in range(62)]
@@ -195,6 +211,7 @@ run(large_grammars, STET_MEMORY="512M")
 run(large_lists, STET_MEMORY="512M")
 run(observer_that_hoards_memory, STET_MEMORY="256M")
 run(observers_leave_room_for_tools, STET_MEMORY="512M")
+run(tools_take_the_observers_room, STET_MEMORY="512M")
 run(observers_take_all_they_can, STET_MEMORY="512M")
 for check in [longest_lines_at_once, largest_copies]:
     for is_filled in [False, True]:

@@ -8,8 +8,8 @@ import time
 from concurrent.futures import ThreadPoolExecutor
 from itertools import product
 
-from harness import (COSTLY_PATTERN, MAX_LINE, OK, PORT, Client, files, focus,
-                     largest_grammar_and_list, line, name_list, run, say, subscription)
+from harness import (COSTLY_PATTERN, MAX_LINE, OK, PORT, Client, desk, files, focus, hello,
+                     largest_grammar_and_list, line, name_list, run, say, subscription, tools_of)
 
 
 def longest_dictation(mic):
@@ -223,10 +223,28 @@ def ways_to_leave(mic):
     assert not losses, f"commands were lost after: {sorted(losses)}"
 
 
+def recognizer_that_never_reads(mic):
+    _desk = desk()
+    script = Client().send(hello("recognizer", "wm"), focus("terminal"))
+    script.lines.close(), script.socket.close()
+    time.sleep(0.5)
+    assert tools_of(mic.ask(say("close tab"))) == ["terminal"]
+
+
+def failed_start(*arguments, **settings):
+    command = [os.environ["PROGRAM"], *arguments]
+    return subprocess.run(command, env=os.environ | settings, capture_output=True, timeout=10)
+
+
+def second_broker(mic):
+    _desk = desk(["save"])
+    assert failed_start("--port", str(PORT)).returncode == 1
+    assert failed_start().returncode == 2
+    assert tools_of(mic.ask(say("save"))) == ["editor"]
+
+
 def empty_tokens():
-    command = [os.environ["PROGRAM"], "--port", str(PORT)]
-    settings = os.environ | {"TOKENS": ""}
-    broker = subprocess.run(command, env=settings, capture_output=True, timeout=10)
+    broker = failed_start("--port", str(PORT), TOKENS="")
     error = broker.stderr.decode()
     assert broker.returncode == 2 and "isn't set" not in error, error
     assert all(part in error for part in ["TOKENS", "empty", "unset it", "ROLE:TOKEN"]), error
@@ -246,4 +264,6 @@ run(longest_line)
 run(longest_fields)
 run(recognizers_at_once)
 run(ways_to_leave)
+run(recognizer_that_never_reads)
+run(second_broker)
 empty_tokens()
