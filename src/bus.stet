@@ -363,7 +363,7 @@ fn phrases_of(commands: [Command], spoken: Utterance) -> List<Utterance> {
   var phrases = List<Utterance>(), start = 0
   for command in commands {
     end = start + command.words.size
-    has_final_marks = end == spoken.words.size
+    has_final_marks = end == spoken.keys.size
       and spoken.dictation_at(end) is some(marks)
       and command.slots.any((_, value) => value is :string(text) and text == marks.text)
     phrases.push(if has_final_marks { spoken.rest(start) } else { spoken.excerpt(start, end) })

@@ -52,8 +52,8 @@ pub fn Contenders.decide(self, spoken: Utterance) -> List<Command> fails Rejecti
   }
 
   // Marks with no words are unmatched. Words are called that only if they have no reading at all.
-  claim if spoken.words.is_empty() { fails :unmatched(report) and report.understood == 0 }
-  claim if fails :unmatched(_) and not spoken.words.is_empty() {
+  claim if spoken.keys.is_empty() { fails :unmatched(report) and report.understood == 0 }
+  claim if fails :unmatched(_) and not spoken.keys.is_empty() {
     every reading: List<Candidate> { not @is_reading(reading, spoken) }
   }
 
@@ -63,7 +63,7 @@ pub fn Contenders.decide(self, spoken: Utterance) -> List<Command> fails Rejecti
       or (rejection is :too_complex(_) and matcher.parses_at failed _)
   }
 
-  if spoken.words.is_empty() { fail Rejection.unmatched(Unmatched { understood: 0 }) }
+  if spoken.keys.is_empty() { fail Rejection.unmatched(Unmatched { understood: 0 }) }
   candidates = @candidates(spoken)
   (first, second) = match @choose(candidates, spoken) {
     :chosen(best) => match @find_cut_reading(candidates, best, spoken) {
@@ -93,7 +93,7 @@ fn Contenders.choose(self, found: [Candidate], spoken: Utterance) -> Choice {
     :unmatched(_) => every reading: List<Candidate> { not @is_reading(reading, spoken) }
   }
 
-  choice = chain.choose(found.map(candidate => candidate.phrase), spoken.words.size)
+  choice = chain.choose(found.map(candidate => candidate.phrase), spoken.keys.size)
   proof if choice is :chosen(reading) {
     found_reading_is_real(self, found, reading, spoken)
     prove every rival: List<Candidate> {
@@ -133,9 +133,9 @@ fn Contenders.find_cut_reading(
   spoken: Utterance,
 ) -> List<Size>? {
   proved require @is_summed_up_by(found, spoken)
-  proved require chain.covers(phrases_of(found), best, spoken.words.size)
+  proved require chain.covers(phrases_of(found), best, spoken.keys.size)
   claim match result {
-    some(cut) => chain.covers(phrases_of(found), cut, spoken.words.size)
+    some(cut) => chain.covers(phrases_of(found), cut, spoken.keys.size)
       and @is_reading(picked(found, cut), spoken)
       and picked(found, cut) != picked(found, best)
       and cuts(picked(found, best), picked(found, cut))
@@ -144,14 +144,14 @@ fn Contenders.find_cut_reading(
 
   proof found_reading_is_real(self, found, best, spoken)
   phrases = found.map(candidate => candidate.phrase)
-  is_taken = words_taken(found, best, spoken.words.size)
+  is_taken = words_taken(found, best, spoken.keys.size)
   is_cut = phrases.map(phrase => is_partly_taken(phrase, is_taken))
   prove every i, phrase in phrases { is_cut[i] == cuts_phrase(picked(found, best), phrase) }
 
-  cut = chain.reading_with_any(phrases, is_cut, spoken.words.size)
+  cut = chain.reading_with_any(phrases, is_cut, spoken.keys.size)
   proof if cut is some(reading) {
     found_reading_is_real(self, found, reading, spoken)
-    no_reading_cuts_itself(picked(found, best), spoken.words.size)
+    no_reading_cuts_itself(picked(found, best), spoken.keys.size)
   }
 
   prove every rival: List<Candidate> {
@@ -197,7 +197,7 @@ fn Contenders.candidates(self, spoken: Utterance) -> List<Candidate> fails Rejec
     is_focused = @focus == tool
     var budget = Budget()
     spec earlier_tools = candidates
-    for start in 0..spoken.words.size {
+    for start in 0..spoken.keys.size {
       invariant every found in candidates {
         if found.tool == tool { found.phrase.start < start } else { earlier_tools.has(found) }
       }
@@ -255,22 +255,23 @@ fn add_candidates(
   }
 }
 
-fn commands_of(reading: [Size], candidates: [Candidate], spoken: [Text]) -> List<Command> {
+fn commands_of(reading: [Size], candidates: [Candidate], spellings: [Text]) -> List<Command> {
   spec phrases = candidates.map(candidate => candidate.phrase)
-  proved require chain.covers(phrases, reading, spoken.size)
-  claim uses_all_words(result, spoken) and follows(result, picked(candidates, reading), spoken)
+  proved require chain.covers(phrases, reading, spellings.size)
+  claim uses_all_words(result, spellings)
+    and follows(result, picked(candidates, reading), spellings)
   claim terminates
 
   place = reading.size - 1
   Candidate { phrase, tool, parse } = candidates[reading.last() else return []]
 
   // allow(deep-input): a reading has at most one phrase for each word of the utterance
-  var commands = commands_of(reading[..place], candidates, spoken[..phrase.start])
+  var commands = commands_of(reading[..place], candidates, spellings[..phrase.start])
   commands.push(Command {
     place,
     tool,
     rule: parse.rule,
-    words: spoken[phrase.start..phrase.end],
+    words: spellings[phrase.start..phrase.end],
     slots: slots_of(parse),
   })
 

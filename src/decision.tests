@@ -107,7 +107,7 @@ test "a smaller one is within it whatever the numbers are" {
   contenders = editor_with_counted_rules(150)
   group = each("nine", "ninety nine", "nine hundred ninety nine", "nine hundred and ninety nine")
   number = each("{group}", "{group} thousand {group}", "{group} million {group} thousand {group}")
-  count = 100 / speech.words("{number} verb7").size
+  count = 100 / speech.keys_in("{number} verb7").size
   expect contenders.decide(said("{number} verb7 ".repeat(count))).size == count
 }
 
@@ -119,6 +119,6 @@ test "rules that begin with an optional number are within it, on 100 words of nu
     (150, "number", "nine hundred ninety nine million nine hundred ninety nine thousand "),
   )
   contenders = editor_with_counted_rules(count, slot)
-  text = numbers.repeat(100 / speech.words(numbers).size)
+  text = numbers.repeat(100 / speech.keys_in(numbers).size)
   expect verdict(contenders, text) == "unmatched after 0"
 }

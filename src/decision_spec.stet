@@ -7,7 +7,7 @@ spec fn Contenders.allows(self, candidate: Candidate, spoken: Utterance) -> Bool
   Candidate { phrase, tool, parse } = candidate
   @tools.get(tool) is some(grammar)
     and phrase.is_focused == (@focus == tool)
-    and phrase.start < spoken.words.size
+    and phrase.start < spoken.keys.size
     and phrase.end == parse.end
     and matcher.counts_at(grammar.value, phrase.is_focused, spoken, phrase.start, parse)
 }
@@ -19,7 +19,7 @@ spec fn covers(reading: [Candidate], word_count: Int) -> Bool {
 }
 
 spec fn Contenders.is_reading(self, reading: [Candidate], spoken: Utterance) -> Bool {
-  covers(reading, spoken.words.size) and every candidate in reading { @allows(candidate, spoken) }
+  covers(reading, spoken.keys.size) and every candidate in reading { @allows(candidate, spoken) }
 }
 
 spec fn focused_words(reading: [Candidate]) -> Int {
@@ -67,23 +67,23 @@ spec fn Contenders.cuts_no_reading(self, best: [Candidate], spoken: Utterance) -
   }
 }
 
-pub spec fn uses_all_words(commands: [Command], spoken: [Text]) -> Bool {
-  commands.flat_map(command => command.words) == spoken
+pub spec fn uses_all_words(commands: [Command], spellings: [Text]) -> Bool {
+  commands.flat_map(command => command.words) == spellings
 }
 
-spec fn follows(commands: [Command], reading: [Candidate], spoken: [Text]) -> Bool {
+spec fn follows(commands: [Command], reading: [Candidate], spellings: [Text]) -> Bool {
   commands.size == reading.size and every place, command in commands {
-    command.place == place and expresses(command, reading[place], spoken)
+    command.place == place and expresses(command, reading[place], spellings)
   }
 }
 
 // The command has the candidate's tool, rule, words and slots.
-spec fn expresses(command: Command, candidate: Candidate, spoken: [Text]) -> Bool {
+spec fn expresses(command: Command, candidate: Candidate, spellings: [Text]) -> Bool {
   Candidate { phrase, tool, parse } = candidate
   command.tool == tool
     and command.rule == parse.rule
-    and phrase.end <= spoken.size
-    and command.words == spoken[phrase.start..phrase.end]
+    and phrase.end <= spellings.size
+    and command.words == spellings[phrase.start..phrase.end]
     and has_slots_of(command.slots, parse)
 }
 

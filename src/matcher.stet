@@ -44,7 +44,7 @@ const allocation_steps = 10
 const search_steps = 50
 
 // What it costs besides to read these words as a number or a name. An ordinary word adds nothing.
-fn long_word_steps(words: [Text]) -> Int { words.sum(word => word.size / 32 * 10) }
+fn long_word_steps(keys: [Text]) -> Int { keys.sum(key => key.size / 32 * 10) }
 
 // What it costs besides to compare this parse with another.
 fn Parse.long_value_steps(self) -> Int {
@@ -83,7 +83,7 @@ pub fn parses_at(
     if rule.needs_focus and not has_focus { continue }
     empty = Parse { rule: rule.name, slots: [], end: start, dictated: 0 }
     matched = advance(rule.pattern.value, [empty], grammar, spoken, edit budget)
-    keep_all(edit found, ending_by(spoken.words.size, matched), edit budget)
+    keep_all(edit found, ending_by(spoken.keys.size, matched), edit budget)
   }
 
   proof only_the_fewest_are_kept(found, grammar, has_focus, spoken, start)
@@ -104,11 +104,11 @@ pub fn has_phrase(grammar: Grammar, phrase: Utterance, edit budget: Budget) -> B
     fails OverBudget {
   claim if succeeds {
     result == any parse: Parse {
-      parse.end == phrase.words.size and is_parse_at(grammar, true, phrase, 0, parse)
+      parse.end == phrase.keys.size and is_parse_at(grammar, true, phrase, 0, parse)
     }
   }
 
-  parses_at(grammar, true, phrase, 0, edit budget).any(parse => parse.end == phrase.words.size)
+  parses_at(grammar, true, phrase, 0, edit budget).any(parse => parse.end == phrase.keys.size)
 }
 
 // Extends each parse in every way that `pattern` matches the words after it.
@@ -130,11 +130,11 @@ fn advance(
 
   budget.spend(parses.size)
   match pattern {
-    :word(word) => after_word(word, parses, spoken.words, edit budget)
-    :number(slot, low, high) => after_number(slot, low, high, parses, spoken.words, edit budget)
+    :word(key) => after_word(key, parses, spoken.keys, edit budget)
+    :number(slot, low, high) => after_number(slot, low, high, parses, spoken.keys, edit budget)
     :name(slot, list_name) => {
       list = grammar.lists.get(list_name) else return []
-      after_name(slot, list.value, parses, spoken.words, edit budget)
+      after_name(slot, list.value, parses, spoken.keys, edit budget)
     }
     :text(slot) => after_text(slot, parses, spoken, edit budget)
     :choice(options) => {
@@ -181,22 +181,22 @@ fn advance(
   }
 }
 
-fn after_word(word: Text, parses: [Parse], spoken: [Text], edit budget: Budget) -> List<Parse>
+fn after_word(key: Text, parses: [Parse], keys: [Text], edit budget: Budget) -> List<Parse>
     fails OverBudget {
   from parses
   claim if succeeds {
-    carries_on(parses, result, (before, after) => matches_word(word, before, after, spoken))
+    carries_on(parses, result, (before, after) => matches_word(key, before, after, keys))
   }
 
   var longer = List<Parse>()
   for at, parse in parses {
     invariant every i in 0..at {
-      if spoken.get(parses[i].end) == word {
+      if keys.get(parses[i].end) == key {
         has_stepped(longer, parses[i], none, parses[i].end + 1, 0)
       }
     }
 
-    if spoken.get(parse.end) == word {
+    if keys.get(parse.end) == key {
       keep(edit longer, Parse { ..parse, end: parse.end + 1 }, edit budget)
     }
   }
@@ -209,7 +209,7 @@ fn after_number(
   low: Int,
   high: Int,
   parses: [Parse],
-  spoken: [Text],
+  keys: [Text],
   edit budget: Budget,
 ) -> List<Parse> fails OverBudget {
   from slot, parses
@@ -217,24 +217,24 @@ fn after_number(
     carries_on(
       parses,
       result,
-      (before, after) => matches_number(slot, low, high, before, after, spoken),
+      (before, after) => matches_number(slot, low, high, before, after, keys),
     )
   }
 
   var longer = List<Parse>()
   for at, parse in parses {
-    if parse.end > spoken.size { continue }  // A text slot took the final marks.
-    numbers = speech.numbers_at(spoken, parse.end)
+    if parse.end > keys.size { continue }  // A text slot took the final marks.
+    numbers = speech.numbers_at(keys, parse.end)
     budget.spend(allocation_steps * (numbers.size + 1))
-    budget.spend(long_word_steps(spoken[parse.end..].first_items(1)))
+    budget.spend(long_word_steps(keys[parse.end..].first_items(1)))
     for done, number in numbers {
       invariant every after in longer {
-        any before in parses { matches_number(slot, low, high, before, after, spoken) }
+        any before in parses { matches_number(slot, low, high, before, after, keys) }
       }
 
       invariant every i in 0..at {
         every earlier: Number {
-          if speech.is_number_at(spoken, parses[i].end, earlier) and low <= earlier.value <= high {
+          if speech.is_number_at(keys, parses[i].end, earlier) and low <= earlier.value <= high {
             has_taken_number(longer, parses[i], slot, earlier)
           }
         }
@@ -257,28 +257,26 @@ fn after_name(
   slot: Str,
   list: Names,
   parses: [Parse],
-  spoken: [Text],
+  keys: [Text],
   edit budget: Budget,
 ) -> List<Parse> fails OverBudget {
   from slot, list, parses
   claim if succeeds {
-    carries_on(parses, result, (before, after) => matches_name(slot, list, before, after, spoken))
+    carries_on(parses, result, (before, after) => matches_name(slot, list, before, after, keys))
   }
 
   var longer = List<Parse>()
   for at, parse in parses {
     invariant every i in 0..at {
       every name: Name {
-        if list.has_at(spoken, parses[i].end, name) {
-          has_taken_name(longer, parses[i], slot, name)
-        }
+        if list.has_at(keys, parses[i].end, name) { has_taken_name(longer, parses[i], slot, name) }
       }
     }
 
-    if parse.end > spoken.size { continue }  // A text slot took the final marks.
-    search = list.search(spoken, parse.end)
+    if parse.end > keys.size { continue }  // A text slot took the final marks.
+    search = list.search(keys, parse.end)
     budget.spend(search_steps * search.words_read)
-    budget.spend(long_word_steps(spoken[parse.end..].first_items(search.words_read)))
+    budget.spend(long_word_steps(keys[parse.end..].first_items(search.words_read)))
     for done, name in search.found {
       invariant every i in 0..done { has_taken_name(longer, parse, slot, search.found[i]) }
 

@@ -43,7 +43,7 @@ spec fn matches_rule(
   empty = Parse { rule: rule.name, slots: [], end: start, dictated: 0 }
   any matched: Parse {
     matches_pattern(rule.pattern.value, empty, matched, grammar, spoken)
-      and ends_by(spoken.words.size, matched, parse)
+      and ends_by(spoken.keys.size, matched, parse)
   }
 }
 
@@ -63,10 +63,10 @@ spec fn matches_pattern(
   claim if result { after.rule == before.rule }
 
   match pattern {
-    :word(word) => matches_word(word, before, after, spoken.words)
-    :number(slot, low, high) => matches_number(slot, low, high, before, after, spoken.words)
+    :word(key) => matches_word(key, before, after, spoken.keys)
+    :number(slot, low, high) => matches_number(slot, low, high, before, after, spoken.keys)
     :name(slot, list_name) => grammar.lists.get(list_name) is some(list)
-      and matches_name(slot, list.value, before, after, spoken.words)
+      and matches_name(slot, list.value, before, after, spoken.keys)
     :text(slot) => matches_text(slot, before, after, spoken)
     :choice(options) => any option in options {
       matches_pattern(option, before, after, grammar, spoken)
@@ -93,8 +93,8 @@ spec fn matches_parts(
   }
 }
 
-spec fn matches_word(word: Text, before: Parse, after: Parse, spoken: [Text]) -> Bool {
-  spoken.get(before.end) == word and is_step(before, after, none, before.end + 1, 0)
+spec fn matches_word(key: Text, before: Parse, after: Parse, keys: [Text]) -> Bool {
+  keys.get(before.end) == key and is_step(before, after, none, before.end + 1, 0)
 }
 
 spec fn matches_number(
@@ -103,18 +103,18 @@ spec fn matches_number(
   high: Int,
   before: Parse,
   after: Parse,
-  spoken: [Text],
+  keys: [Text],
 ) -> Bool {
   any number: Number {
-    speech.is_number_at(spoken, before.end, number)
+    speech.is_number_at(keys, before.end, number)
       and low <= number.value <= high
       and is_step(before, after, Slot { name: slot, value: :number(number.value) }, number.end, 0)
   }
 }
 
-spec fn matches_name(slot: Str, list: Names, before: Parse, after: Parse, spoken: [Text]) -> Bool {
+spec fn matches_name(slot: Str, list: Names, before: Parse, after: Parse, keys: [Text]) -> Bool {
   any name: Name {
-    list.has_at(spoken, before.end, name)
+    list.has_at(keys, before.end, name)
       and is_step(before, after, Slot { name: slot, value: :string(name.value) }, name.end, 0)
   }
 }

@@ -312,25 +312,25 @@ fn is_cut(reading: [Command], best: [Command], focus: Text?) -> Bool {
 // Checks one random utterance, and returns the kind of outcome that it had.
 fn compare(edit rng: Rng, vocabulary: Vocabulary, max_words: Size) -> Str {
   (contenders, commands) = vocabulary.random_desk(edit rng)
-  var spoken = List<Text>()
+  var written = List<Text>()
   for _ in 0..1 + rng.below(3) {
     if rng.below(6) > 0 and rng.choice(commands) is some(command) {
-      spoken.extend(vocabulary.speak(edit rng, command.words))
+      written.extend(vocabulary.speak(edit rng, command.words))
     } else {
-      spoken.push(["go", "up", "one", "twenty"][rng.below(4)])
+      written.push(["go", "up", "one", "twenty"][rng.below(4)])
     }
   }
 
-  spoken.truncate(max_words)  // The model takes exponential time.
-  spoken = vocabulary.punctuate(edit rng, spoken)
-  options = options_in(spoken, commands)
+  written.truncate(max_words)  // The model takes exponential time.
+  written = vocabulary.punctuate(edit rng, written)
+  options = options_in(written, commands)
   readings = all_readings(options, 0)
   most = readings.map(reading => focused_words(reading, contenders.focus)).max()
   best = readings.filter(reading => most == focused_words(reading, contenders.focus))
   if best is [winner] {
     cut = readings.filter(reading => is_cut(reading, winner, contenders.focus))
     if not cut.is_empty() {
-      expect contenders.decide(said(spoken.join(" "))) fails :ambiguous(report)
+      expect contenders.decide(said(written.join(" "))) fails :ambiguous(report)
         and report.readings is [first, second]
         and first == winner
         and cut.has(second)
@@ -338,7 +338,7 @@ fn compare(edit rng: Rng, vocabulary: Vocabulary, max_words: Size) -> Str {
     }
   }
 
-  decided = contenders.decide(said(spoken.join(" "))) catch rejection {
+  decided = contenders.decide(said(written.join(" "))) catch rejection {
     if rejection is :ambiguous(ambiguous) {
       expect ambiguous.readings is [first, second]
         and first != second
@@ -425,8 +425,8 @@ fn has_cut_reading(options: [List<Command>], best: [Command], focus: Text?) -> B
   false
 }
 
-fn check_is_reading(reading: [Command], options: [List<Command>], spoken: [Text]) {
-  expect reading.flat_map(command => command.words) == plain_words(spoken)
+fn check_is_reading(reading: [Command], options: [List<Command>], written: [Text]) {
+  expect reading.flat_map(command => command.words) == plain_words(written)
   var start = 0
   for place, command in reading {
     expect command.place == place and options[start].has(Command { ..command, place: 0 })
@@ -437,11 +437,11 @@ fn check_is_reading(reading: [Command], options: [List<Command>], spoken: [Text]
 fn check_is_best(
   reading: [Command],
   options: [List<Command>],
-  spoken: [Text],
+  written: [Text],
   focus: Text?,
   best: Tally,
 ) {
-  check_is_reading(reading, options, spoken)
+  check_is_reading(reading, options, written)
   expect focused_words(reading, focus) == best.focused_words
 }
 
@@ -449,48 +449,48 @@ fn check_is_best(
 fn Vocabulary.long_utterance(self, edit rng: Rng, commands: [Command]) -> List<Text> {
   favorites = List.filled_by(3, _ => rng.choice(commands)?.words else ["go"])
   size = 20 + rng.below(81)
-  var spoken = List<Text>()
+  var written = List<Text>()
   loop {
     words = @speak(edit rng, favorites[rng.below(3)])
-    if spoken.size + words.size > size { break }
-    spoken.extend(words)
+    if written.size + words.size > size { break }
+    written.extend(words)
   }
 
-  if rng.below(4) == 0 and not spoken.is_empty() {
-    spoken[rng.below(spoken.size)] = ["go", "one", "hundred", "and"][rng.below(4)]
+  if rng.below(4) == 0 and not written.is_empty() {
+    written[rng.below(written.size)] = ["go", "one", "hundred", "and"][rng.below(4)]
   }
 
-  spoken
+  written
 }
 
 fn compare_long(edit rng: Rng, vocabulary: Vocabulary) -> Str {
   (contenders, commands) = vocabulary.random_desk(edit rng)
-  spoken = vocabulary.punctuate(edit rng, vocabulary.long_utterance(edit rng, commands))
-  options = options_in(spoken, commands)
+  written = vocabulary.punctuate(edit rng, vocabulary.long_utterance(edit rng, commands))
+  options = options_in(written, commands)
   tallies = tally_readings(options, contenders.focus)
   best = tallies[options.size] else {
     understood = tallies.find_last_where(tally => tally is not none)
-    expect contenders.decide(said(spoken.join(" "))) fails :unmatched(report)
+    expect contenders.decide(said(written.join(" "))) fails :unmatched(report)
       and understood == report.understood
     return "unmatched"
   }
 
-  decided = contenders.decide(said(spoken.join(" "))) catch :ambiguous(report) {
+  decided = contenders.decide(said(written.join(" "))) catch :ambiguous(report) {
     [first, second] = report.readings else panic("a report has two readings")
     expect first != second
-    check_is_best(first, options, spoken, contenders.focus, best)
+    check_is_best(first, options, written, contenders.focus, best)
     if best.readings == 2 {
-      check_is_best(second, options, spoken, contenders.focus, best)
+      check_is_best(second, options, written, contenders.focus, best)
       return "ambiguous"
     }
 
-    check_is_reading(second, options, spoken)
+    check_is_reading(second, options, written)
     expect is_cut(second, first, contenders.focus)
     return "cut"
   }
 
   expect best.readings == 1
-  check_is_best(decided, options, spoken, contenders.focus, best)
+  check_is_best(decided, options, written, contenders.focus, best)
   expect not has_cut_reading(options, decided, contenders.focus)
   "accepted"
 }

@@ -1,6 +1,6 @@
 fn found(sources: [NameSource], text: Str) -> List<Text> {
   Names(sources)
-    .search(speech.words("open {text}"), 1).found
+    .search(speech.keys_in("open {text}"), 1).found
     .map(name => "{name.value} to {name.end}")
 }
 

@@ -3,7 +3,7 @@ import scan { ParseError, Scanner }
 import ./speech
 
 pub type Pattern =
-  | word(Text)
+  | word(key: Text)
   | number(slot: Text, low: Int, high: Int)
   | name(slot: Text, list: Text)
   | text(slot: Text)

@@ -52,8 +52,8 @@ pub fn spelling(word: Str) -> Text {
 
 spec fn is_mark(byte: u8) -> Bool { byte is '.' | ',' | ';' | ':' | '?' | '!' }
 
-// Splits text into words that can be compared with `==`, and passes over the lone marks.
-pub fn words(text: Str) -> List<Text> { unicode.words(text).filter_map(word => key(word)) }
+// Splits text into words and returns their keys, passing over the lone marks.
+pub fn keys_in(text: Str) -> List<Text> { unicode.words(text).filter_map(word => key(word)) }
 
 // The words as they were written, with their capitals, accents and marks, and the lone marks too.
 pub fn written_words(text: Str) -> List<Text> { unicode.words(text).map(word => "{word}") }
@@ -63,42 +63,42 @@ pub data Number { value: Int, end: Size }
 
 // Returns every number that begins at `start`. "twenty one" gives both 20 and 21, since "one" might
 // begin the next command.
-pub fn numbers_at(spoken: [Text], start: Size) -> List<Number> {
+pub fn numbers_at(keys: [Text], start: Size) -> List<Number> {
   claim every number in result { number.end > start }
 
-  word = spoken.get(start) else return []
-  if word == "zero" { return [Number { value: 0, end: start + 1 }] }
-  if word.parse_digits(10) is some(value) and value <= max_number {
+  first = keys.get(start) else return []
+  if first == "zero" { return [Number { value: 0, end: start + 1 }] }
+  if first.parse_digits(10) is some(value) and value <= max_number {
     return [Number { value, end: start + 1 }]
   }
 
-  positive_numbers_at(spoken, start, all_scales)
+  positive_numbers_at(keys, start, all_scales)
 }
 
 // For a proof, a number is whatever `numbers_at` finds.
-pub spec fn is_number_at(spoken: [Text], start: Size, number: Number) -> Bool {
-  numbers_at(spoken, start) returns _ and numbers_at(spoken, start).has(number)
+pub spec fn is_number_at(keys: [Text], start: Size, number: Number) -> Bool {
+  numbers_at(keys, start) returns _ and numbers_at(keys, start).has(number)
 }
 
 // Finds the numbers that use only these scales, which are in falling order.
-fn positive_numbers_at(spoken: [Text], start: Size, scales: [Scale]) -> List<Number> {
+fn positive_numbers_at(keys: [Text], start: Size, scales: [Scale]) -> List<Number> {
   claim every number in result { number.end > start }
   claim terminates
 
-  scale = scales.first() else return below_hundred_at(spoken, start)
+  scale = scales.first() else return below_hundred_at(keys, start)
   var found = List<Number>()
 
   // allow(deep-input): there are only three scales
-  for count in positive_numbers_at(spoken, start, scales[1..]) {
+  for count in positive_numbers_at(keys, start, scales[1..]) {
     found.push(count)
 
     // "twelve hundred" is a number, but "twelve hundred thousand" isn't.
-    if spoken.get(count.end) != scale.word or count.value >= 1000 { continue }
+    if keys.get(count.end) != scale.word or count.value >= 1000 { continue }
     round = Number { value: count.value * scale.value, end: count.end + 1 }
     found.push(round)
 
-    rest_start = if spoken.get(round.end) == "and" { round.end + 1 } else { round.end }
-    for rest in positive_numbers_at(spoken, rest_start, scales[1..]) {
+    rest_start = if keys.get(round.end) == "and" { round.end + 1 } else { round.end }
+    for rest in positive_numbers_at(keys, rest_start, scales[1..]) {
       if rest.value < scale.value {
         found.push(Number { value: round.value + rest.value, end: rest.end })
       }
@@ -108,15 +108,15 @@ fn positive_numbers_at(spoken: [Text], start: Size, scales: [Scale]) -> List<Num
   found
 }
 
-fn below_hundred_at(spoken: [Text], start: Size) -> List<Number> {
-  word = spoken.get(start) else return []
-  if below_twenty.find(word) is some(value) and value > 0 {
+fn below_hundred_at(keys: [Text], start: Size) -> List<Number> {
+  first = keys.get(start) else return []
+  if below_twenty.find(first) is some(value) and value > 0 {
     return [Number { value, end: start + 1 }]
   }
 
-  round = 20 + 10 * (tens.find(word) else return [])
+  round = 20 + 10 * (tens.find(first) else return [])
   var found: List<Number> = [Number { value: round, end: start + 1 }]
-  if spoken.get(start + 1) is some(next)
+  if keys.get(start + 1) is some(next)
       and below_twenty.find(next) is some(unit)
       and 1 <= unit <= 9 {
     found.push(Number { value: round + unit, end: start + 2 })

@@ -1,17 +1,19 @@
 import random
 import ./numerals
 
-expect words("  Open\tREADME \u{a0}Cafe\u{301} ") == ["open", "readme", "café"]
-expect words(" ").is_empty()
-expect words("A. b, c; d: e? f! g?!...") == ["a", "b", "c", "d", "e", "f", "g"]
-expect words("... a , ?! b - .") == ["a", "b", "-"]
-expect words(".env, Main.py. 1,200 a.) a… a。") == [".env", "main.py", "1,200", "a.)", "a…", "a。"]
+expect keys_in("  Open\tREADME \u{a0}Cafe\u{301} ") == ["open", "readme", "café"]
+expect keys_in(" ").is_empty()
+expect keys_in("A. b, c; d: e? f! g?!...") == ["a", "b", "c", "d", "e", "f", "g"]
+expect keys_in("... a , ?! b - .") == ["a", "b", "-"]
+
+expect keys_in(".env, Main.py. 1,200 a.) a… a。")
+  == [".env", "main.py", "1,200", "a.)", "a…", "a。"]
 
 // A Greek question mark isn't a mark, though its key is a semicolon.
-expect words("a\u{37e} \u{37e}.") == ["a;", ";"]
+expect keys_in("a\u{37e} \u{37e}.") == ["a;", ";"]
 
 fn values(text: Str) -> List<Int> {
-  numbers_at(words(text), 0).map(number => number.value).sorted()
+  numbers_at(keys_in(text), 0).map(number => number.value).sorted()
 }
 
 expect values("zero five") == [0]
@@ -48,9 +50,9 @@ fn spell(number: Int, joiner: Str) -> Text {
 }
 
 fn reads_back(value: Int, joiner: Str) -> Bool {
-  spoken = words("line {spell(value, joiner)}")
-  numbers_at(spoken, 1).filter(number => number.end == spoken.size)
-    == [Number { value, end: spoken.size }]
+  keys = keys_in("line {spell(value, joiner)}")
+  numbers_at(keys, 1).filter(number => number.end == keys.size)
+    == [Number { value, end: keys.size }]
 }
 
 type Speakable = Int where 0 <= it <= 999_999_999
@@ -64,13 +66,13 @@ test "so does every small number" {
 }
 
 // The numbers that are found are just those that the first few words say, once each.
-fn check_against_model(spoken: [Text]) {
+fn check_against_model(keys: [Text]) {
   var expected = List<Number>()
-  for end in 1..=spoken.size {
-    if numerals.value_of(spoken[..end]) is some(value) { expected.push(Number { value, end }) }
+  for end in 1..=keys.size {
+    if numerals.value_of(keys[..end]) is some(value) { expected.push(Number { value, end }) }
   }
 
-  expect numbers_at(spoken, 0).sorted_by(number => number.end) == expected
+  expect numbers_at(keys, 0).sorted_by(number => number.end) == expected
 }
 
 const number_words: List<Text> = [
@@ -90,16 +92,16 @@ test "nor is a long number with a word added, changed or left out" {
     var value = 0
     for _ in 0..1 + rng.below(9) { value = 10 * value + rng.below(2) * rng.below(10) }
     ways = numerals.spellings(value)
-    var spoken = words(ways[rng.below(ways.size)])
-    check_against_model(spoken)
+    var keys = keys_in(ways[rng.below(ways.size)])
+    check_against_model(keys)
 
-    (at, stray) = (rng.below(spoken.size), number_words[rng.below(number_words.size)])
+    (at, stray) = (rng.below(keys.size), number_words[rng.below(number_words.size)])
     match rng.below(3) {
-      0 => spoken.insert(at + 1, stray)
-      1 => spoken[at] = stray
-      else => spoken.remove(at)
+      0 => keys.insert(at + 1, stray)
+      1 => keys[at] = stray
+      else => keys.remove(at)
     }
 
-    check_against_model(spoken)
+    check_against_model(keys)
   }
 }

@@ -11,32 +11,32 @@ pub data Dictation { text: Text, word_count: Size, end: Size }
 // Marks by themselves count for more than nothing, and less than a word.
 pub fn Dictation.half_words(self) -> Size { max(2 * @word_count, 1) }
 
-// `written` is all that the recognizer wrote, split at whitespace. `words` are for comparing, and
-// leave out the lone marks, so only a text slot ever sees those. `spellings` are the same words,
-// for messages. `places` says where each word is in `written`. Each dictation is found just once,
-// however many rules ask for it.
+// `written` is all that the recognizer wrote, split at whitespace. Each of its words that isn't a
+// lone mark has a key for comparing, a spelling for a message's `words`, and a place in `written`.
+// So only a text slot ever sees a lone mark. Each dictation is found just once, however many rules
+// ask for it.
 pub type Utterance {
   pub readonly written: List<Text>,
-  pub readonly words: List<Text>,
+  pub readonly keys: List<Text>,
   pub readonly spellings: List<Text>,
   places: List<Size>,
   dictations: List<Dictation?>,
 }
-  claim are_words_of(@written, @words, @places)
-  claim @spellings.size == @words.size
+  claim are_keys_of(@written, @keys, @places)
+  claim @spellings.size == @keys.size
     and every i, place in @places { @spellings[i] == speech.spelling(@written[place]) }
-  claim @dictations.size == @words.size + 1
+  claim @dictations.size == @keys.size + 1
   claim every start in 0..@dictations.size {
     every dictation: Dictation {
-      (@dictations[start] == dictation) == is_dictation(@written, @words, @places, start, dictation)
+      (@dictations[start] == dictation) == is_dictation(@written, @keys, @places, start, dictation)
     }
   }
 
-// The words are the keys of all that's written, apart from the lone marks, once each and in order.
-spec fn are_words_of(written: [Text], words: [Text], places: [Size]) -> Bool {
-  places.size == words.size
+// These are the keys of all that's written, apart from the lone marks, once each and in order.
+spec fn are_keys_of(written: [Text], keys: [Text], places: [Size]) -> Bool {
+  places.size == keys.size
     and every i, place in places {
-      place < written.size and speech.key(written[place]) == words[i]
+      place < written.size and speech.key(written[place]) == keys[i]
     }
     and every j in 0..places.size {
       every i in 0..j { places[i] < places[j] }
@@ -47,16 +47,15 @@ spec fn are_words_of(written: [Text], words: [Text], places: [Size]) -> Bool {
 pub fn Utterance.new(take written: List<Text>) -> Utterance {
   claim result.written == old written
 
-  var words = List<Text>(), places = List<Size>()
+  var keys = List<Text>(), places = List<Size>()
   for place, word in written {
-    words.push(speech.key(word) else continue)
+    keys.push(speech.key(word) else continue)
     places.push(place)
   }
 
   spellings = places.map(place => speech.spelling(written[place]))
-  dictations =
-    List.filled_by(words.size + 1, start => find_dictation(written, words, places, start))
-  Utterance { written, words, spellings, places, dictations }
+  dictations = List.filled_by(keys.size + 1, start => find_dictation(written, keys, places, start))
+  Utterance { written, keys: keys, spellings, places, dictations }
 }
 
 // The words from `start` up to `end`, and the lone marks between them.
@@ -74,42 +73,42 @@ pub fn Utterance.dictation_at(self, start: Size) -> read Dictation? {
 }
 
 pub spec fn Utterance.has_dictation(self, start: Size, dictation: Dictation) -> Bool {
-  is_dictation(@written, @words, @places, start, dictation)
+  is_dictation(@written, @keys, @places, start, dictation)
 }
 
 // It stops only at the first "unquote" or the end. Its text is all that was written between the
 // word before it and there.
 spec fn is_dictation(
   written: [Text],
-  words: [Text],
+  keys: [Text],
   places: [Size],
   start: Size,
   dictation: Dictation,
 ) -> Bool {
   stop = start + dictation.word_count
-  if stop > words.size or places.size != words.size { return false }
+  if stop > keys.size or places.size != keys.size { return false }
 
   first = if start == 0 { 0 } else { places[start - 1] + 1 }
   after_last = places.get(stop) else written.size
   first < after_last <= written.size
-    and every i in start..stop { words[i] != "unquote" }
+    and every i in start..stop { keys[i] != "unquote" }
     and dictation.text == written[first..after_last].join(" ")
-    and if stop == words.size {
+    and if stop == keys.size {
       dictation.end == if places.has(written.size - 1) { stop } else { stop + 1 }
     } else {
-      words[stop] == "unquote" and dictation.end == stop + 1
+      keys[stop] == "unquote" and dictation.end == stop + 1
     }
 }
 
-fn find_dictation(written: [Text], words: [Text], places: [Size], start: Size) -> Dictation? {
-  rest = words[start..]
+fn find_dictation(written: [Text], keys: [Text], places: [Size], start: Size) -> Dictation? {
+  rest = keys[start..]
   word_count = rest.find(closing_word) else rest.size
   stop = start + word_count
   first = if start == 0 { 0 } else { places[start - 1] + 1 }
   taken = written[first..(places.get(stop) else written.size)]
   if taken.is_empty() { return none }
 
-  ends_at_last_word = stop == words.size and places.last() == written.size - 1
+  ends_at_last_word = stop == keys.size and places.last() == written.size - 1
   Dictation {
     text: taken.join(" "),
     word_count,

@@ -91,13 +91,13 @@ proof fn found_reading_is_real(
   spoken: Utterance,
 ) {
   require contenders.is_summed_up_by(found, spoken)
-  require chain.covers(phrases_of(found), indexes, spoken.words.size)
+  require chain.covers(phrases_of(found), indexes, spoken.keys.size)
   claim every index in indexes { index < found.size }
   claim contenders.is_reading(picked(found, indexes), spoken)
   claim focused_words(picked(found, indexes)) == chain.score(phrases_of(found), indexes)
 
-  indexes_are_in_range(phrases_of(found), indexes, spoken.words.size)
-  same_phrases_score_alike(phrases_of(found), indexes, picked(found, indexes), spoken.words.size)
+  indexes_are_in_range(phrases_of(found), indexes, spoken.keys.size)
+  same_phrases_score_alike(phrases_of(found), indexes, picked(found, indexes), spoken.keys.size)
 }
 
 proof fn real_reading_is_found_or_tied(
@@ -112,9 +112,9 @@ proof fn real_reading_is_found_or_tied(
   spec phrases = phrases_of(found)
   spec first = reading.map(candidate => first_stand_in(found, candidate))
   spec second = reading.map(candidate => last_stand_in(found, candidate))
-  claim chain.covers(phrases, first, spoken.words.size)
+  claim chain.covers(phrases, first, spoken.keys.size)
     and chain.score(phrases, first) == focused_words(reading)
-  claim chain.covers(phrases, second, spoken.words.size)
+  claim chain.covers(phrases, second, spoken.keys.size)
     and chain.score(phrases, second) == focused_words(reading)
   claim first != second or picked(found, first) == reading
   claim every place, candidate in reading { phrases.get(first[place]) == candidate.phrase }
@@ -124,8 +124,8 @@ proof fn real_reading_is_found_or_tied(
       or found.get(first_stand_in(found, candidate)) == candidate
   }
 
-  same_phrases_score_alike(phrases, first, reading, spoken.words.size)
-  same_phrases_score_alike(phrases, second, reading, spoken.words.size)
+  same_phrases_score_alike(phrases, first, reading, spoken.keys.size)
+  same_phrases_score_alike(phrases, second, reading, spoken.keys.size)
 }
 
 // Its phrases don't overlap.

@@ -42,7 +42,7 @@ pub spec fn is_filled_from(
       spoken.has_dictation(first, dictation)
         and dictation.text == string
         and start <= first
-        and min(dictation.end, spoken.words.size) <= end
+        and min(dictation.end, spoken.keys.size) <= end
     }
   }
 }
@@ -51,7 +51,7 @@ spec fn is_listed(value: Str, grammar: Grammar, spoken: Utterance) -> Bool {
   any list_name: Text {
     grammar.lists.get(list_name) is some(list) and any start: Size {
       any name: Name {
-        list.value.has_at(spoken.words, start, name) and name.value == value
+        list.value.has_at(spoken.keys, start, name) and name.value == value
       }
     }
   }
