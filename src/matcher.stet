@@ -17,12 +17,14 @@ pub type SlotValue = number(Int) | string(Str)
 pub data Slot { name: Str, value: SlotValue }
 
 // The slots are sorted by name, so parses that mean the same are equal. `end` is the position after
-// the last word, and `dictated` is how much is in text slots, in half words.
+// the last word, and `dictated` is how much is in text slots, in half words. While a rule is being
+// matched, `has_final_marks` keeps a second text slot from taking those marks again.
 pub type Parse {
   pub readonly rule: Str,
   pub readonly slots: List<Slot>,
   pub readonly end: Size,
   pub readonly dictated: Size,
+  pub readonly has_final_marks: Bool = false,
 }
   claim every j in 0..@slots.size {
     every i in 0..j { @slots[i].name <= @slots[j].name }
@@ -83,19 +85,19 @@ pub fn parses_at(
     if rule.needs_focus and not has_focus { continue }
     empty = Parse { rule: rule.name, slots: [], end: start, dictated: 0 }
     matched = advance(rule.pattern.value, [empty], grammar, spoken, edit budget)
-    keep_all(edit found, ending_by(spoken.keys.size, matched), edit budget)
+    keep_all(edit found, finished(matched), edit budget)
   }
 
   proof only_the_fewest_are_kept(found, grammar, has_focus, spoken, start)
   found
 }
 
-// A phrase has the same words whether or not it dictates the marks after the last of them.
-fn ending_by(word_count: Size, take parses: List<Parse>) -> List<Parse> {
+// A whole phrase has the same words whether or not it dictates the final marks.
+fn finished(take parses: List<Parse>) -> List<Parse> {
   from parses
-  claim carries_on(old parses, result, (before, after) => ends_by(word_count, before, after))
+  claim carries_on(old parses, result, (before, after) => is_finished(before, after))
 
-  for edit parse in parses { parse.end = min(parse.end, word_count) }
+  for edit parse in parses { parse.has_final_marks = false }
   parses
 }
 
@@ -192,7 +194,7 @@ fn after_word(key: Text, parses: [Parse], keys: [Text], edit budget: Budget) -> 
   for at, parse in parses {
     invariant every i in 0..at {
       if keys.get(parses[i].end) == key {
-        has_stepped(longer, parses[i], none, parses[i].end + 1, 0)
+        has_stepped(longer, parses[i], none, parses[i].end + 1, 0, false)
       }
     }
 
@@ -223,7 +225,7 @@ fn after_number(
 
   var longer = List<Parse>()
   for at, parse in parses {
-    if parse.end > keys.size { continue }  // A text slot took the final marks.
+    if parse.has_final_marks { continue }  // No word is left, so this takes no steps.
     numbers = speech.numbers_at(keys, parse.end)
     budget.spend(allocation_steps * (numbers.size + 1))
     budget.spend(long_word_steps(keys[parse.end..].first_items(1)))
@@ -234,7 +236,9 @@ fn after_number(
 
       invariant every i in 0..at {
         every earlier: Number {
-          if speech.is_number_at(keys, parses[i].end, earlier) and low <= earlier.value <= high {
+          if not parses[i].has_final_marks
+              and speech.is_number_at(keys, parses[i].end, earlier)
+              and low <= earlier.value <= high {
             has_taken_number(longer, parses[i], slot, earlier)
           }
         }
@@ -273,7 +277,6 @@ fn after_name(
       }
     }
 
-    if parse.end > keys.size { continue }  // A text slot took the final marks.
     search = list.search(keys, parse.end)
     budget.spend(search_steps * search.words_read)
     budget.spend(long_word_steps(keys[parse.end..].first_items(search.words_read)))
@@ -302,29 +305,51 @@ fn after_text(slot: Str, parses: [Parse], spoken: Utterance, edit budget: Budget
 
     invariant every i in 0..at {
       every dictation: Dictation {
-        if spoken.has_dictation(parses[i].end, dictation) {
+        if not parses[i].has_final_marks and spoken.has_dictation(parses[i].end, dictation) {
           has_taken_text(longer, parses[i], slot, dictation)
         }
       }
     }
 
+    if parse.has_final_marks { continue }
     dictation = spoken.dictation_at(parse.end) else continue
-    keep(
-      edit longer,
-      parse.filling(slot, :string(dictation.text), dictation.end, dictation.half_words()),
-      edit budget,
+    next = parse.filling(
+      slot,
+      :string(dictation.text),
+      dictation.end,
+      dictation.half_words(),
+      dictation.has_final_marks,
     )
+    keep(edit longer, next, edit budget)
   }
 
   longer
 }
 
-fn Parse.filling(self, slot: Str, value: SlotValue, end: Size, dictated: Size = 0) -> Parse {
-  claim is_step(self, result, Slot { name: slot, value }, end, dictated)
+fn Parse.filling(
+  self,
+  slot: Str,
+  value: SlotValue,
+  end: Size,
+  dictated: Size = 0,
+  takes_marks: Bool = false,
+) -> Parse {
+  claim is_step(self, result, Slot { name: slot, value }, end, dictated, takes_marks)
 
   var slots = @slots
   slots.insert(@slots.partition_point(other => other.name < slot), Slot { name: slot, value })
-  Parse { rule: @rule, slots, end, dictated: @dictated + dictated }
+  Parse {
+    rule: @rule,
+    slots,
+    end,
+    dictated: @dictated + dictated,
+    has_final_marks: @has_final_marks or takes_marks,
+  }
+}
+
+// Whatever can follow one of these parses can follow the other.
+fn Parse.stops_with(self, other: Parse) -> Bool {
+  @end == other.end and @has_final_marks == other.has_final_marks
 }
 
 inline fn keep_all(edit parses: List<Parse>, take more: List<Parse>, edit budget: Budget)
@@ -345,8 +370,8 @@ inline fn keep_all(edit parses: List<Parse>, take more: List<Parse>, edit budget
   for parse in take more { keep(edit parses, parse, edit budget) }
 }
 
-// Adds a parse unless it's already there, or is crowded out. It displaces any that end at the same
-// word and dictate more.
+// Adds a parse unless it's already there, or is crowded out. It displaces any that stop at the same
+// place and dictate more.
 fn keep(edit parses: List<Parse>, take parse: Parse, edit budget: Budget) fails OverBudget {
   proved require is_tidy(parses)
   claim is_tidy(parses)
@@ -356,19 +381,23 @@ fn keep(edit parses: List<Parse>, take parse: Parse, edit budget: Budget) fails 
   }
 
   claim every end: Size {
-    every dictated: Size {
-      if is_crowded_out(old parses, end, dictated) { is_crowded_out(parses, end, dictated) }
+    every has_marks: Bool {
+      every dictated: Size {
+        if is_crowded_out(old parses, end, has_marks, dictated) {
+          is_crowded_out(parses, end, has_marks, dictated)
+        }
+      }
     }
   }
 
   claim if succeeds { accounts_for(parses, old parse) }
 
   budget.spend(allocation_steps + (parses.size + parse.slots.size) / 4 + parse.long_value_steps())
-  if parses.first_where(other => other.end == parse.end) is some(rival) {
+  if parses.first_where(other => other.stops_with(parse)) is some(rival) {
     if rival.dictated < parse.dictated { return }
     if rival.dictated > parse.dictated {
-      parses.retain(other => other.end != parse.end)
-    } else if parses.count(other => other.end == parse.end) >= 2 or rival == parse {
+      parses.retain(other => not other.stops_with(parse))
+    } else if parses.count(other => other.stops_with(parse)) >= 2 or rival == parse {
       return
     }
   }

@@ -28,6 +28,8 @@ pub spec fn is_parse_at(
 ) -> Bool {
   opaque
 
+  claim if result { not parse.has_final_marks }
+
   any rule in grammar.rules.value {
     (has_focus or not rule.needs_focus) and matches_rule(rule, start, parse, grammar, spoken)
   }
@@ -43,13 +45,17 @@ spec fn matches_rule(
   empty = Parse { rule: rule.name, slots: [], end: start, dictated: 0 }
   any matched: Parse {
     matches_pattern(rule.pattern.value, empty, matched, grammar, spoken)
-      and ends_by(spoken.keys.size, matched, parse)
+      and is_finished(matched, parse)
   }
 }
 
-// `after` is `before`, but doesn't end past the last word.
-spec fn ends_by(word_count: Size, before: Parse, after: Parse) -> Bool {
-  is_step(before, after, none, min(before.end, word_count), 0)
+// `after` is `before`, but no longer says whether it has the final marks.
+spec fn is_finished(before: Parse, after: Parse) -> Bool {
+  after.rule == before.rule
+    and after.slots == before.slots
+    and after.end == before.end
+    and after.dictated == before.dictated
+    and not after.has_final_marks
 }
 
 // The pattern matches the words that come next after `before`, and makes it into `after`.
@@ -94,7 +100,7 @@ spec fn matches_parts(
 }
 
 spec fn matches_word(key: Text, before: Parse, after: Parse, keys: [Text]) -> Bool {
-  keys.get(before.end) == key and is_step(before, after, none, before.end + 1, 0)
+  keys.get(before.end) == key and is_step(before, after, none, before.end + 1, 0, false)
 }
 
 spec fn matches_number(
@@ -105,22 +111,36 @@ spec fn matches_number(
   after: Parse,
   keys: [Text],
 ) -> Bool {
-  any number: Number {
+  not before.has_final_marks and any number: Number {
     speech.is_number_at(keys, before.end, number)
       and low <= number.value <= high
-      and is_step(before, after, Slot { name: slot, value: :number(number.value) }, number.end, 0)
+      and is_step(
+        before,
+        after,
+        Slot { name: slot, value: :number(number.value) },
+        number.end,
+        0,
+        false,
+      )
   }
 }
 
 spec fn matches_name(slot: Str, list: Names, before: Parse, after: Parse, keys: [Text]) -> Bool {
   any name: Name {
     list.has_at(keys, before.end, name)
-      and is_step(before, after, Slot { name: slot, value: :string(name.value) }, name.end, 0)
+      and is_step(
+        before,
+        after,
+        Slot { name: slot, value: :string(name.value) },
+        name.end,
+        0,
+        false,
+      )
   }
 }
 
 spec fn matches_text(slot: Str, before: Parse, after: Parse, spoken: Utterance) -> Bool {
-  any dictation: Dictation {
+  not before.has_final_marks and any dictation: Dictation {
     spoken.has_dictation(before.end, dictation)
       and is_step(
         before,
@@ -128,16 +148,25 @@ spec fn matches_text(slot: Str, before: Parse, after: Parse, spoken: Utterance) 
         Slot { name: slot, value: :string(dictation.text) },
         dictation.end,
         if dictation.word_count == 0 { 1 } else { 2 * dictation.word_count },
+        dictation.has_final_marks,
       )
   }
 }
 
 // `after` is `before`, carried on to `end`, and with one more slot if one was filled. It puts
-// `dictated` more half words into text slots.
-spec fn is_step(before: Parse, after: Parse, filled: Slot?, end: Int, dictated: Int) -> Bool {
+// `dictated` more half words into text slots, and may take the final marks.
+spec fn is_step(
+  before: Parse,
+  after: Parse,
+  filled: Slot?,
+  end: Int,
+  dictated: Int,
+  takes_marks: Bool,
+) -> Bool {
   after.rule == before.rule
     and after.end == end
     and after.dictated == before.dictated + dictated
+    and after.has_final_marks == (before.has_final_marks or takes_marks)
     and match filled {
       some(slot) => after.slots == with_slot(before.slots, slot)
       none => after.slots == before.slots
@@ -168,18 +197,22 @@ spec fn carries_on(parses: [Parse], longer: [Parse], leads_to: fn(Parse, Parse) 
 
 // The parse was kept, or else others were that make it needless.
 pub spec fn accounts_for(parses: [Parse], parse: Parse) -> Bool {
-  parses.has(parse) or is_crowded_out(parses, parse.end, parse.dictated)
+  parses.has(parse) or is_crowded_out(parses, parse.end, parse.has_final_marks, parse.dictated)
 }
 
-// Of the parses that end here, one dictates fewer words than this, or two dictate just as many.
-spec fn is_crowded_out(parses: [Parse], end: Int, dictated: Int) -> Bool {
+// Of the parses that stop here, one dictates fewer words than this, or two dictate just as many.
+spec fn is_crowded_out(parses: [Parse], end: Int, has_marks: Bool, dictated: Int) -> Bool {
   any first in parses {
-    first.end == end
+    stops_at(first, end, has_marks)
       and (first.dictated < dictated
         or (first.dictated == dictated and any second in parses {
-          first != second and second.end == end and second.dictated == dictated
+          first != second and stops_at(second, end, has_marks) and second.dictated == dictated
         }))
   }
+}
+
+spec fn stops_at(parse: Parse, end: Int, has_marks: Bool) -> Bool {
+  parse.end == end and parse.has_final_marks == has_marks
 }
 
 // The parse was kept, or else two others were that end at the same word.
@@ -199,9 +232,11 @@ pub spec fn has_no_repeats(parses: [Parse]) -> Bool {
   }
 }
 
-// No parse is there twice, and none dictates more than another that ends at the same word.
+// No parse is there twice, and none dictates more than another that stops at the same place.
 spec fn is_tidy(parses: [Parse]) -> Bool {
   has_no_repeats(parses) and every first in parses {
-    every second in parses { first.end != second.end or first.dictated == second.dictated }
+    every second in parses {
+      if stops_at(first, second.end, second.has_final_marks) { first.dictated == second.dictated }
+    }
   }
 }

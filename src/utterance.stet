@@ -4,9 +4,9 @@ import ./speech
 const closing_word = "unquote"
 
 // What a text slot takes. `word_count` leaves out its lone marks. `end` is the position after its
-// last word, or after its "unquote". If it takes the marks that follow the utterance's last word,
-// `end` is one further, so that the next slot can't take them again.
-pub data Dictation { text: Text, word_count: Size, end: Size }
+// last word, or after its "unquote". The *final marks* are the lone marks that follow the
+// utterance's last word.
+pub data Dictation { text: Text, word_count: Size, end: Size, has_final_marks: Bool }
 
 // Marks by themselves count for more than nothing, and less than a word.
 pub fn Dictation.half_words(self) -> Size { max(2 * @word_count, 1) }
@@ -93,8 +93,9 @@ spec fn is_dictation(
   first < after_last <= written.size
     and every i in start..stop { keys[i] != "unquote" }
     and dictation.text == written[first..after_last].join(" ")
+    and dictation.has_final_marks == (stop == keys.size and not places.has(written.size - 1))
     and if stop == keys.size {
-      dictation.end == if places.has(written.size - 1) { stop } else { stop + 1 }
+      dictation.end == stop
     } else {
       keys[stop] == "unquote" and dictation.end == stop + 1
     }
@@ -108,10 +109,11 @@ fn find_dictation(written: [Text], keys: [Text], places: [Size], start: Size) ->
   taken = written[first..(places.get(stop) else written.size)]
   if taken.is_empty() { return none }
 
-  ends_at_last_word = stop == keys.size and places.last() == written.size - 1
+  is_closed = stop < keys.size
   Dictation {
     text: taken.join(" "),
     word_count,
-    end: if ends_at_last_word { stop } else { stop + 1 },
+    end: if is_closed { stop + 1 } else { stop },
+    has_final_marks: not is_closed and places.last() != written.size - 1,
   }
 }

@@ -42,7 +42,7 @@ pub spec fn is_filled_from(
       spoken.has_dictation(first, dictation)
         and dictation.text == string
         and start <= first
-        and min(dictation.end, spoken.keys.size) <= end
+        and dictation.end <= end
     }
   }
 }

@@ -4,22 +4,43 @@
 part of matcher
 
 // `longer` accounts for this parse, taken one step further.
-spec fn has_stepped(longer: [Parse], parse: Parse, filled: Slot?, end: Int, dictated: Int) -> Bool {
-  is_crowded_out(longer, end, parse.dictated + dictated)
-    or any next in longer { is_step(parse, next, filled, end, dictated) }
+spec fn has_stepped(
+  longer: [Parse],
+  parse: Parse,
+  filled: Slot?,
+  end: Int,
+  dictated: Int,
+  takes_marks: Bool,
+) -> Bool {
+  is_crowded_out(longer, end, parse.has_final_marks or takes_marks, parse.dictated + dictated)
+    or any next in longer { is_step(parse, next, filled, end, dictated, takes_marks) }
 }
 
 spec fn has_taken_number(longer: [Parse], parse: Parse, slot: Str, number: Number) -> Bool {
-  has_stepped(longer, parse, Slot { name: slot, value: :number(number.value) }, number.end, 0)
+  has_stepped(
+    longer,
+    parse,
+    Slot { name: slot, value: :number(number.value) },
+    number.end,
+    0,
+    false,
+  )
 }
 
 spec fn has_taken_name(longer: [Parse], parse: Parse, slot: Str, name: Name) -> Bool {
-  has_stepped(longer, parse, Slot { name: slot, value: :string(name.value) }, name.end, 0)
+  has_stepped(longer, parse, Slot { name: slot, value: :string(name.value) }, name.end, 0, false)
 }
 
 spec fn has_taken_text(longer: [Parse], parse: Parse, slot: Str, dictation: Dictation) -> Bool {
   filled = Slot { name: slot, value: :string(dictation.text) }
-  has_stepped(longer, parse, filled, dictation.end, dictation.half_words())
+  has_stepped(
+    longer,
+    parse,
+    filled,
+    dictation.end,
+    dictation.half_words(),
+    dictation.has_final_marks,
+  )
 }
 
 proof fn step_hides_nothing(
@@ -30,14 +51,17 @@ proof fn step_hides_nothing(
   filled: Slot?,
   end: Int,
   dictated: Int,
+  takes_marks: Bool,
 ) {
   about accounts_for(parses, before),
-    is_step(before, after, filled, end, dictated),
+    is_step(before, after, filled, end, dictated, takes_marks),
     accounts_for(longer, after)
 
-  require accounts_for(parses, before), is_step(before, after, filled, end, dictated)
+  require accounts_for(parses, before), is_step(before, after, filled, end, dictated, takes_marks)
   require every parse in parses {
-    if parse.end == before.end { has_stepped(longer, parse, filled, after.end, dictated) }
+    if stops_at(parse, before.end, before.has_final_marks) {
+      has_stepped(longer, parse, filled, after.end, dictated, takes_marks)
+    }
   }
 
   claim accounts_for(longer, after)
