@@ -54,13 +54,20 @@ pub fn choose(phrases: [Phrase], word_count: Size) -> Choice {
     every rival: List<Size> { not covers(phrases, rival, word_count) }
   }
 
-  bests = best_of_each_prefix(phrases, word_count)
+  is_focused = phrases.map(phrase => phrase.is_focused)
+  bests = best_of_each_prefix(phrases, is_focused, word_count)
+  prove every reading: List<Size> {
+    scored_words(phrases, is_focused, reading) == score(phrases, reading)
+  } by {
+    focused_phrases_score(phrases, is_focused, reading)
+  }
+
   prove every rival: List<Size> {
     if covers(phrases, rival, word_count) {
       accounts_for(bests[word_count], rival, score(phrases, rival), false)
     }
   } by {
-    no_reading_is_missed(phrases, bests, rival, word_count)
+    no_reading_is_missed(phrases, is_focused, bests, rival, word_count)
   }
 
   best = bests[word_count] else return :unmatched(
@@ -83,41 +90,43 @@ pub fn reading_with_any(phrases: [Phrase], is_wanted: [Bool], word_count: Size) 
   if not is_wanted.has(true) { return none }
 
   // If only the wanted phrases score, the best reading has one whenever any reading does.
-  scored = List.filled_by(phrases.size, i => Phrase { ..phrases[i], is_focused: is_wanted[i] })
-  bests = best_of_each_prefix(scored, word_count)
+  bests = best_of_each_prefix(phrases, is_wanted, word_count)
   prove every reading: List<Size> {
     if covers(phrases, reading, word_count) and has_any(reading, is_wanted) {
       bests[word_count] is some(best) and best.score > 0
     }
   } by {
-    only_wanted_phrases_score(phrases, is_wanted, scored, reading, word_count)
-    no_reading_is_missed(scored, bests, reading, word_count)
+    only_wanted_phrases_score(phrases, is_wanted, reading, word_count)
+    no_reading_is_missed(phrases, is_wanted, bests, reading, word_count)
   }
 
   best = try bests[word_count]
-  proof only_wanted_phrases_score(phrases, is_wanted, scored, best.reading, word_count)
+  proof only_wanted_phrases_score(phrases, is_wanted, best.reading, word_count)
   if best.score > 0 { best.reading } else { none }
 }
 
 // The best reading of some words, and another with the same score if there is one.
 data Best { score: Int, reading: List<Size>, tie: List<Size>? }
 
-// Item n of the result is about the first n words.
-fn best_of_each_prefix(phrases: [Phrase], word_count: Size) -> List<Best?> {
-  claim result.size == word_count + 1 and is_settled(phrases, result)
+// Item n of the result is about the first n words. Here a reading scores for the words of each
+// phrase that `is_scored` picks.
+fn best_of_each_prefix(phrases: [Phrase], is_scored: [Bool], word_count: Size) -> List<Best?> {
+  claim result.size == word_count + 1 and is_settled(phrases, is_scored, result)
 
   var bests: List<Best?> = [Best { score: 0, reading: [], tie: none }]
-  while bests.size <= word_count { bests.push(next_best(phrases, bests)) }
+  while bests.size <= word_count { bests.push(next_best(phrases, is_scored, bests)) }
 
   bests
 }
 
 // Finds the best reading of one more word than the last of `bests` has.
-fn next_best(phrases: [Phrase], bests: [Best?]) -> Best? {
-  proved require every end in 0..bests.size { is_sound(phrases, bests[end], end) }
-  claim is_sound(phrases, result, bests.size)
+fn next_best(phrases: [Phrase], is_scored: [Bool], bests: [Best?]) -> Best? {
+  proved require every end in 0..bests.size { is_sound(phrases, is_scored, bests[end], end) }
+  claim is_sound(phrases, is_scored, result, bests.size)
   claim every index, phrase in phrases {
-    if phrase.end == bests.size { has_tried(result, bests[phrase.start], phrase, index) }
+    if phrase.end == bests.size {
+      has_tried(result, bests[phrase.start], phrase, is_scored, index)
+    }
   }
 
   var best: Best? = none
@@ -126,22 +135,22 @@ fn next_best(phrases: [Phrase], bests: [Best?]) -> Best? {
     invariant if best is some(leader) { leader.reading.last() is some(last) and last < index }
 
     if phrase.end == bests.size and bests[phrase.start] is some(prefix) {
-      best = better(best, prefix.followed_by(phrases, index))
+      best = better(best, prefix.followed_by(phrases, is_scored, index))
     }
   }
 
   best
 }
 
-fn Best.followed_by(self, phrases: [Phrase], index: Size) -> Best {
+fn Best.followed_by(self, phrases: [Phrase], is_scored: [Bool], index: Size) -> Best {
   require index < phrases.size
-  claim if is_sound(phrases, self, phrases[index].start) {
-    is_sound(phrases, result, phrases[index].end)
+  claim if is_sound(phrases, is_scored, self, phrases[index].start) {
+    is_sound(phrases, is_scored, result, phrases[index].end)
   }
 
   phrase = phrases[index]
   Best {
-    score: if phrase.is_focused { @score + phrase.end - phrase.start } else { @score },
+    score: if is_scored[index] { @score + phrase.end - phrase.start } else { @score },
     reading: @reading + [index],
     tie: @tie.map(tie => tie + [index]),
   }
@@ -155,15 +164,22 @@ fn better(take so_far: Best?, take challenger: Best) -> Best {
 
 // The rest of this file is the proof of `choose` and `reading_with_any`.
 
+spec fn scored_words(phrases: [Phrase], is_scored: [Bool], reading: [Size]) -> Int {
+  last = reading.last() else return 0
+  phrase = phrases.get(last) else return 0
+  words = if is_scored.get(last) == true { phrase.end - phrase.start } else { 0 }
+  scored_words(phrases, is_scored, reading[..reading.size - 1]) + words
+}
+
 // The readings in `best` are real, and have its score.
-spec fn is_sound(phrases: [Phrase], best: Best?, word_count: Int) -> Bool {
+spec fn is_sound(phrases: [Phrase], is_scored: [Bool], best: Best?, word_count: Int) -> Bool {
   found = best else return true
   covers(phrases, found.reading, word_count)
-    and score(phrases, found.reading) == found.score
+    and scored_words(phrases, is_scored, found.reading) == found.score
     and if found.tie is some(tie) {
       tie != found.reading
         and covers(phrases, tie, word_count)
-        and score(phrases, tie) == found.score
+        and scored_words(phrases, is_scored, tie) == found.score
     }
 }
 
@@ -176,50 +192,67 @@ spec fn accounts_for(best: Best?, rival: [Size], rival_score: Int, is_rival_tied
 }
 
 // `best` accounts for `prefix` followed by this phrase.
-spec fn has_tried(best: Best?, prefix: Best?, phrase: Phrase, index: Size) -> Bool {
+spec fn has_tried(
+  best: Best?,
+  prefix: Best?,
+  phrase: Phrase,
+  is_scored: [Bool],
+  index: Size,
+) -> Bool {
   before = prefix else return true
-  focused_words = if phrase.is_focused { phrase.end - phrase.start } else { 0 }
-  accounts_for(best, before.reading + [index], before.score + focused_words, before.tie is not none)
+  words = if is_scored.get(index) == true { phrase.end - phrase.start } else { 0 }
+  accounts_for(best, before.reading + [index], before.score + words, before.tie is not none)
 }
 
-spec fn is_settled(phrases: [Phrase], bests: [Best?]) -> Bool {
+spec fn is_settled(phrases: [Phrase], is_scored: [Bool], bests: [Best?]) -> Bool {
   bests.size >= 1
     and accounts_for(bests[0], [], 0, false)
-    and every end in 0..bests.size { is_sound(phrases, bests[end], end) }
+    and every end in 0..bests.size { is_sound(phrases, is_scored, bests[end], end) }
     and every index: Size {
       if phrases.get(index) is some(phrase) and phrase.end < bests.size {
-        has_tried(bests[phrase.end], bests[phrase.start], phrase, index)
+        has_tried(bests[phrase.end], bests[phrase.start], phrase, is_scored, index)
       }
     }
 }
 
-proof fn no_reading_is_missed(phrases: [Phrase], bests: [Best?], rival: [Size], word_count: Size) {
-  require is_settled(phrases, bests), word_count < bests.size
+proof fn no_reading_is_missed(
+  phrases: [Phrase],
+  is_scored: [Bool],
+  bests: [Best?],
+  rival: [Size],
+  word_count: Size,
+) {
+  require is_settled(phrases, is_scored, bests), word_count < bests.size
   claim if covers(phrases, rival, word_count) {
-    accounts_for(bests[word_count], rival, score(phrases, rival), false)
+    accounts_for(bests[word_count], rival, scored_words(phrases, is_scored, rival), false)
   }
 
   if covers(phrases, rival, word_count) and rival.last() is some(last) {
-    no_reading_is_missed(phrases, bests, rival[..rival.size - 1], phrases[last].start)
+    no_reading_is_missed(phrases, is_scored, bests, rival[..rival.size - 1], phrases[last].start)
   }
 }
 
 proof fn only_wanted_phrases_score(
   phrases: [Phrase],
   is_wanted: [Bool],
-  scored: [Phrase],
   reading: [Size],
   word_count: Int,
 ) {
-  require is_wanted.size == phrases.size, scored.size == phrases.size
-  require every i, phrase in phrases { scored[i] == Phrase { ..phrase, is_focused: is_wanted[i] } }
-  claim covers(scored, reading, word_count) == covers(phrases, reading, word_count)
-  claim score(scored, reading) >= 0
+  claim scored_words(phrases, is_wanted, reading) >= 0
   claim if covers(phrases, reading, word_count) {
-    (score(scored, reading) > 0) == has_any(reading, is_wanted)
+    (scored_words(phrases, is_wanted, reading) > 0) == has_any(reading, is_wanted)
   }
 
   if reading.last() is some(last) and phrases.get(last) is some(phrase) {
-    only_wanted_phrases_score(phrases, is_wanted, scored, reading[..reading.size - 1], phrase.start)
+    only_wanted_phrases_score(phrases, is_wanted, reading[..reading.size - 1], phrase.start)
+  }
+}
+
+proof fn focused_phrases_score(phrases: [Phrase], is_focused: [Bool], reading: [Size]) {
+  require is_focused == phrases.map(phrase => phrase.is_focused)
+  claim scored_words(phrases, is_focused, reading) == score(phrases, reading)
+
+  if not reading.is_empty() {
+    focused_phrases_score(phrases, is_focused, reading[..reading.size - 1])
   }
 }
