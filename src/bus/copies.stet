@@ -3,11 +3,11 @@ part of bus
 
 // The tools come first, so no observer takes the room for a tool's copy.
 fn Bus.send_copies(edit self, batch: Batch, spoken: Utterance, edit room: Int) {
-  phrases = phrases_of(batch.commands, spoken)
+  excerpts = excerpts_of(batch.commands, spoken)
   subscribers = @contenders.tools.map((name, grammar) => (Client.tool(name), grammar))
     + @observers.map((id, grammar) => (Client.observer(id), grammar))
   for (client, grammar) in subscribers {
-    commands = copies_for(client, grammar.value, batch.commands, phrases) catch _ {
+    commands = copies_for(client, grammar.value, batch.commands, excerpts) catch _ {
       @outboxes.count_missed(client)
       continue
     }
@@ -18,20 +18,26 @@ fn Bus.send_copies(edit self, batch: Batch, spoken: Utterance, edit room: Int) {
   }
 }
 
-// For a copy, each command's words are matched by themselves. The lone marks that end an utterance
-// are among them only if they fill one of the command's slots.
-fn phrases_of(commands: [Command], spoken: Utterance) -> List<Utterance> {
-  var phrases = List<Utterance>(), start = 0
+// For a copy, each command's words are matched by themselves. The last command's may include the
+// utterance's final marks.
+fn excerpts_of(commands: [Command], spoken: Utterance) -> List<Utterance> {
+  var excerpts = List<Utterance>(), start = 0
   for command in commands {
     end = start + command.words.size
-    has_final_marks = end == spoken.keys.size
-      and spoken.dictation_at(end) is some(marks)
-      and command.slots.any((_, value) => value is :string(text) and text == marks.text)
-    phrases.push(if has_final_marks { spoken.rest(start) } else { spoken.excerpt(start, end) })
+    has_final_marks = end == spoken.keys.size and seems_to_dictate_final_marks(command, spoken)
+    excerpts.push(if has_final_marks { spoken.rest(start) } else { spoken.excerpt(start, end) })
     start = end
   }
 
-  phrases
+  excerpts
+}
+
+// This is a guess, since a command doesn't say how its slots were filled. It's true if a slot's
+// value equals the final marks, even if that value came from a name or from earlier marks. Clients
+// can see the difference, so README.md gives it as the rule.
+fn seems_to_dictate_final_marks(command: Command, spoken: Utterance) -> Bool {
+  spoken.dictation_at(spoken.keys.size) is some(marks)
+    and command.slots.any((_, value) => value is :string(text) and text == marks.text)
 }
 
 // A client is interested in other tools' commands whose words are one of its own phrases.
@@ -39,12 +45,12 @@ fn copies_for(
   client: Client,
   grammar: Grammar,
   commands: [Command],
-  phrases: [Utterance],
+  excerpts: [Utterance],
 ) -> List<Command> {
   var budget = Budget()
   commands.filter(
     command => client != :tool(command.tool)
-      and matcher.has_phrase(grammar, phrases[command.place], edit budget)
+      and matcher.has_phrase(grammar, excerpts[command.place], edit budget)
   )
 }
 
