@@ -16,7 +16,7 @@ import ./speech
 import ./utterance { Utterance }
 
 // Each role has places of its own, so that observers can't keep a tool out.
-const max_per_role = 64
+pub const max_per_role = 64
 
 pub type Bus {
   contenders: Contenders = Contenders {},

@@ -1,13 +1,9 @@
 // What one client has sent, and the worker has yet to take.
+import ./memory { max_bytes_when_short }
 import ./protocol { Hello }
 
 pub const max_line_size = 1 << 20
 const max_waiting = 1000
-
-// An observer's place matters to nobody else, so it gets less of the memory.
-const max_observer_bytes = 1 << 20
-const max_other_bytes = 4 << 20
-const max_bytes_when_short = 64 << 10
 
 // A line is dropped if there's no memory to keep it.
 pub type Arrival = hello(Hello) | line(List<u8>) | dropped_line | leave
@@ -30,7 +26,7 @@ pub type Inbox {
 }
 
 pub fn Inbox.new(now: Int, take hello: Hello) -> Inbox {
-  max_bytes = if hello.role is :observer { max_observer_bytes } else { max_other_bytes }
+  max_bytes = memory.max_waiting_bytes(hello.role)
   Inbox { waiting: Deque.of([Waiting { place: now, arrival: :hello(hello) }]), max_bytes }
 }
 
