@@ -36,7 +36,7 @@ pub type Bus {
     }
   }
   // What's queued stays queued, in order, until its own client takes it or leaves.
-  claim every method except [leave, take_output, sign_off] { @outboxes.extends(old @outboxes) }
+  claim every method except [take_queued, leave] { @outboxes.extends(old @outboxes) }
 
 pub fn Bus.new() -> Bus { Bus {} }
 
@@ -114,28 +114,12 @@ fn check_room(connected: Size, kind: Str) fails Error {
   }
 }
 
-pub fn Bus.leave(edit self, client: Client) {
-  claim if client is not :tool(_) { @is_same_for_tools(old self) }
+pub fn Bus.has_queued(self, client: Client) -> Bool { @outboxes.has_messages(client) }
 
-  // The client's own grammar and outbox go, and nothing else does.
-  claim @grammar_of(client) is none and @has_same_grammars_except_for(old self, client)
-  claim not @outboxes.is_open(client) and @outboxes.is_same_except_for(old @outboxes, client)
-  claim @contenders.focus == old @contenders.focus
-
-  @outboxes.close(client)
-  match client {
-    :tool(name) => @contenders.tools.swap_remove(name)
-    :observer(id) => @observers.swap_remove(id)
-    :recognizer(_) => {}
-  }
-}
-
-pub fn Bus.has_output(self, client: Client) -> Bool { @outboxes.has_output(client) }
-
-pub fn Bus.take_output(edit self, client: Client) -> Text {
+pub fn Bus.take_queued(edit self, client: Client) -> Text {
   // The client gets all that was waiting for it, and none of that is left to be sent again.
   claim (old @outboxes).waiting(client).is_prefix_of(result.bytes)
-  claim any Outboxes.take_output(_, owner) returned lines { owner == client and lines == result }
+  claim any Outboxes.take_messages(_, owner) returned lines { owner == client and lines == result }
   claim @outboxes.waiting(client).is_empty()
 
   // Nothing else changes, so it doesn't matter to the tools how fast an observer reads.
@@ -143,21 +127,27 @@ pub fn Bus.take_output(edit self, client: Client) -> Text {
   claim identical(@contenders, old @contenders) and identical(@observers, old @observers)
   claim if client is not :tool(_) { @is_same_for_tools(old self) }
 
-  @outboxes.take_output(client)
+  @outboxes.take_messages(client)
 }
 
-// Takes the client's output as it leaves, so that nothing can be queued in between.
-pub fn Bus.sign_off(edit self, client: Client) -> Text {
+// Returns what was still in the client's outbox, so that nothing can be queued after that's taken.
+pub fn Bus.leave(edit self, client: Client) -> Text {
   claim (old @outboxes).waiting(client).is_prefix_of(result.bytes)
-  claim any Outboxes.take_output(_, owner) returned lines { owner == client and lines == result }
+  claim any Outboxes.take_messages(_, owner) returned lines { owner == client and lines == result }
 
-  // In all else, it's like any other way of leaving.
+  // The client's own grammar and outbox go, and nothing else does.
   claim if client is not :tool(_) { @is_same_for_tools(old self) }
   claim @grammar_of(client) is none and @has_same_grammars_except_for(old self, client)
   claim not @outboxes.is_open(client) and @outboxes.is_same_except_for(old @outboxes, client)
   claim @contenders.focus == old @contenders.focus
 
-  unsent = @take_output(client)
-  @leave(client)
+  unsent = @take_queued(client)
+  @outboxes.close(client)
+  match client {
+    :tool(name) => @contenders.tools.swap_remove(name)
+    :observer(id) => @observers.swap_remove(id)
+    :recognizer(_) => {}
+  }
+
   unsent
 }

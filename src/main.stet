@@ -23,8 +23,8 @@ claim never uses Bus.hand_out except [Bus.hear]
 claim never uses Bus.hear except [Bus.handle]
 
 // It's taken only to be sent, and none of it is left when its client leaves.
-claim never uses Outboxes.take_output except [worker.send_outbox, worker.sign_off]
-claim never uses Outboxes.close except [worker.sign_off]
+claim never uses Outboxes.take_messages except [worker.send_outbox, worker.dismiss]
+claim never uses Outboxes.close except [worker.dismiss]
 claim never uses Board.take_output except [talk.send_output]
 
 // A request with a field of the wrong size never reaches the bus, so it changes nothing.

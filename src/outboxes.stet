@@ -1,5 +1,5 @@
 // The messages that each client has yet to be sent. They stay here while its socket is full, so a
-// slow one delays nobody else.
+// slow one delays nobody else. worker.stet says how they go on from here.
 import ./protocol { Message, Missed }
 
 const max_backlog = 256 << 10  // A client with this many bytes waiting is behind.
@@ -12,7 +12,7 @@ data Outbox { lines: Frozen<Text> = Frozen.of(""), missed: Int = 0 }
 
 pub type Outboxes { by_client: Map<Client, Outbox> }
   // A line keeps its place until it's taken, or its client leaves.
-  claim every method except [close, take_output] { @extends(old self) }
+  claim every method except [close, take_messages] { @extends(old self) }
   claim every method except [open, close] {
     every client: Client { @is_open(client) == (old self).is_open(client) }
   }
@@ -106,14 +106,14 @@ pub fn Outboxes.count_missed(edit self, client: Client) {
   @by_client[client].missed += 1
 }
 
-pub fn Outboxes.has_output(self, client: Client) -> Bool {
+pub fn Outboxes.has_messages(self, client: Client) -> Bool {
   claim result == (not @waiting(client).is_empty() or @missed(client) != 0)
 
   outbox = @by_client[client]
   not outbox.lines.value.is_empty() or outbox.missed != 0
 }
 
-pub fn Outboxes.take_output(edit self, client: Client) -> Text {
+pub fn Outboxes.take_messages(edit self, client: Client) -> Text {
   // Each line is taken once, in order. Only a count of those that were missed may follow them.
   spec queued = (old self).waiting(client)
   claim result.bytes == queued or any count: Int {

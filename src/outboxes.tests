@@ -19,8 +19,8 @@ test "copies are dropped from 256 KiB on, and each is reported once" {
     `{"type":"missed","count":2}` + "\n"
   }
 
-  expect outboxes.take_output(client) == backlog.line() + rest
-  expect not outboxes.has_output(client)
+  expect outboxes.take_messages(client) == backlog.line() + rest
+  expect not outboxes.has_messages(client)
 }
 
 test "copies are dropped once they've used up their room" {
@@ -32,6 +32,6 @@ test "copies are dropped once they've used up their room" {
     outboxes.inform(client, message, edit room)
   }
 
-  expect clients.map(client => outboxes.take_output(client))
+  expect clients.map(client => outboxes.take_messages(client))
     == [message.line(), message.line(), `{"type":"missed","count":1}` + "\n"]
 }

@@ -20,7 +20,7 @@ pub const options: listener.Options = listener.Options {
 // However the connection ends, even in a panic, its client leaves the bus.
 unique type Member { link: LinkId } cleanup Board.close(link)
 
-fn join(socket: net.Conn, line: [u8], tokens: config.Tokens?) -> Member fails Error {
+fn admit(socket: net.Conn, line: [u8], tokens: config.Tokens?) -> Member fails Error {
   request = protocol.parse_request(line)
 
   // To a hello, `over_limit` would mean that there's no room for the client.
@@ -44,18 +44,18 @@ fn check_token(socket: net.Conn, hello: Hello, tokens: config.Tokens) fails Erro
 pub fn handle_connection(edit connection: listener.Connection, tokens: config.Tokens?) {
   // Unless its connection broke, a client that joined is sent all of its output.
   claim if not (fails :aborted) {
-    after join(_, _, _) returned _ { Board.is_finished returned true }
+    after admit(_, _, _) returned _ { Board.is_finished returned true }
   }
 
   connection.mark_idle()
   first_line = connection.read_line(max_hello_size)
-  member = join(connection.socket, first_line, tokens) catch e {
+  member = admit(connection.socket, first_line, tokens) catch e {
     return connection.send(Message.error(e).line())
   }
 
   serve(edit connection, member.link) catch reason {
     if reason is not :aborted {
-      sign_off(edit connection, member.link) catch _ { fail listener.EndReason.aborted }
+      wind_down(edit connection, member.link) catch _ { fail listener.EndReason.aborted }
     }
 
     fail reason
@@ -106,7 +106,7 @@ pub fn wake_all_at_shutdown() {
 }
 
 // The client's requests are answered first, and it's sent all that's queued for it until then.
-fn sign_off(edit connection: listener.Connection, link: LinkId) {
+fn wind_down(edit connection: listener.Connection, link: LinkId) {
   claim if succeeds { Board.is_finished(link) returned true }
 
   Board.hang_up(link)

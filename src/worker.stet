@@ -1,5 +1,17 @@
 // Carries out what the clients send, one thing at a time and in the order that it arrived. It has a
 // thread of its own, so the connections go on reading however long a request takes.
+//
+// A client's way in and out has three layers: its connection, this worker, and the bus.
+//
+//   Coming in    talk.admit opens a link, and then answer_hello calls Bus.join.
+//   Being sent   send_outbox moves Bus.take_queued to the link, for talk.send_output to write.
+//   Going out    talk.wind_down hangs up the link, and then dismiss calls Bus.leave.
+//
+// So output waits in two places. An *outbox* is part of the bus, which only this thread can touch,
+// so that one change to a draft can queue all of an utterance's commands, or none. A *link* is in
+// the switchboard, which the connections share, and holds only output that can't be taken back.
+// Output moves there after each turn. But while a client's socket is full it stays in the outbox,
+// unless a reply has to follow it, and that's how the bus can tell that the client is behind.
 import tasks
 import server/listener
 import ./bus { Bus }
@@ -16,14 +28,16 @@ pub fn run() {
   while turn_ready.wait_for_item(() => Board.next_turn()) is :ok(turn) {
     if turn is :arrival(link, arrival) { take_turn(edit bus, edit clients, link, arrival) }
     for link, client in clients {
-      if bus.has_output(client) and not Board.is_full(link) { send_outbox(edit bus, link, client) }
+      if bus.has_queued(client) and not Board.is_full(link) { send_outbox(edit bus, link, client) }
     }
   }
 }
 
 fn take_turn(edit bus: Bus, edit clients: Map<LinkId, Client>, link: LinkId, arrival: Arrival) {
   match arrival {
-    :hello(hello) => if join(edit bus, link, hello) is some(client) { clients[link] = client }
+    :hello(hello) => if answer_hello(edit bus, link, hello) is some(client) {
+      clients[link] = client
+    }
 
     // The connections have only a few seconds left, in which to send what's been accepted.
     :line(_) | :dropped_line if listener.is_stopping() => {}
@@ -33,13 +47,13 @@ fn take_turn(edit bus: Bus, edit clients: Map<LinkId, Client>, link: LinkId, arr
     }
     :dropped_line => send_reply(edit bus, link, clients[link], :error(short_of_memory))
     :leave => {
-      sign_off(edit bus, link, clients[link])
+      dismiss(edit bus, link, clients[link])
       clients.swap_remove(link)
     }
   }
 }
 
-fn join(edit bus: Bus, link: LinkId, hello: Hello) -> Client? {
+fn answer_hello(edit bus: Bus, link: LinkId, hello: Hello) -> Client? {
   client = bus.join(hello) catch e {
     Board.finish(link, Message.error(e).line())
     return none
@@ -50,13 +64,13 @@ fn join(edit bus: Bus, link: LinkId, hello: Hello) -> Client? {
 }
 
 // Other tools may already have their shares of an utterance that's still in this outbox.
-fn sign_off(edit bus: Bus, link: LinkId, client: Client) {
-  claim before Bus.sign_off(_, owner) { owner == client }
-  claim Bus.sign_off called
-  claim after Bus.sign_off(_, _) returned lines { Board.finish(link, lines) called }
+fn dismiss(edit bus: Bus, link: LinkId, client: Client) {
+  claim before Bus.leave(_, owner) { owner == client }
+  claim Bus.leave called
+  claim after Bus.leave(_, _) returned lines { Board.finish(link, lines) called }
   claim Board.finish.calls.size <= 1
 
-  Board.finish(link, bus.sign_off(client))
+  Board.finish(link, bus.leave(client))
 }
 
 // A request that fails, panics or runs out of memory leaves only its draft half changed.
@@ -87,12 +101,12 @@ fn send_reply(edit bus: Bus, link: LinkId, client: Client, reply: Message) {
 
 fn send_outbox(edit bus: Bus, link: LinkId, client: Client) {
   // It always looks, and takes whatever it finds.
-  claim Bus.has_output returned false or Bus.take_output called
+  claim Bus.has_queued returned false or Bus.take_queued called
 
   // What's taken is this client's own, and is all given to its link, once.
-  claim before Bus.take_output(_, owner) { owner == client }
-  claim after Bus.take_output(_, _) returned lines { Board.deliver(link, lines) called }
+  claim before Bus.take_queued(_, owner) { owner == client }
+  claim after Bus.take_queued(_, _) returned lines { Board.deliver(link, lines) called }
   claim Board.deliver.calls.size <= 1
 
-  if bus.has_output(client) { Board.deliver(link, bus.take_output(client)) }
+  if bus.has_queued(client) { Board.deliver(link, bus.take_queued(client)) }
 }
