@@ -37,8 +37,13 @@ pub type Bus {
   }
   // What's queued stays queued, in order, until its own client takes it or leaves.
   claim every method except [take_queued, leave] { @outboxes.extends(old @outboxes) }
+  claim every method except [join, leave] {
+    every client: Client { @is_connected(client) == (old self).is_connected(client) }
+  }
 
 pub fn Bus.new() -> Bus { Bus {} }
+
+pub spec fn Bus.is_connected(self, client: Client) -> Bool { @outboxes.is_open(client) }
 
 // These are all that an utterance's verdict depends on: the tools' grammars and outboxes, and the
 // focus.
@@ -75,7 +80,8 @@ pub fn Bus.join(edit self, hello: Hello) -> Client fails Error {
   // A newcomer displaces nobody.
   claim @contenders.focus == old @contenders.focus
   claim if succeeds {
-    not (old @outboxes).is_open(result)
+    not (old self).is_connected(result)
+      and @is_connected(result)
       and @outboxes.is_same_except_for(old @outboxes, result)
       and @has_same_grammars_except_for(old self, result)
   }

@@ -17,6 +17,7 @@ data Waiting { place: Int, arrival: Arrival }
 
 // A client is flooding from when it reaches its limit until the worker has caught up with it.
 pub type Inbox {
+  opened_by: ProofOnly<Hello>,
   waiting: Deque<Waiting>,
   unfinished_line: List<u8> = [],
   bytes_dropped: Int = 0,  // from the unfinished line
@@ -24,10 +25,20 @@ pub type Inbox {
   bytes: Int = 0,
   is_flooding: Bool = false,
 }
+  // It holds no hello but the one that opened it.
+  claim every item in @waiting {
+    if item.arrival is :hello(hello) { hello == @opened_by }
+  }
+
+pub spec fn Inbox.hello(self) -> Hello { @opened_by }
 
 pub fn Inbox.new(now: Int, take hello: Hello) -> Inbox {
   max_bytes = memory.max_waiting_bytes(hello.role)
-  Inbox { waiting: Deque.of([Waiting { place: now, arrival: :hello(hello) }]), max_bytes }
+  Inbox {
+    opened_by: proof_only(hello),
+    waiting: Deque.of([Waiting { place: now, arrival: :hello(hello) }]),
+    max_bytes,
+  }
 }
 
 fn Inbox.size(self) -> Int { @bytes + @unfinished_line.size }
@@ -75,6 +86,8 @@ fn Inbox.end_line(edit self, now: Int) {
 }
 
 pub fn Inbox.add(edit self, now: Int, take arrival: Arrival) {
+  proved require arrival is not :hello(_)
+
   @bytes += arrival.size()
   @waiting.push_back(Waiting { place: now, arrival })
 }

@@ -27,6 +27,12 @@ claim never uses Outboxes.take_messages except [worker.send_outbox, worker.dismi
 claim never uses Outboxes.close except [worker.dismiss]
 claim never uses Board.take_output except [talk.send_output]
 
+// It's sent only by way of these, which pair each client with its own link and connection.
+claim never uses worker.send_outbox except [worker.Worker.take_turn, worker.Worker.send_outboxes]
+claim never uses worker.dismiss except [worker.Worker.take_turn]
+claim never uses Bus.join except [worker.Worker.take_turn]
+claim never uses talk.send_output except [talk.handle_connection]
+
 // A request with a field of the wrong size never reaches the bus, so it changes nothing.
 claim before Bus.handle(_, _, request, _) { Request.check_sizes(request) returned _ }
 

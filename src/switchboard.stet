@@ -51,6 +51,24 @@ pub type Switchboard { links: Map<LinkId, Link> = Map(), clock: Int = 0, has_dra
   claim every method except [link, take_output, close] {
     every id: LinkId { @keeps_output(old self, id) }
   }
+  // Only the worker adds to it.
+  claim every method except [link, deliver, finish] {
+    every id: LinkId { @gains_no_output(old self, id) }
+  }
+  // A link keeps the hello that opened it, and its id is never used for another.
+  claim every method except [link] {
+    @clock >= old @clock and every id, link in @links {
+      match (old @links).get(id) {
+        some(earlier) => link.inbox.hello() == earlier.inbox.hello()
+        none => id.number > old @clock
+      }
+    }
+  }
+
+spec fn Switchboard.gains_no_output(self, earlier: Switchboard, id: LinkId) -> Bool {
+  link = @links.get(id) else return true
+  link.output.is_empty() or (earlier.links.has(id) and link.output == earlier.links[id].output)
+}
 
 spec fn Switchboard.keeps_output(self, earlier: Switchboard, id: LinkId) -> Bool {
   link = earlier.links.get(id) else return true
@@ -74,6 +92,8 @@ fn Switchboard.tick(edit self) -> Int {
 // These are for a connection.
 
 pub fn Switchboard.open(edit self, take hello: Hello) -> LinkId {
+  claim result.number > old @clock and @links[result].inbox.hello() == old hello
+
   now = @tick()
   id = LinkId { number: now }
   @links[id] = Link { inbox: Inbox(now, hello) }
@@ -144,6 +164,9 @@ pub fn Switchboard.wake_links(self) {
 // These are for the worker.
 
 pub fn Switchboard.next_turn(edit self) -> Turn? {
+  // A hello comes with its own link.
+  claim if result is some(:arrival(id, :hello(hello))) { hello == @links[id].inbox.hello() }
+
   if replace(edit @has_drained, false) { return :drained }
 
   // Until its connection has tried to send this, there's no telling whether a client is behind.
@@ -195,6 +218,7 @@ pub fn Switchboard.is_full(self, id: LinkId) -> Bool { @link(id).is_full }
 
 pub fn Switchboard.deliver(edit self, id: LinkId, lines: Str) {
   claim @links[id].is_closed or @links[id].output == (old self).links[id].output + lines
+  claim every other: LinkId { other == id or @gains_no_output(old self, other) }
 
   edit link = @link(id)
   if not link.is_closed { link.output.add(lines) }
@@ -204,6 +228,7 @@ pub fn Switchboard.deliver(edit self, id: LinkId, lines: Str) {
 // Delivers a link's last lines. It gets no more turns.
 pub fn Switchboard.finish(edit self, id: LinkId, lines: Str) {
   claim (old self).links[id].is_closed or @links[id].output == (old self).links[id].output + lines
+  claim every other: LinkId { other == id or @gains_no_output(old self, other) }
 
   @deliver(id, lines)
   @link(id).is_finished = true

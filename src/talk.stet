@@ -21,6 +21,8 @@ pub const options: listener.Options = listener.Options {
 unique type Member { link: LinkId } cleanup Board.close(link)
 
 fn admit(socket: net.Conn, line: [u8], tokens: config.Tokens?) -> Member fails Error {
+  claim before Board.open(hello) { protocol.parse_request(line) returned :hello(hello) }
+
   request = protocol.parse_request(line)
 
   // To a hello, `over_limit` would mean that there's no room for the client.
@@ -46,6 +48,10 @@ pub fn handle_connection(edit connection: listener.Connection, tokens: config.To
   claim if not (fails :aborted) {
     after admit(_, _, _) returned _ { Board.is_finished returned true }
   }
+
+  // It opens one link, and sends no other's output.
+  claim Board.open.calls.size <= 1
+  claim before Board.take_output(link) { Board.open returned link }
 
   connection.mark_idle()
   first_line = connection.read_line(max_hello_size)
@@ -123,6 +129,7 @@ fn has_news(link: LinkId) -> Bool { Board.has_output(link) or Board.is_finished(
 fn send_output(edit connection: listener.Connection, link: LinkId) {
   // What's taken is this link's own, and is all given to its connection, once and in order.
   claim before Board.take_output(id) { id == link }
+  claim before Net.write_some(socket, _) { socket == (old connection).socket }
   claim before Net.write_some(_, bytes) {
     any Board.take_output(_) returned taken { bytes == taken.value.bytes }
   }

@@ -23,33 +23,71 @@ import ./switchboard { Board, LinkId, turn_ready }
 
 const short_of_memory = Error { code: :over_limit, message: "the broker is short of memory" }
 
+// The bus, and the client that each link joined it as.
+type Worker { bus: Bus = Bus(), clients: Map<LinkId, Client> = Map() }
+  // No two links have the same client, even when a tool comes back under its old name.
+  claim every _, client in @clients { @bus.is_connected(client) }
+  claim every link, client in @clients {
+    every other: LinkId { other == link or @clients.get(other) != client }
+  }
+  claim every method except [take_turn] { @clients == old @clients }
+
 pub fn run() {
-  var bus = Bus(), clients = Map<LinkId, Client>()
+  // An arrival is taken as coming from the link that the switchboard gave with it.
+  claim before Worker.take_turn(_, link, arrival) {
+    Board.next_turn returned some(:arrival(link, arrival))
+  }
+
+  var worker = Worker {}
   while turn_ready.wait_for_item(() => Board.next_turn()) is :ok(turn) {
-    if turn is :arrival(link, arrival) { take_turn(edit bus, edit clients, link, arrival) }
-    for link, client in clients {
-      if bus.has_queued(client) and not Board.is_full(link) { send_outbox(edit bus, link, client) }
-    }
+    if turn is :arrival(link, arrival) { worker.take_turn(link, arrival) }
+    worker.send_outboxes()
   }
 }
 
-fn take_turn(edit bus: Bus, edit clients: Map<LinkId, Client>, link: LinkId, arrival: Arrival) {
+fn Worker.take_turn(edit self, link: LinkId, arrival: Arrival) {
+  // A link gets its client from its own hello, and keeps it until it leaves.
+  claim every other: LinkId {
+    other == link or @clients.get(other) == (old @clients).get(other)
+  }
+
+  claim before Bus.join(_, hello) { arrival == :hello(hello) }
+  claim match arrival {
+    :hello(_) => every Bus.join(_, _) returned client { @clients.get(link) == client }
+      and (Bus.join returned _ or @clients.get(link) == (old @clients).get(link))
+    :line(_) | :dropped_line => @clients.get(link) == (old @clients).get(link)
+    :leave => not @clients.has(link)
+  }
+
+  // An outbox goes only to its own client's link.
+  claim before send_outbox(_, to, client) { (old @clients).get(to) == client }
+  claim before dismiss(_, to, client) { (old @clients).get(to) == client }
+
   match arrival {
-    :hello(hello) => if answer_hello(edit bus, link, hello) is some(client) {
-      clients[link] = client
+    :hello(hello) => if answer_hello(edit @bus, link, hello) is some(client) {
+      @clients[link] = client
     }
 
     // The connections have only a few seconds left, in which to send what's been accepted.
     :line(_) | :dropped_line if listener.is_stopping() => {}
     :line(line) => {
-      reply = carry_out(edit bus, clients[link], line) catch e { :error(e) }
-      send_reply(edit bus, link, clients[link], reply)
+      reply = carry_out(edit @bus, @clients[link], line) catch e { :error(e) }
+      send_reply(edit @bus, link, @clients[link], reply)
     }
-    :dropped_line => send_reply(edit bus, link, clients[link], :error(short_of_memory))
+    :dropped_line => send_reply(edit @bus, link, @clients[link], :error(short_of_memory))
     :leave => {
-      dismiss(edit bus, link, clients[link])
-      clients.swap_remove(link)
+      dismiss(edit @bus, link, @clients[link])
+      @clients.swap_remove(link)
     }
+  }
+}
+
+fn Worker.send_outboxes(edit self) {
+  // An outbox goes only to its own client's link.
+  claim before send_outbox(_, to, client) { (old @clients).get(to) == client }
+
+  for link, client in @clients {
+    if @bus.has_queued(client) and not Board.is_full(link) { send_outbox(edit @bus, link, client) }
   }
 }
 
@@ -76,6 +114,7 @@ fn dismiss(edit bus: Bus, link: LinkId, client: Client) {
 // A request that fails, panics or runs out of memory leaves only its draft half changed.
 fn carry_out(edit bus: Bus, client: Client, line: [u8]) -> Message fails Error {
   claim if fails { identical(bus, old bus) }
+  claim every other: Client { bus.is_connected(other) == (old bus).is_connected(other) }
 
   (changed, reply) = tasks.isolated(() => {
     request = protocol.parse_request(line)
