@@ -86,10 +86,13 @@ fn positive_numbers_at(keys: [Text], start: Size, scales: [Scale]) -> List<Numbe
   claim terminates
 
   scale = scales.first() else return below_hundred_at(keys, start)
-  var found = List<Number>()
 
   // allow(deep-input): there are only three scales
-  for count in positive_numbers_at(keys, start, scales[1..]) {
+  counts = positive_numbers_at(keys, start, scales[1..])
+  if not counts.any(count => keys.get(count.end) == scale.word) { return counts }
+
+  var found = List<Number>()
+  for count in counts {
     found.push(count)
 
     // "twelve hundred" is a number, but "twelve hundred thousand" isn't.
