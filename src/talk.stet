@@ -12,7 +12,7 @@ const max_hello_size = 4096
 const max_silence = 60s
 
 pub const options: listener.Options = listener.Options {
-  shutdown_timeout: 4s,
+  shutdown_timeout: 4s,  // Of this, a client has a little over 3 s to read.
   files_per_connection: 0,
   memory_per_connection: inbox.max_line_size,
 }

@@ -34,7 +34,7 @@ fn excerpts_of(commands: [Command], spoken: Utterance) -> List<Utterance> {
 
 // This is a guess, since a command doesn't say how its slots were filled. It's true if a slot's
 // value equals the final marks, even if that value came from a name or from earlier marks. Clients
-// can see the difference, so README.md gives it as the rule.
+// can see the difference, so NOTES.md gives it as the rule.
 fn seems_to_dictate_final_marks(command: Command, spoken: Utterance) -> Bool {
   spoken.dictation_at(spoken.keys.size) is some(marks)
     and command.slots.any((_, value) => value is :string(text) and text == marks.text)
