@@ -58,8 +58,6 @@ pub fn choose(phrases: [Phrase], word_count: Size) -> Choice {
   bests = best_of_each_prefix(phrases, is_focused, word_count)
   prove every reading: List<Size> {
     scored_words(phrases, is_focused, reading) == score(phrases, reading)
-  } by {
-    focused_phrases_score(phrases, is_focused, reading)
   }
 
   prove every rival: List<Size> {
@@ -245,14 +243,5 @@ proof fn only_wanted_phrases_score(
 
   if reading.last() is some(last) and phrases.get(last) is some(phrase) {
     only_wanted_phrases_score(phrases, is_wanted, reading[..reading.size - 1], phrase.start)
-  }
-}
-
-proof fn focused_phrases_score(phrases: [Phrase], is_focused: [Bool], reading: [Size]) {
-  require is_focused == phrases.map(phrase => phrase.is_focused)
-  claim scored_words(phrases, is_focused, reading) == score(phrases, reading)
-
-  if not reading.is_empty() {
-    focused_phrases_score(phrases, is_focused, reading[..reading.size - 1])
   }
 }

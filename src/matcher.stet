@@ -301,8 +301,6 @@ fn after_text(slot: Str, parses: [Parse], spoken: Utterance, edit budget: Budget
 
   var longer = List<Parse>()
   for at, parse in parses {
-    invariant is_tidy(longer)
-
     invariant every i in 0..at {
       every dictation: Dictation {
         if not parses[i].has_final_marks and spoken.has_dictation(parses[i].end, dictation) {
